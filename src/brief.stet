@@ -1,0 +1,95 @@
+// What the game host asks for: a river, some roads, and the population in each era.
+
+// Degrees clockwise from north.
+pub type Bearing = Int where 0 <= it < 360
+pub type Population = Int where 1 <= it <= 1_000_000
+pub type Household = Int where 1 <= it <= 100
+pub type RiverWidth = Int where 5 <= it <= 200
+
+pub data Era { label: Text, people: Population }
+pub data Road { bearing: Bearing, destination: Text = "" }
+
+// The sides of the map where the river comes in and where it leaves.
+pub data Flow { source: Bearing, mouth: Bearing } where angle_between(source, mouth) >= 90
+
+pub type Eras = List<Era> where it.size > 0, "give at least one"
+
+pub type Roads = List<Road>
+  where it.size > 0, "give at least one",
+    are_apart(it), "no two can be within 10 degrees of each other"
+
+pub data Brief {
+  name: Text = "A Walled Town",
+  flow: Flow,
+  river_name: Text = "",
+  river_width: RiverWidth = 36,
+  roads: Roads,
+  eras: Eras,
+  household: Household = 5,
+  seed: Int = 1,
+}
+
+pub fn angle_between(a: Bearing, b: Bearing) -> Int { min((a - b).abs(), 360 - (a - b).abs()) }
+
+// Roads that are any closer would be drawn on top of each other.
+fn are_apart(roads: [Road]) -> Bool {
+  for at, road in roads {
+    if roads[..at].any(other => angle_between(road.bearing, other.bearing) < 10) { return false }
+  }
+
+  true
+}
+
+const compass_points: List<Text> = [
+  "n", "nne", "ne", "ene", "e", "ese", "se", "sse", "s", "ssw", "sw", "wsw", "w", "wnw", "nw",
+  "nnw",
+]
+
+// Reads a point of the compass, such as NE, or a whole number of degrees.
+fn read_bearing(text: Str) -> Bearing? {
+  word = text.lower_ascii()
+  if compass_points.find(word) is some(point) { return Bearing.of(point * 45 / 2) }
+  Bearing.of(try text.parse_digits(10))
+}
+
+pub Era is Shown {
+  fn text(self) -> Text { "{@label}:{@people}" }
+}
+
+pub Era is FromText {
+  misfit = "has to be NAME:PEOPLE, such as 1250:4000, with 1 to 1000000 people"
+
+  fn read(text: Str) -> Era? {
+    (label, count) = text.cut_last(':')
+    people = try Population.of(try (try count).parse_digits(10))
+    if label.is_blank() { none } else { Era { label, people } }
+  }
+}
+
+pub Road is Shown {
+  fn text(self) -> Text { "{@bearing}:{@destination}" }
+}
+
+pub Road is FromText {
+  misfit = "has to be a direction, such as NE or 45, or DIRECTION:PLACE"
+
+  fn read(text: Str) -> Road? {
+    (direction, destination) = text.cut(':')
+    Road { bearing: try read_bearing(direction), destination: destination else "" }
+  }
+}
+
+pub Flow is Shown {
+  fn text(self) -> Text { "{@source}-{@mouth}" }
+}
+
+pub Flow is FromText {
+  misfit = "has to be FROM-TO, such as NW-E, with the two at least 90 degrees apart"
+
+  fn read(text: Str) -> Flow? {
+    (first, second) = text.cut('-')
+    source = try read_bearing(first)
+    mouth = try read_bearing(try second)
+    if angle_between(source, mouth) < 90 { none } else { Flow { source, mouth } }
+  }
+}

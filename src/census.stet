@@ -1,0 +1,34 @@
+// Turns each era's population into a number of houses.
+import ./brief { Era, Household, Population }
+
+pub type HouseCount = Int where 0 <= it <= 1_000_000
+
+// Returns how many houses have to be added to those that are standing.
+fn shortfall(people: Population, household: Household, standing: HouseCount) -> HouseCount {
+  claim (standing + result) * household >= people
+  claim result == 0 or (standing + result - 1) * household < people
+
+  max(people.ceil_div(household) - standing, 0)
+}
+
+// Returns how many houses each era builds. None is ever pulled down.
+pub fn houses_built(eras: [Era], household: Household) -> List<HouseCount> {
+  claim result.size == eras.size
+
+  // Nobody is left without a roof.
+  claim every era in 0..eras.size { result[..era + 1].sum() * household >= eras[era].people }
+
+  // No house is built that its era could do without.
+  claim every era in 0..eras.size {
+    result[era] == 0 or (result[..era + 1].sum() - 1) * household < eras[era].people
+  }
+
+  var built = List<HouseCount>(), standing: HouseCount = 0
+  for era in eras {
+    added = shortfall(era.people, household, standing)
+    built.push(added)
+    standing += added
+  }
+
+  built
+}

@@ -1,0 +1,36 @@
+// These tests run the real main on a simulated machine.
+import server/scenarios { CommandResult, run_command }
+
+fn with_tool(scene: fn()) { scenarios.run(main, autostart: false, scene) }
+
+test "it reports each era's houses" with scenarios {
+  with_tool(() => {
+    run = run_command("--river W-E --road N --era 1100:300 --era 1350:200 --era 1400:301")
+    expect run.exit_code == 0
+    expect run.stderr == """
+      1100: 60 houses built, 60 standing
+      1350: 0 houses built, 60 standing
+      1400: 1 house built, 61 standing
+
+      """
+  })
+}
+
+test "a mistake in the request is explained, and nothing is drawn" with scenarios {
+  (arguments, explanation) = each(
+    ("--road N --era a:9", "--river is needed"),
+    ("--river W-E --era a:9", "--road: give at least one"),
+    ("--river W-E --road N", "--era: give at least one"),
+    ("--river W-NW --road N --era a:9", "at least 90 degrees apart"),
+    ("--river W-E --road N --road 5 --era a:9", "within 10 degrees"),
+    ("--river W-E --road up --era a:9", "has to be a direction"),
+    ("--river W-E --road N --era a:0", "1 to 1000000 people"),
+    ("--river W-E --road N --era a:9 --household 0", "--household"),
+    ("--river W-E --road N --era a:9 --river-width 201", "--river-width"),
+  )
+  with_tool(() => {
+    run = run_command(arguments)
+    expect run.exit_code == 2 and run.stdout == ""
+    expect run.stderr.contains(explanation)
+  })
+}
