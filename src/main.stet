@@ -2,6 +2,8 @@ import cli
 import io
 import ./brief { Brief, Eras, Flow, Household, RiverWidth, Roads }
 import ./census
+import ./drawing/picture
+import ./river { River }
 
 // Invents the plan of a walled town that grew over several eras, and draws it as an SVG.
 // A direction is a point of the compass, such as NE, or degrees clockwise from north.
@@ -51,6 +53,12 @@ fn summary(request: Brief) -> Text {
 
 fn main() -> u8 {
   options = cli.read<Options>("walled-town") catch e { return cli.report(e) }
-  io.print_error(summary(options.brief()))
+  request = options.brief()
+  svg = picture.draw(request.name, River(request, 900.0))
+  io.save_or_print(options.out?.path(), add => add(svg)) catch e {
+    return io.report(1, "walled-town: {e}")
+  }
+
+  io.print_error(summary(request))
   0
 }

@@ -34,3 +34,16 @@ test "a mistake in the request is explained, and nothing is drawn" with scenario
     expect run.stderr.contains(explanation)
   })
 }
+
+test "it prints the picture, or saves the same one" with scenarios {
+  with_tool(() => {
+    arguments = "--river W-E --road N --era 1100:50"
+    printed = run_command(arguments).stdout
+    expect printed.starts_with("<svg ")
+    expect run_command("{arguments} -o town.svg").stdout == ""
+    expect scenarios.read_file("town.svg") == printed
+
+    failed = run_command("{arguments} -o missing/town.svg")
+    expect failed.exit_code == 1 and failed.stderr.contains("no such file or folder")
+  })
+}
