@@ -3,7 +3,7 @@ import io
 import ./brief { Brief, Eras, Flow, Household, RiverWidth, Roads }
 import ./census
 import ./drawing/picture
-import ./river { River }
+import ./town
 
 // Invents the plan of a walled town that grew over several eras, and draws it as an SVG.
 // A direction is a point of the compass, such as NE, or degrees clockwise from north.
@@ -54,7 +54,7 @@ fn summary(request: Brief) -> Text {
 fn main() -> u8 {
   options = cli.read<Options>("walled-town") catch e { return cli.report(e) }
   request = options.brief()
-  svg = picture.draw(request.name, River(request, 900.0))
+  svg = picture.draw(town.grow(request))
   io.save_or_print(options.out?.path(), add => add(svg)) catch e {
     return io.report(1, "walled-town: {e}")
   }

@@ -1,17 +1,20 @@
 // Puts the layers of the plan together.
 import markup
-import ../geometry { Bounds, point }
 import ../river { River }
+import ../town { Town }
+import ./paving
 import ./pen { number }
 
 const map_pixels = 1400.0
 
-pub fn draw(title: Str, river: River) -> Text {
-  frame = Bounds.around([point(0.0, 0.0)]).grown(400.0)
+pub fn draw(town: Town) -> Text {
+  frame = town.frame()
   page: Html = """
     <svg xmlns="http://www.w3.org/2000/svg" width="{number(map_pixels)}" height="{number(map_pixels)}" viewBox="{pen.pair(frame.low)} {pen.pair(frame.size())}">
-    <title>{title}</title>
-    {water(river)}
+    <title>{town.request.name}</title>
+    {water(town.river)}
+    {paving.all_streets(town.network)}
+    {paving.bridges(town.network)}
     </svg>
 
     """
