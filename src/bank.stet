@@ -13,8 +13,6 @@ const quay_setback = 8.0
 // Where a quay would run, in one direction from the bridge. Each list has an item for each station.
 type Arm { points: List<Point>, radii: List<F64>, angles: List<F64> }
 
-pub type Hand = first | last
-
 pub type Bank { pub readonly side: Side, pub readonly inland: Point, arms: List<Arm> }
 
 fn Arm.new(river: River, side: Side, way: Int, start_angle: F64) -> Arm {
@@ -52,6 +50,17 @@ fn Bank.sweep(self, radius: F64) -> (F64, F64) {
   (@arms[0].angle_at(radius), @arms[1].angle_at(radius))
 }
 
+// Returns the angle from one quay round to the other.
+pub fn Bank.breadth(self, radius: F64) -> F64 {
+  (first, last) = @sweep(radius)
+  last - first
+}
+
+// Returns the course of the quay on one hand (0 or 1), from the bridge out to this radius.
+pub fn Bank.quay_within(self, hand: Size, radius: F64) -> [Point] {
+  @arms[hand].points[..=@arms[hand].station_at(radius)]
+}
+
 pub fn Bank.place(self, radius: F64, share: F64) -> Point {
   (first, last) = @sweep(radius)
   @origin() + heading(mix(first, last, share)).scale(radius)
@@ -71,8 +80,7 @@ fn Bank.share_toward(self, radius: F64, angle: F64) -> F64 {
 // Returns the share for a road that holds this angle where it can, and gives way to the river where
 // it can't. Two roads never change places.
 pub fn Bank.road_share(self, radius: F64, angle: F64) -> F64 {
-  (first, last) = @sweep(radius)
-  margin = min(0.02 + 42.0 / (radius * (last - first)), 0.45)
+  margin = min(0.02 + 42.0 / (radius * @breadth(radius)), 0.45)
   share = @share_toward(radius, angle)
   margin + soft_ramp(share - margin) - soft_ramp(share - (1.0 - margin))
 }

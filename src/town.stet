@@ -1,22 +1,32 @@
 // Grows the town that a request describes.
+import random { Rng }
 import ./bank { Bank, side_of }
+import ./blocks { Block }
 import ./borough { Borough, CountryRoad, Way, fork_of }
 import ./brief { Brief }
+import ./census
 import ./dice
-import ./geometry { Bounds, bearing_angle, point }
+import ./geometry { Bounds, bearing_angle }
 import ./river { River, Side }
 import ./streets { Network, waypoints }
+import ./walls { Rampart }
+
+// In square metres, with a share of the streets and gardens.
+const land_per_house = 125.0
 
 pub data Town {
   request: Brief,
   river: River,
   network: Network,
   boroughs: List<Borough>,  // The first has the market.
+  blocks: List<Block> = [],
   country_roads: List<CountryRoad> = [],
 }
 
 pub fn grow(request: Brief) -> Town {
-  var town = found(request)
+  built = census.houses_built(request.eras, request.household)
+  var town = found(request, built.sum()), rng = dice.for_job(request.seed, :growth)
+  for era, houses in built { town.make_room(houses, era, edit rng) }
   town.lay_country_roads()
   town
 }
@@ -29,8 +39,9 @@ fn market_side(request: Brief) -> Side {
 }
 
 // Every town starts as a bridge, with a fork in the road at each end.
-fn found(request: Brief) -> Town {
-  river = River(request, 2000.0)
+fn found(request: Brief, houses: Int) -> Town {
+  // This is several times as far as the town and its roads can reach.
+  river = River(request, 3000.0 + 120.0 * F64(houses).sqrt())
   near = Bank(river, market_side(request))
   far = Bank(river, if near.side == :right { :left } else { :right })
 
@@ -43,10 +54,7 @@ fn found(request: Brief) -> Town {
   far_foot = network.extend(down[down.size - 1], far.origin(), :bridge)
   up = network.lay(far_foot, waypoints(far.origin(), fork_of(far)) + [fork_of(far)], :high_street)
 
-  var boroughs: List<Borough> = [
-    Borough { bank: near, approach: down.reversed() },
-    Borough { bank: far, approach: up },
-  ]
+  var boroughs: List<Borough> = [Borough(near, down.reversed()), Borough(far, up)]
   for edit each in boroughs {
     for index, road in request.roads {
       if side_of(request.flow, road.bearing) != each.bank.side { continue }
@@ -66,9 +74,60 @@ fn found(request: Brief) -> Town {
   Town { request, river, network, boroughs }
 }
 
+// Returns how many of these houses go across the river from the market. A bank isn't given so few
+// that they'd leave its new wall half empty, if the other bank would suit them better.
+fn Town.far_share(self, houses: Int) -> Int {
+  near_least = @boroughs[0].least_growth() / land_per_house
+  far_least = @boroughs[1].least_growth() / land_per_house
+  fair = 0.1 * @boroughs[1].bank.breadth(400.0) * F64(houses)
+  share = if @boroughs[0].walls.is_empty() {
+    if fair >= 3.0 * far_least { fair } else { 0.0 }
+  } else if F64(houses) >= near_least + far_least {
+    max(fair, far_least)
+  } else if F64(houses) < near_least and far_least < near_least {
+    F64(houses)
+  } else {
+    0.0
+  }
+
+  share.floor().to_int(0, houses) else panic("a share is no more than the whole")
+}
+
+fn Town.make_room(edit self, houses: Int, era: Size, edit rng: Rng) {
+  far = @far_share(houses)
+  for index, share in [houses - far, far] {
+    if share > 0 { @wall_in(index, share, era, edit rng) }
+  }
+}
+
+// Builds a wall with room for this many more houses.
+fn Town.wall_in(edit self, index: Size, houses: Int, era: Size, edit rng: Rng) {
+  for _ in 0..100 {
+    var trial = copy @boroughs[index], network = copy @network
+    if trial.walls.is_empty() {
+      radius = if index == 0 { 16.0 + 1.7 * F64(houses).sqrt().sqrt() } else { 14.0 }
+      trial.lay_square(edit network, radius, edit rng)
+    }
+
+    belt = trial.expand(edit network, F64(houses) * land_per_house, era, edit rng) else continue
+    @boroughs[index] = trial
+    @network = network
+    @blocks.append(belt)
+    return
+  }
+
+  panic("no wall could be found for era {era}")
+}
+
+pub fn Town.standing_walls(self) -> List<Rampart> {
+  @boroughs.filter_map(each => each.standing_wall(@network))
+}
+
 // Returns the square of land that the plan shows.
 pub fn Town.frame(self) -> Bounds {
-  Bounds.around([@network.at(streets.market), point(0.0, 0.0)]).grown(400.0)
+  forks = @boroughs.map(each => @network.at(each.fork()))
+  built_up = Bounds.around(@standing_walls().flat_map(wall => wall.line) + forks)
+  Bounds.around([built_up.middle()]).grown(0.56 * built_up.size().max_abs_component() + 70.0)
 }
 
 fn Town.lay_country_roads(edit self) {

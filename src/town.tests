@@ -17,3 +17,37 @@ test "the market is on the bank with more roads" {
   expect market_side(samples.request([300], [10, 140, 215])) == :right
   expect market_side(samples.request([300], [10, 330, 215])) == :left
 }
+
+test "each wall encloses the one before, whose street survives as a ring" {
+  town = grow(samples.request([1200, 4000, 9000]))
+  walls = town.boroughs[0].walls
+  expect walls.map(wall => wall.era) == [0, 1, 2]
+  for at in 1..walls.size {
+    outer = town.boroughs[0].rampart(town.network, walls[at])
+    ring = walls[at - 1].ring
+    expect town.network.points(ring).all(node => geometry.contains(outer.line, node))
+    for step in 1..ring.size {
+      expect town.network.links.has(streets.Link {
+        from: ring[step - 1],
+        to: ring[step],
+        kind: :ring,
+      })
+    }
+  }
+}
+
+test "a high street runs on from every old gate" {
+  town = grow(samples.request([1200, 4000, 9000]))
+  for each in town.boroughs {
+    for wall in each.walls[..each.walls.size - 1] {
+      for gate in wall.gates {
+        expect town.network.links.any(link => link.from == gate and link.kind == :high_street)
+      }
+    }
+  }
+}
+
+test "a town starts on one bank, and crosses the river as it grows" {
+  town = grow(samples.request([1200, 4000]))
+  expect town.boroughs[1].walls.map(wall => wall.era) == [1]
+}

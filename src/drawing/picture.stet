@@ -2,6 +2,7 @@
 import markup
 import ../river { River }
 import ../town { Town }
+import ./masonry
 import ./paving
 import ./pen { number }
 
@@ -15,6 +16,7 @@ pub fn draw(town: Town) -> Text {
     {water(town.river)}
     {paving.all_streets(town.network)}
     {paving.bridges(town.network)}
+    {masonry.standing_walls(town)}
     </svg>
 
     """

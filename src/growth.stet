@@ -1,0 +1,221 @@
+// Builds a new wall outside a borough's old one, and carries its streets out to the new gates.
+part of borough
+
+// There's always room for two rows of houses between one wall and the next.
+const narrowest_belt = 46.0
+const tower_spacing = 52.0
+
+// These are counted in links along the ring.
+const closest_gates = 7
+const furthest_gates = 30
+
+// Lays a five-sided square at the top of the street from the bridge. The first wall grows from it
+// as a later wall does from the one before.
+pub fn Borough.lay_square(edit self, edit network: Network, radius: F64, edit rng: Rng) {
+  middle = network.at(@fork()) + @bank.inland.scale(radius)
+  var nodes: List<NodeId> = [@fork()]
+  for corner in 1..5 {
+    angle = angle_of(-@bank.inland) + tau * (F64(corner) + between(edit rng, -0.17, 0.17)) / 5.0
+    at = middle + heading(angle).scale(radius * between(edit rng, 1.0, 1.3))
+    last = nodes[nodes.size - 1]
+    nodes.extend(network.lay(last, waypoints(network.at(last), at) + [at], :square)[1..])
+    @outlets.push(nodes[nodes.size - 1])
+  }
+
+  last = nodes[nodes.size - 1]
+  closing =
+    network.connect(last, waypoints(network.at(last), network.at(@fork())), @fork(), :square)
+  @square = nodes + closing[1..closing.size - 1]
+  @rim = @approach + @square[1..] + @approach.reversed()
+  @profile = List.filled_by(profile_steps + 1, step => {
+    24.0 + radius + (8.0 + 1.3 * radius) * (pi * share_at(step)).sin()
+  })
+}
+
+fn share_at(step: Int) -> F64 { F64(step) / F64(profile_steps) }
+
+// Returns the radii of a wall that adds about this much land. It bulges along the roads.
+fn Borough.next_profile(self, land: F64, edit rng: Rng) -> List<F64> {
+  wave = Wave(edit rng, 1.1 * pi / @bank.breadth(300.0))
+  bulges = List.filled_by(profile_steps + 1, step => {
+    share = share_at(step)
+    var pull = 0.0
+    for way in @ways {
+      if way.road is none { continue }
+      pull =
+        max(pull, (-((@bank.road_share(@profile[step], way.angle) - share) / 0.16).powi(2)).exp())
+    }
+
+    0.75 + 0.3 * pull + (if @walls.is_empty() { 0.14 } else { 0.4 }) * wave.at(share)
+  })
+
+  var depth = 0.0
+  loop {
+    profile =
+      List.filled_by(bulges.size, step => @profile[step] + narrowest_belt + depth * bulges[step])
+    if @land_within(profile) - @walled_land() >= land { return profile }
+    depth += 1.0 + depth / 200.0
+  }
+}
+
+fn Borough.land_within(self, profile: [F64]) -> F64 {
+  profile.sum(radius => radius * radius * @bank.breadth(radius) / 2.0) / F64(profile.size)
+}
+
+fn Borough.walled_land(self) -> F64 {
+  if @walls.is_empty() { 0.0 } else { @land_within(@profile) }
+}
+
+// Returns the land that the smallest possible new wall would add.
+pub fn Borough.least_growth(self) -> F64 {
+  @land_within(@profile.map(radius => radius + narrowest_belt)) - @walled_land()
+}
+
+fn radius_at(profile: [F64], share: F64) -> F64 {
+  position = share * F64(profile_steps)
+  step = position.floor().to_int(0, profile_steps - 1) else panic("a corner is between the quays")
+  mix(profile[step], profile[step + 1], position - F64(step))
+}
+
+// Extends one of the quays to this radius, and returns the new stretch.
+fn Borough.extend_quay(edit self, edit network: Network, hand: Size, radius: F64) -> List<NodeId> {
+  edit quay = @quays[hand]
+  stretch = network.lay(quay[quay.size - 1], @bank.quay_within(hand, radius)[quay.size..], :quay)
+  quay.extend(stretch[1..])
+  stretch
+}
+
+// The ring runs straight from each tower to the next.
+fn Borough.lay_ring(
+  self,
+  edit network: Network,
+  from: NodeId,
+  to: NodeId,
+  era: Size,
+  edit rng: Rng,
+) -> Wall {
+  length = @profile.sum(radius => radius * @bank.breadth(radius)) / F64(@profile.size)
+  sides = (length / tower_spacing).ceil().to_int() else panic("a wall's length is finite")
+  var wall = Wall { era, ring: [from], towers: [from], gates: [] }, last = from
+  for corner in 1..sides {
+    share = (F64(corner) + between(edit rng, -0.2, 0.2)) / F64(sides)
+    at = @bank.place(radius_at(@profile, share) + between(edit rng, -2.0, 5.0), share)
+    wall.ring.extend(network.lay(last, waypoints(network.at(last), at) + [at], :ring)[1..])
+    last = wall.ring[wall.ring.size - 1]
+    wall.towers.push(last)
+  }
+
+  wall.ring.extend(
+    network.connect(last, waypoints(network.at(last), network.at(to)), to, :ring)[1..]
+  )
+  wall.towers.push(to)
+  wall
+}
+
+// A way, and the position on the new ring of the gate that it will leave by.
+data Exit { way: Way, gate: Size }
+
+fn Borough.nearest_outlet(self, network: Network, to: Point) -> NodeId {
+  @outlets.min_by(node => distance(network.at(node), to)) else panic("a rim has outlets")
+}
+
+// Gives each way a gate, and adds a way wherever a long stretch of wall would have none.
+fn Borough.plan_exits(self, network: Network, ring: [Point]) -> List<Exit> {
+  var exits = List<Exit>()
+  for way in @ways.sorted_by(each => @bank.road_share(300.0, each.angle)) {
+    var gate = 3
+      + (ring[3..ring.size - 3].find_min_by(at => {
+        (@bank.share_of(at) - @bank.road_share(@bank.radius_of(at), way.angle)).abs()
+      }) else panic("a ring has many nodes"))
+
+    head = if @walls.is_empty() { @nearest_outlet(network, ring[gate]) } else { way.head }
+
+    // Ways that would run side by side share a gate, and part outside it.
+    if exits.last() is some(previous) {
+      apart = F64(gate - previous.gate) * link_length
+      is_narrow = head == previous.way.head and apart < 0.4 * distance(network.at(head), ring[gate])
+      if gate - previous.gate < closest_gates or is_narrow { gate = previous.gate }
+    }
+
+    exits.push(Exit { way: Way { ..way, head }, gate })
+  }
+
+  // A quay serves the houses near it almost as well as a gate does.
+  stops = [0] + exits.map(each => each.gate) + [ring.size - 1]
+  for at in 1..stops.size {
+    gap = stops[at] - stops[at - 1]
+    parts = gap.ceil_div(furthest_gates)
+    for part in 1..parts {
+      gate = stops[at - 1] + gap * part / parts
+      angle = angle_of(ring[gate] - @bank.origin())
+      exits.push(Exit {
+        way: Way { angle, head: @nearest_outlet(network, ring[gate]), road: none },
+        gate,
+      })
+    }
+  }
+
+  exits
+}
+
+// Lays a high street between two nodes of one block. Returns false if there's no room for it.
+fn lay_high_street(
+  edit network: Network,
+  edit belt: List<Block>,
+  from: NodeId,
+  to: NodeId,
+  edit rng: Rng,
+) -> Bool {
+  for index in 0..belt.size {
+    start = belt[index].nodes.find(from) else continue
+    end = belt[index].nodes.find(to) else continue
+    outline = network.points(belt[index].nodes)
+    for attempt in 0..12 {
+      most = 0.07 + 0.015 * F64(attempt)
+      bow = between(edit rng, -most, most)
+      via = blocks.curve(outline[start], outline[end], bow, between(edit rng, -0.03, 0.03))
+      cut = Cut { from: start, via, to: end }
+      if not cut.fits(outline, Clearance { full: 14.0, flare: 0.25 }) { continue }
+      halves = belt.remove(index).split(edit network, cut, :high_street)
+      belt.append(halves)
+      return true
+    }
+  }
+
+  false
+}
+
+// Walls in about this much more land, and returns its blocks. If a gate can't be reached, it
+// returns none and leaves the work half done, so call it on copies.
+pub fn Borough.expand(
+  edit self,
+  edit network: Network,
+  land: F64,
+  era: Size,
+  edit rng: Rng,
+) -> List<Block>? {
+  @profile = @next_profile(land, edit rng)
+  first = @extend_quay(edit network, 0, @profile[0])
+  last = @extend_quay(edit network, 1, @profile[profile_steps])
+  var wall = @lay_ring(edit network, first[first.size - 1], last[last.size - 1], era, edit rng)
+  around = first + wall.ring[1..] + last.reversed()[1..] + @rim[1..@rim.size - 1].reversed()
+  var belt: List<Block> = [Block { nodes: around }]
+
+  exits = @plan_exits(network, network.points(wall.ring))
+  var laid = Set<(NodeId, NodeId)>()
+  for each in exits {
+    gate = wall.ring[each.gate]
+    if laid.has((each.way.head, gate)) { continue }
+    if not lay_high_street(edit network, edit belt, each.way.head, gate, edit rng) { return none }
+    laid.add((each.way.head, gate))
+    wall.gates.push_unique(gate)
+  }
+
+  gates = network.points(wall.gates)
+  wall.towers.retain(tower => gates.all(gate => distance(gate, network.at(tower)) > 22.0))
+  @ways = exits.map(each => Way { ..each.way, head: wall.ring[each.gate] })
+  @rim = wall.ring
+  @outlets = wall.ring[3..wall.ring.size - 3]
+  @walls.push(wall)
+  belt
+}
