@@ -116,7 +116,9 @@ fn Borough.lay_ring(
 data Exit { way: Way, gate: Size }
 
 fn Borough.nearest_outlet(self, network: Network, to: Point) -> NodeId {
-  @outlets.min_by(node => distance(network.at(node), to)) else panic("a rim has outlets")
+  nearest = @outlets.min_by(node => distance(network.at(node), to)) else panic("a rim has outlets")
+  junction = network.snap(nearest)
+  if @outlets.has(junction) { junction } else { nearest }
 }
 
 // Gives each way a gate, and adds a way wherever a long stretch of wall would have none.

@@ -19,6 +19,9 @@ pub table Kind | width: F64 {
 // Links are about this long, so that a new street can always meet an old one at a node.
 pub const link_length = 10.0
 
+// A street that would end this close to a junction ends at the junction instead.
+pub const snap_distance = 21.0
+
 // The first node is a corner of the market square.
 pub const market: NodeId = 0
 
@@ -111,6 +114,30 @@ pub fn Network.points(self, nodes: [NodeId]) -> List<Point> { nodes.map(node => 
 
 pub fn Network.segment(self, link: LinkId) -> Segment {
   Segment { from: @at(@links[link].from), to: @at(@links[link].to) }
+}
+
+pub fn Network.is_junction(self, node: NodeId) -> Bool { @nodes[node].links.size > 2 }
+
+// Returns the nearest junction that's within the snap distance along the street, or else the node.
+pub fn Network.snap(self, node: NodeId) -> NodeId {
+  if @is_junction(node) { return node }
+  var nearest = node, shortest = snap_distance
+  for first in @nodes[node].links {
+    var here = node, link = first, walked = @segment(first).length()
+    while walked <= shortest {
+      here = if @links[link].from == here { @links[link].to } else { @links[link].from }
+      if @is_junction(here) {
+        nearest = here
+        shortest = walked
+        break
+      }
+
+      link = @nodes[here].links.first_where(other => other != link) else break
+      walked += @segment(link).length()
+    }
+  }
+
+  nearest
 }
 
 // Returns the points that cut a straight line into links, without its ends.

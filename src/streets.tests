@@ -14,3 +14,10 @@ test "a line is cut into links of about ten metres" {
   expect waypoints(point(0.0, 0.0), point(0.0, 24.0)) == [point(0.0, 12.0)]
   expect waypoints(point(0.0, 0.0), point(0.0, 2.0)).is_empty()
 }
+
+test "a near miss snaps to the junction" {
+  var network = Network(point(0.0, 0.0))
+  high = network.lay(market, waypoints(point(0.0, 0.0), point(80.0, 0.0)), :high_street)
+  _ = network.extend(high[3], point(30.0, 10.0), :lane)
+  expect high.map(node => network.snap(node)) == [0, 3, 3, 3, 3, 3, 6, 7]
+}

@@ -7,6 +7,7 @@ import ./brief { Brief }
 import ./census
 import ./dice
 import ./geometry { Bounds, bearing_angle }
+import ./lanes
 import ./river { River, Side }
 import ./streets { Network, waypoints }
 import ./walls { Rampart }
@@ -110,9 +111,12 @@ fn Town.wall_in(edit self, index: Size, houses: Int, era: Size, edit rng: Rng) {
     }
 
     belt = trial.expand(edit network, F64(houses) * land_per_house, era, edit rng) else continue
+
+    // The oldest quarter is the most crowded.
+    block_land = if era == 0 { 2600.0 } else { 3400.0 }
+    @blocks.append(lanes.subdivide(edit network, belt, block_land, edit rng))
     @boroughs[index] = trial
     @network = network
-    @blocks.append(belt)
     return
   }
 
