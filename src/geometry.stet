@@ -96,3 +96,24 @@ pub fn Bounds.has(self, target: Point) -> Bool {
 
 pub fn Bounds.size(self) -> Point { @high - @low }
 pub fn Bounds.middle(self) -> Point { @low.mix(@high, 0.5) }
+
+// A strip of empty land between two shapes. Measured along `normal`, the first shape ends at
+// `start` and the second begins `width` further on.
+pub data Gap { normal: Point, start: F64, width: F64 }
+
+// Returns the widest gap that's parallel to a side of one of these convex, clockwise shapes. Its
+// width is negative if they overlap. A shape with two corners is a segment.
+pub fn gap_between(first: [Point], second: [Point]) -> Gap {
+  var widest = Gap { normal: point(0.0, 0.0), start: 0.0, width: -F64.infinity() }
+  for corner in 0..first.size + second.size {
+    edge = if corner < first.size { side(first, corner) } else { side(second, corner - first.size) }
+    outward = direction(edge.to, edge.from).perpendicular()
+    normal = if corner < first.size { outward } else { -outward }
+    var start = -F64.infinity(), end = F64.infinity()
+    for at in first { start = max(start, at.dot(normal)) }
+    for at in second { end = min(end, at.dot(normal)) }
+    if end - start > widest.width { widest = Gap { normal, start, width: end - start } }
+  }
+
+  widest
+}

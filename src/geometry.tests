@@ -27,3 +27,12 @@ test "a clockwise polygon has a positive area, and its inside on the right" {
   expect contains(plot, plot[0].mix(plot[1], 0.5) + direction(plot[0], plot[1]).perpendicular())
   expect not contains(plot, point(-1.0, 1.0)) and not contains(plot, point(4.0, 1.0))
 }
+
+test "the gap between two shapes is negative if they overlap" {
+  left = square(0.0, 0.0, 4.0)
+  expect gap_between(left, square(7.0, 1.0, 4.0))
+    == Gap { normal: point(1.0, 0.0), start: 4.0, width: 3.0 }
+  expect gap_between(left, square(3.0, 3.0, 4.0)).width < 0.0
+  expect gap_between(left, [point(-9.0, 2.0), point(9.0, 2.0)]).width < 0.0
+  expect gap_between(left, [point(3.0, 7.0), point(7.0, 3.0)]).width.is_near(2.0.sqrt(), 1e-9)
+}

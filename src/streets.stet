@@ -116,6 +116,11 @@ pub fn Network.segment(self, link: LinkId) -> Segment {
   Segment { from: @at(@links[link].from), to: @at(@links[link].to) }
 }
 
+pub fn Network.link_between(self, a: NodeId, b: NodeId) -> LinkId {
+  @nodes[a].links.first_where(link => @nodes[b].links.has(link))
+    else panic("the nodes are neighbours")
+}
+
 pub fn Network.is_junction(self, node: NodeId) -> Bool { @nodes[node].links.size > 2 }
 
 // Returns the nearest junction that's within the snap distance along the street, or else the node.

@@ -1,13 +1,13 @@
 // Grows the town that a request describes.
 import random { Rng }
 import ./bank { Bank, side_of }
-import ./blocks { Block }
 import ./borough { Borough, CountryRoad, Way, fork_of }
 import ./brief { Brief }
 import ./census
 import ./dice
-import ./geometry { Bounds, bearing_angle }
+import ./geometry { Bounds, bearing_angle, distance }
 import ./lanes
+import ./plots { Plot }
 import ./river { River, Side }
 import ./streets { Network, waypoints }
 import ./walls { Rampart }
@@ -19,17 +19,21 @@ pub data Town {
   request: Brief,
   river: River,
   network: Network,
-  boroughs: List<Borough>,  // The first has the market.
-  blocks: List<Block> = [],
+  boroughs: List<Borough>,        // The first has the market.
+  houses: List<List<Plot>> = [],  // for each era, the plots that it built on
+  vacant: List<Plot> = [],        // inside the walls, with the best first
   country_roads: List<CountryRoad> = [],
 }
 
 pub fn grow(request: Brief) -> Town {
+  claim result.houses.map(era => era.size) == census.houses_built(request.eras, request.household)
+
   built = census.houses_built(request.eras, request.household)
   var town = found(request, built.sum()), rng = dice.for_job(request.seed, :growth)
-  for era, houses in built { town.make_room(houses, era, edit rng) }
+  var houses = List<List<Plot>>()
+  for era, count in built { houses.push(town.settle(count, era, edit rng)) }
   town.lay_country_roads()
-  town
+  Town { ..town, houses }
 }
 
 // The market goes on the bank that has more roads, or else on the outside of the river's bend.
@@ -94,15 +98,37 @@ fn Town.far_share(self, houses: Int) -> Int {
   share.floor().to_int(0, houses) else panic("a share is no more than the whole")
 }
 
-fn Town.make_room(edit self, houses: Int, era: Size, edit rng: Rng) {
-  far = @far_share(houses)
-  for index, share in [houses - far, far] {
-    if share > 0 { @wall_in(index, share, era, edit rng) }
+// Returns the plots for an era's new houses. The town fills its vacant plots before it builds a
+// wall.
+fn Town.settle(edit self, count: Size, era: Size, edit rng: Rng) -> List<Plot> {
+  claim result.size == count
+
+  var taken = take_first(edit @vacant, min(count, @vacant.size))
+  homeless = count - taken.size
+  far = @far_share(homeless)
+  for index, share in [homeless - far, far] {
+    if share == 0 { continue }
+    var plots = @wall_in(index, share, era, edit rng)
+    taken.append(take_first(edit plots, share))
+    @vacant.append(plots)
   }
+
+  taken
 }
 
-// Builds a wall with room for this many more houses.
-fn Town.wall_in(edit self, index: Size, houses: Int, era: Size, edit rng: Rng) {
+fn take_first(edit plots: List<Plot>, count: Size) -> List<Plot> {
+  require count <= plots.size
+  claim result.size == count
+
+  rest = plots.split_off(count)
+  replace(edit plots, rest)
+}
+
+// Builds a wall with room for this many more houses and a few to spare. Returns the new plots, with
+// the best first.
+fn Town.wall_in(edit self, index: Size, houses: Int, era: Size, edit rng: Rng) -> List<Plot> {
+  wanted = houses + houses / 25
+  var land = F64(houses) * land_per_house
   for _ in 0..100 {
     var trial = copy @boroughs[index], network = copy @network
     if trial.walls.is_empty() {
@@ -110,17 +136,40 @@ fn Town.wall_in(edit self, index: Size, houses: Int, era: Size, edit rng: Rng) {
       trial.lay_square(edit network, radius, edit rng)
     }
 
-    belt = trial.expand(edit network, F64(houses) * land_per_house, era, edit rng) else continue
+    land = max(land, trial.least_growth())
+    belt = trial.expand(edit network, land, era, edit rng) else continue
 
     // The oldest quarter is the most crowded.
-    block_land = if era == 0 { 2600.0 } else { 3400.0 }
-    @blocks.append(lanes.subdivide(edit network, belt, block_land, edit rng))
+    blocks = lanes.subdivide(edit network, belt, if era == 0 { 2600.0 } else { 3400.0 }, edit rng)
+    var ranked = List<(F64, Plot)>()
+    for block in blocks {
+      for plot in plots.stake_out(network, block, edit rng) {
+        ranked.push((remoteness(network, trial, plot) + dice.between(edit rng, 0.0, 25.0), plot))
+      }
+    }
+
+    if ranked.size < wanted {
+      land *= 1.02 * F64(wanted) / F64(ranked.size)
+      continue
+    }
+
     @boroughs[index] = trial
     @network = network
-    return
+    return ranked.sorted_by(((rank, _)) => rank).map(((_, plot)) => plot)
   }
 
   panic("no wall could be found for era {era}")
+}
+
+// People would rather live near the square, and on a street with passing trade.
+fn remoteness(network: Network, home: Borough, plot: Plot) -> F64 {
+  walk = distance(network.at(home.fork()), plot.roof.door)
+  match network.links[plot.street].kind {
+    :square => 0.0
+    :high_street => 0.6 * walk
+    :quay => 0.85 * walk
+    else => walk
+  }
 }
 
 pub fn Town.standing_walls(self) -> List<Rampart> {

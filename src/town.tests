@@ -51,3 +51,15 @@ test "a town starts on one bank, and crosses the river as it grows" {
   town = grow(samples.request([1200, 4000]))
   expect town.boroughs[1].walls.map(wall => wall.era) == [1]
 }
+
+test "a town that grows a little fills its vacant plots, and builds no wall" {
+  town = grow(samples.request([2000, 900, 2040]))
+  expect town.houses.map(era => era.size) == [400, 0, 8]
+  expect town.boroughs.map(each => each.walls.size) == [1, 0]
+}
+
+test "adding an era never moves an older house" {
+  early = grow(samples.request([700, 2500]))
+  late = grow(samples.request([700, 2500, 6000]))
+  expect late.houses[..2] == early.houses[..]
+}

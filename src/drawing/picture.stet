@@ -5,6 +5,7 @@ import ../town { Town }
 import ./masonry
 import ./paving
 import ./pen { number }
+import ./roofs
 
 const map_pixels = 1400.0
 
@@ -16,11 +17,29 @@ pub fn draw(town: Town) -> Text {
     {water(town.river)}
     {paving.all_streets(town.network)}
     {paving.bridges(town.network)}
+    {houses(town)}
     {masonry.standing_walls(town)}
     </svg>
 
     """
   page.xml()
+}
+
+// Returns a group of roofs for each era.
+fn houses(town: Town) -> List<Html> {
+  var groups = List<Html>()
+  for era, built in town.houses {
+    if built.is_empty() { continue }
+    colours = roofs.tiles(groups.size)
+    groups.push("""
+      <defs>{roofs.definitions(era + 1, colours)}</defs>
+      <g id="era-{era + 1}">
+      {roofs.of_era(era + 1, built)}</g>
+
+      """)
+  }
+
+  groups
 }
 
 // Paler bands lie along the shores, as on an engraved map.

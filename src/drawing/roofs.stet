@@ -1,0 +1,67 @@
+// Draws each house by repeating one of its era's few roofs.
+import markup
+import ../geometry { point }
+import ../plots { Plot, Roof }
+import ./pen { number }
+
+// The colours of the sunny slope and the shaded one.
+pub data Tiles { lit: Text, shaded: Text }
+
+// Thatch, red tile, slate, and so on, with each unlike the one before.
+const palette: List<Tiles> = [
+  Tiles { lit: "#e3bd62", shaded: "#b58a38" },
+  Tiles { lit: "#d9734e", shaded: "#a4472f" },
+  Tiles { lit: "#8c9fb3", shaded: "#5b6d84" },
+  Tiles { lit: "#b98a9c", shaded: "#875a70" },
+  Tiles { lit: "#7fae9b", shaded: "#4f7d6e" },
+  Tiles { lit: "#eba76c", shaded: "#c27838" },
+  Tiles { lit: "#9a8671", shaded: "#675443" },
+  Tiles { lit: "#d8d2c0", shaded: "#a09a88" },
+]
+
+// `building_era` counts only the eras that built something.
+pub fn tiles(building_era: Size) -> Tiles { palette[building_era % palette.size] }
+
+// Each is drawn 6 wide and 10 deep, with its door at the origin and the sun on its left.
+table Style | lit: Str                 | ridges: Str {
+  gabled    | "M-3 0H0V10H-3Z"         | "M0 0V10"
+  hipped    | "M-3 0L0 2.4V7.6L-3 10Z" | "M-3 0L0 2.4 3 0M0 2.4V7.6M-3 10L0 7.6 3 10"
+  chimneyed | "M-3 0H0V10H-3Z"         | "M0 0V10M0.9 6.4h1v1h-1Z"
+  winged    | "M-3 0H3V2.2H0V10H-3Z"   | "M-3 2.2H3M0 2.2V10M-3 4.6L0 2.2 3 4.6"
+}
+
+pub fn definitions(era: Size, colours: Tiles) -> List<Html> {
+  Style.all.map(style => definition(era, style, colours))
+}
+
+fn definition(era: Size, style: Style, colours: Tiles) -> Html {
+  """
+    <g id="roof-{era}-{Int(style)}"><path d="M-3 0H3V10H-3Z" fill="{colours.shaded}"/><path d="{style.lit}" fill="{colours.lit}"/><path d="M-3 0H3V10H-3Z{style.ridges}" fill="none" stroke="#3a2a20" stroke-width="0.32" stroke-linejoin="round"/></g>
+
+    """
+}
+
+// The sun is in the north-west, so a roof is mirrored if its other side faces that way.
+fn placement(roof: Roof) -> Text {
+  across = roof.inward.perpendicular()
+  shade = if across.dot(point(1.0, 1.0)) > 0.0 { across } else { -across }
+  x = shade.scale(roof.width / 6.0)
+  y = roof.inward.scale(roof.depth / 10.0)
+  numbers = [x.x, x.y, y.x, y.y, roof.door.x, roof.door.y]
+  "matrix({numbers.map(value => number(value, 3)).join(" ")})"
+}
+
+fn roof(era: Size, plot: Plot) -> Html {
+  // A roof's width is random, so its last digits serve to pick a style.
+  style = plot.roof.width.bits() % 7 % 4
+  """
+    <use href="#roof-{era}-{Int(style)}" transform="{placement(plot.roof)}"/>
+
+    """
+}
+
+pub fn of_era(era: Size, houses: [Plot]) -> List<Html> {
+  claim result.size == houses.size
+
+  houses.map(plot => roof(era, plot))
+}
