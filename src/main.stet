@@ -1,8 +1,10 @@
 import cli
 import io
+import system
 import ./brief { Brief, Eras, Flow, Household, RiverWidth, Roads }
 import ./census
 import ./drawing/picture
+import ./survey
 import ./town
 
 // Invents the plan of a walled town that grew over several eras, and draws it as an SVG.
@@ -54,7 +56,13 @@ fn summary(request: Brief) -> Text {
 fn main() -> u8 {
   options = cli.read<Options>("walled-town") catch e { return cli.report(e) }
   request = options.brief()
-  svg = picture.draw(town.grow(request))
+  grown = town.grow(request)
+  surveyed = survey.inspect(grown) catch flaw {
+    problem = system.unquoted_line(flaw.fault.message)
+    return io.report(1, "walled-town: because of a bug, {problem}. Try another --seed")
+  }
+
+  svg = picture.draw(surveyed)
   io.save_or_print(options.out?.path(), add => add(svg)) catch e {
     return io.report(1, "walled-town: {e}")
   }

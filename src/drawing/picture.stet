@@ -1,6 +1,7 @@
 // Puts the layers of the plan together.
 import markup
 import ../river { River }
+import ../survey { Surveyed }
 import ../town { Town }
 import ./masonry
 import ./paving
@@ -9,7 +10,8 @@ import ./roofs
 
 const map_pixels = 1400.0
 
-pub fn draw(town: Town) -> Text {
+pub fn draw(surveyed: Surveyed) -> Text {
+  town = surveyed.town
   frame = town.frame()
   page: Html = """
     <svg xmlns="http://www.w3.org/2000/svg" width="{number(map_pixels)}" height="{number(map_pixels)}" viewBox="{pen.pair(frame.low)} {pen.pair(frame.size())}">

@@ -1,0 +1,181 @@
+// Inspects a finished town. It takes nothing on trust from the way that the town was built, and no
+// town can be drawn until it has passed.
+import ./geometry { Bounds, Point, Segment, contains, distance, gap_between, side }
+import ./plots { Plot }
+import ./streets { LinkId }
+import ./town { Town }
+import ./walls { Rampart }
+
+pub check Surveyed { pub town: read Town }
+
+pub table Fault      | message: Str {
+  wet_street         | "a street crosses water without a bridge"
+  breached_wall      | "a street crosses a wall where there's no gate"
+  no_frontage        | "a house doesn't front a street"
+  outside_walls      | "a house stands outside the walls"
+  house_in_the_way   | "a house stands on a street, a wall or the river"
+  overlapping_houses | "two houses overlap"
+}
+
+pub data Flaw { fault: Fault, at: Point }
+
+// Finds the things that may be near a shape, by the squares of land that their bounds touch.
+type Index { cells: Map<(Int, Int), List<Size>> = Map() }
+
+fn cells_under(shape: [Point], margin: F64) -> List<(Int, Int)> {
+  bounds = Bounds.around(shape).grown(margin)
+  var cells = List<(Int, Int)>()
+  for x in cell_of(bounds.low.x)..=cell_of(bounds.high.x) {
+    for y in cell_of(bounds.low.y)..=cell_of(bounds.high.y) { cells.push((x, y)) }
+  }
+
+  cells
+}
+
+fn cell_of(position: F64) -> Int {
+  (position / 16.0).floor().to_int() else panic("a place is finite")
+}
+
+fn Index.add(edit self, id: Size, shape: [Point], margin: F64) {
+  for cell in cells_under(shape, margin) { @cells.get_or_insert(cell, []).push(id) }
+}
+
+fn Index.near(self, shape: [Point], margin: F64) -> List<Size> {
+  var ids = List<Size>()
+  for cell in cells_under(shape, margin) {
+    if @cells.get(cell) is some(found) { ids.extend(found) }
+  }
+
+  ids
+}
+
+type Feature = shore | wall | street
+
+// A straight piece of something long.
+data Strip { feature: Feature, line: Segment, half_width: F64 }
+
+type Site {
+  town: read Town,
+  water: List<Point>,
+  walls: List<Rampart>,
+  strips: List<Strip> = [],
+  index: Index = Index {},
+}
+
+fn Site.add(edit self, strip: Strip) {
+  @index.add(@strips.size, [strip.line.from, strip.line.to], strip.half_width)
+  @strips.push(strip)
+}
+
+fn Site.new(town: Town) -> Site {
+  water = town.river.outline()
+  walls = town.standing_walls()
+  var site = Site { town, water, walls }
+  for corner in 0..water.size {
+    site.add(Strip { feature: :shore, line: side(water, corner), half_width: 0.0 })
+  }
+
+  for wall in walls {
+    for corner in 0..wall.line.size {
+      site.add(Strip { feature: :wall, line: side(wall.line, corner), half_width: 1.0 })
+    }
+  }
+
+  for id, link in town.network.links {
+    site.add(Strip {
+      feature: :street,
+      line: town.network.segment(id),
+      half_width: link.kind.width / 2.0,
+    })
+  }
+
+  site
+}
+
+// Returns the distance between two segments.
+fn apart(a: Segment, b: Segment) -> F64 {
+  if a.crossing(b) is not none { return 0.0 }
+  min(
+    min(a.distance_to(b.from), a.distance_to(b.to)),
+    min(b.distance_to(a.from), b.distance_to(a.to)),
+  )
+}
+
+// Every street leads to the market. So if the market and the ends of the bridges are dry, a street
+// can only get wet by touching a shore.
+fn Site.street_fault(self, id: LinkId) -> Fault? {
+  link = @town.network.links[id]
+  line = @town.network.segment(id)
+  if link.kind == :bridge or link.from == streets.market {
+    if contains(@water, line.from) or contains(@water, line.to) { return :wet_street }
+  }
+
+  half_width = link.kind.width / 2.0
+  for found in @index.near([line.from, line.to], half_width) {
+    strip = @strips[found]
+    match strip.feature {
+      :shore => if link.kind != :bridge and apart(line, strip.line) < half_width {
+        return :wet_street
+      }
+      :wall => if line.crossing(strip.line) is some(at) and not @is_gate(at) {
+        return :breached_wall
+      }
+      :street => {}
+    }
+  }
+
+  none
+}
+
+fn Site.is_gate(self, at: Point) -> Bool {
+  @walls.any(wall => wall.gates.any(gate => distance(gate.at, at) < 1.0))
+}
+
+// The door has to open within a metre of the street's edge, and the house has to face it squarely.
+fn Site.has_frontage(self, house: Plot) -> Bool {
+  kerb = @town.network.segment(house.street).nearest(house.roof.door)
+  half_width = @town.network.links[house.street].kind.width / 2.0
+  setback = distance(kerb, house.roof.door)
+  setback <= half_width + 1.0 and (house.roof.door - kerb).dot(house.roof.inward) > 0.99 * setback
+}
+
+fn Site.house_fault(self, house: Plot) -> Fault? {
+  if not @has_frontage(house) { return :no_frontage }
+  middle = house.roof.middle()
+  if not @walls.any(wall => contains(wall.line, middle)) { return :outside_walls }
+
+  // Its street is dry, so the house is too if no shore comes near it.
+  corners = house.roof.corners()
+  for found in @index.near(corners, 0.0) {
+    strip = @strips[found]
+    if contains(corners, strip.line.from) { return :house_in_the_way }
+    for corner in 0..4 {
+      if apart(side(corners, corner), strip.line) <= strip.half_width { return :house_in_the_way }
+    }
+  }
+
+  none
+}
+
+// Fails with the first flaw that it finds.
+pub fn inspect(town: Town) -> Surveyed {
+  site = Site(town)
+  for id, link in town.network.links {
+    if site.street_fault(id) is some(fault) { fail Flaw { fault, at: town.network.at(link.from) } }
+  }
+
+  houses = town.houses.flat_map(era => era)
+  var earlier = Index {}
+  for id, house in houses {
+    if site.house_fault(house) is some(fault) { fail Flaw { fault, at: house.roof.door } }
+    corners = house.roof.corners()
+    if earlier.near(corners, 0.0)
+        .any(other => gap_between(corners, houses[other].roof.corners()).width <= 0.0) {
+      fail Flaw { fault: :overlapping_houses, at: house.roof.door }
+    }
+
+    earlier.add(id, corners, 0.0)
+  }
+
+  Surveyed { town }
+}

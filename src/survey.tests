@@ -1,0 +1,72 @@
+import ./brief { Bearing, Population }
+import ./samples { AnyRiver }
+
+type SmallPopulation = Population where it <= 4000
+type History = List<SmallPopulation> where 1 <= it.size <= 4
+
+// Roads at these multiples of ten degrees are as close as a request allows.
+type Spoke = Int where 0 <= it < 36
+type Spokes = List<Spoke> where it.size > 0
+
+test "any small town passes" (history: History, spokes: Spokes, river: AnyRiver, seed: Int) {
+  set_time_limit(120s)
+  bearings: List<Bearing> = Set.of(spokes).map(spoke => spoke * 10)
+  grown = town.grow(
+    samples.on_river(samples.request(history.map(people => people), bearings), river, seed)
+  )
+  expect inspect(grown) succeeds
+}
+
+fn sound_town() -> Town { town.grow(samples.request([600, 1500])) }
+
+fn fault_in(broken: Town) -> Fault? {
+  _ = inspect(broken) catch flaw { return flaw.fault }
+  none
+}
+
+test "it finds a ford" {
+  var broken = sound_town()
+  foot = broken.boroughs[0].approach[0]
+  _ = broken.network.extend(foot, broken.river.station(0).middle, :lane)
+  expect fault_in(broken) == :wet_street
+}
+
+test "it finds a bridge that stops in midstream" {
+  var broken = sound_town()
+  foot = broken.boroughs[0].approach[0]
+  _ = broken.network.extend(foot, broken.river.station(0).middle, :bridge)
+  expect fault_in(broken) == :wet_street
+}
+
+test "it finds a street through a wall" {
+  var broken = sound_town()
+  wall = broken.boroughs[0].walls[broken.boroughs[0].walls.size - 1]
+  from = broken.network.at(wall.towers[2])
+  _ = broken.network.extend(wall.towers[2], from.scale(1.2), :lane)
+  expect fault_in(broken) == :breached_wall
+}
+
+test "it finds a house that's out of place" {
+  sound = sound_town()
+  roof = sound.houses[0][0].roof
+  (moved, fault) = each(
+    (plots.Roof { ..roof, door: roof.door + roof.inward }, Fault.no_frontage),
+    (plots.Roof { ..roof, inward: -roof.inward }, Fault.no_frontage),
+    (plots.Roof { ..roof, door: roof.door - roof.inward }, Fault.house_in_the_way),
+  )
+  var broken = sound
+  broken.houses[0][0].roof = moved
+  expect fault_in(broken) == fault
+}
+
+test "it finds two houses on one plot" {
+  var broken = sound_town()
+  broken.houses[1][0] = broken.houses[0][0]
+  expect fault_in(broken) == :overlapping_houses
+}
+
+test "it finds houses that no wall protects" {
+  var broken = sound_town()
+  broken.boroughs[0].walls.clear()
+  expect fault_in(broken) == :outside_walls
+}
