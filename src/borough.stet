@@ -76,12 +76,16 @@ pub fn Borough.lay_country_roads(
     from = stubs.get(way.head) else way.head
     start = @bank.radius_of(network.at(from))
     start_share = @bank.share_of(network.at(from))
+
+    // A road that shared a gate may be far off its course, and has to return to it gently.
+    on_course = @bank.place(start, @bank.road_share(start, way.angle))
+    run_in = max(130.0, 2.5 * distance(network.at(from), on_course))
     length = if way.road is none { 110.0 } else { radius - start }
     points = List.filled_by(streets.link_count(length), step => {
       out = F64(step + 1) * link_length
       here = start + out
       share = @bank.road_share(here, way.angle + 12.0 * swing.at(here + 50.0 * way.angle) / here)
-      @bank.place(here, mix(start_share, share, ease(out / 130.0)))
+      @bank.place(here, mix(start_share, share, ease(out / run_in)))
     })
 
     laid.push(CountryRoad { road: way.road, nodes: network.lay(from, points, kind) })

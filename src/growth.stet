@@ -121,15 +121,39 @@ fn Borough.nearest_outlet(self, network: Network, to: Point) -> NodeId {
   if @outlets.has(junction) { junction } else { nearest }
 }
 
+// Returns the position on the ring that's closest to the way's course. A street can't cross a
+// narrow belt at too much of a slant, so a way that's off its course only makes up some of the
+// difference.
+fn Borough.best_gate(self, network: Network, ring: [Point], way: Way) -> Size {
+  head = network.at(way.head)
+  straight_across =
+    ring[3..ring.size - 3].map(at => distance(head, at)).min() else panic("a ring has many nodes")
+  var best = 3, least_off = F64.infinity()
+  for position in 3..ring.size - 3 {
+    at = ring[position]
+    if not @walls.is_empty() and distance(head, at) > 1.25 * straight_across { continue }
+    off = (@bank.share_of(at) - @bank.road_share(@bank.radius_of(at), way.angle)).abs()
+    if off < least_off {
+      best = position
+      least_off = off
+    }
+  }
+
+  best
+}
+
 // Gives each way a gate, and adds a way wherever a long stretch of wall would have none.
 fn Borough.plan_exits(self, network: Network, ring: [Point]) -> List<Exit> {
   var exits = List<Exit>()
-  for way in @ways.sorted_by(each => @bank.road_share(300.0, each.angle)) {
-    var gate = 3
-      + (ring[3..ring.size - 3].find_min_by(at => {
-        (@bank.share_of(at) - @bank.road_share(@bank.radius_of(at), way.angle)).abs()
-      }) else panic("a ring has many nodes"))
 
+  // The ways keep the order of their old gates, whatever their angles, or their streets would
+  // cross.
+  in_order = @ways.sorted_by(way => {
+    (@rim.find(way.head) else panic("a way starts on the rim"), @bank.road_share(300.0, way.angle))
+  })
+
+  for way in in_order {
+    var gate = @best_gate(network, ring, way)
     head = if @walls.is_empty() { @nearest_outlet(network, ring[gate]) } else { way.head }
 
     // Ways that would run side by side share a gate, and part outside it.

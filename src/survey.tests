@@ -70,3 +70,19 @@ test "it finds houses that no wall protects" {
   broken.boroughs[0].walls.clear()
   expect fault_in(broken) == :outside_walls
 }
+
+// Roads that had shared a gate once tried to part too sharply, across the next belt.
+test "a large town with a road every ten degrees passes" {
+  set_time_limit(120s)
+  crowded = samples.request([20_400, 27_490], List.filled_by(36, spoke => spoke * 10 + 7))
+  grown = town.grow(samples.on_river(crowded, AnyRiver { source: 118, bend: 0, width: 36 }, 1516))
+  expect inspect(grown) succeeds
+}
+
+// The second road once swerved from their shared gate, back through the wall.
+test "a large town with two close roads passes" {
+  set_time_limit(120s)
+  large = samples.request([27_644], [273, 253])
+  grown = town.grow(samples.on_river(large, AnyRiver { source: 239, bend: -62, width: 36 }, 7442))
+  expect inspect(grown) succeeds
+}

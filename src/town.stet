@@ -158,7 +158,7 @@ fn Town.wall_in(edit self, index: Size, houses: Int, era: Size, edit rng: Rng) -
     return ranked.sorted_by(((rank, _)) => rank).map(((_, plot)) => plot)
   }
 
-  panic("no wall could be found for era {era}")
+  panic("no wall had room for its houses and a street to each gate")
 }
 
 // People would rather live near the square, and on a street with passing trade.

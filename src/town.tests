@@ -63,3 +63,17 @@ test "adding an era never moves an older house" {
   late = grow(samples.request([700, 2500, 6000]))
   expect late.houses[..2] == early.houses[..]
 }
+
+test "streets never cross without a junction" (river: samples.AnyRiver, seed: Int) {
+  set_time_limit(120s)
+  network =
+    grow(samples.on_river(samples.request([300, 1500], [0, 10, 100, 200]), river, seed)).network
+  for id, link in network.links {
+    line = network.segment(id)
+    for other in 0..id {
+      ends = [network.links[other].from, network.links[other].to]
+      if ends.has(link.from) or ends.has(link.to) { continue }
+      expect line.crossing(network.segment(other)) is none
+    }
+  }
+}
