@@ -97,23 +97,59 @@ pub fn Bounds.has(self, target: Point) -> Bool {
 pub fn Bounds.size(self) -> Point { @high - @low }
 pub fn Bounds.middle(self) -> Point { @low.mix(@high, 0.5) }
 
-// A strip of empty land between two shapes. Measured along `normal`, the first shape ends at
-// `start` and the second begins `width` further on.
-pub data Gap { normal: Point, start: F64, width: F64 }
+// Returns the width of the widest empty strip that's parallel to a side of one of these convex,
+// clockwise shapes. It's negative if they overlap. A shape with two corners is a segment.
+pub fn gap_between(first: [Point], second: [Point]) -> F64 {
+  max(gap_beyond(first, second), gap_beyond(second, first))
+}
 
-// Returns the widest gap that's parallel to a side of one of these convex, clockwise shapes. Its
-// width is negative if they overlap. A shape with two corners is a segment.
-pub fn gap_between(first: [Point], second: [Point]) -> Gap {
-  var widest = Gap { normal: point(0.0, 0.0), start: 0.0, width: -F64.infinity() }
-  for corner in 0..first.size + second.size {
-    edge = if corner < first.size { side(first, corner) } else { side(second, corner - first.size) }
+fn gap_beyond(shape: [Point], other: [Point]) -> F64 {
+  var widest = -F64.infinity()
+  for corner in 0..shape.size {
+    edge = side(shape, corner)
     outward = direction(edge.to, edge.from).perpendicular()
-    normal = if corner < first.size { outward } else { -outward }
-    var start = -F64.infinity(), end = F64.infinity()
-    for at in first { start = max(start, at.dot(normal)) }
-    for at in second { end = min(end, at.dot(normal)) }
-    if end - start > widest.width { widest = Gap { normal, start, width: end - start } }
+    var nearest = F64.infinity()
+    for at in other { nearest = min(nearest, (at - edge.from).dot(outward)) }
+    widest = max(widest, nearest)
   }
 
   widest
+}
+
+// Returns the part of a convex shape that lies at or below `limit`, measured along `normal`.
+pub fn clip(shape: [Point], normal: Point, limit: F64) -> List<Point> {
+  var kept = List<Point>()
+  for corner in 0..shape.size {
+    Segment { from, to } = side(shape, corner)
+    (start, end) = (from.dot(normal) - limit, to.dot(normal) - limit)
+
+    // The tolerance keeps a corner that's on the line from being doubled.
+    if start <= 1e-6 { kept.push(from) }
+    if min(start, end) < -1e-6 and max(start, end) > 1e-6 {
+      kept.push(from.mix(to, start / (start - end)))
+    }
+  }
+
+  kept
+}
+
+// Returns the shortest line from one convex shape to another that doesn't touch it.
+pub fn shortest_line(first: [Point], second: [Point]) -> Segment {
+  forward = from_a_corner(first, second)
+  back = from_a_corner(second, first)
+  if forward.length() <= back.length() { forward } else { Segment { from: back.to, to: back.from } }
+}
+
+fn from_a_corner(first: [Point], second: [Point]) -> Segment {
+  var shortest = Segment { from: first[0], to: second[0] }, least = F64.infinity()
+  for from in first {
+    for corner in 0..second.size {
+      to = side(second, corner).nearest(from)
+      if (to - from).length_squared() >= least { continue }
+      least = (to - from).length_squared()
+      shortest = Segment { from, to }
+    }
+  }
+
+  shortest
 }

@@ -30,9 +30,21 @@ test "a clockwise polygon has a positive area, and its inside on the right" {
 
 test "the gap between two shapes is negative if they overlap" {
   left = square(0.0, 0.0, 4.0)
-  expect gap_between(left, square(7.0, 1.0, 4.0))
-    == Gap { normal: point(1.0, 0.0), start: 4.0, width: 3.0 }
-  expect gap_between(left, square(3.0, 3.0, 4.0)).width < 0.0
-  expect gap_between(left, [point(-9.0, 2.0), point(9.0, 2.0)]).width < 0.0
-  expect gap_between(left, [point(3.0, 7.0), point(7.0, 3.0)]).width.is_near(2.0.sqrt(), 1e-9)
+  expect gap_between(left, square(7.0, 1.0, 4.0)) == 3.0
+  expect gap_between(left, square(3.0, 3.0, 4.0)) < 0.0
+  expect gap_between(left, [point(-9.0, 2.0), point(9.0, 2.0)]) < 0.0
+  expect gap_between(left, [point(3.0, 7.0), point(7.0, 3.0)]).is_near(2.0.sqrt(), 1e-9)
+}
+
+test "clipping keeps one side of a line" {
+  east = point(1.0, 0.0)
+  expect area(clip(square(0.0, 0.0, 4.0), east, 1.0)) == 4.0
+  expect clip(square(0.0, 0.0, 4.0), east, 4.0) == square(0.0, 0.0, 4.0)
+  expect clip(square(0.0, 0.0, 4.0), east, -1.0).is_empty()
+}
+
+test "the shortest line between two shapes may end on a side of either" {
+  diamond = [point(6.0, 2.0), point(8.0, 0.0), point(10.0, 2.0), point(8.0, 4.0)]
+  expect shortest_line(square(0.0, 0.0, 4.0), diamond) == segment(4.0, 2.0, 6.0, 2.0)
+  expect shortest_line(diamond, square(0.0, 0.0, 4.0)) == segment(6.0, 2.0, 4.0, 2.0)
 }

@@ -6,14 +6,14 @@ import ./geometry { Point, Segment, area, direction, distance, heading, side }
 import ./streets { Network }
 
 // Leaves room for two rows of houses, and meets other streets at more than 50 degrees.
-const clearance = Clearance { full: 27.0, flare: 0.77 }
+const clearance = Clearance { full: 30.0, flare: 0.77 }
 
 // Lanes are tried in batches, until a batch has one that fits.
 const batch_size = 28
 const batches = 8
 
 // No lane cuts off less than this many square metres.
-const smallest_block = 900.0
+const smallest_block = 1100.0
 
 // A lane across more land than this is an important one, and is laid wider.
 const street_land = 11_000.0

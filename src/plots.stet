@@ -2,7 +2,7 @@
 import random { Rng }
 import ./blocks { Block }
 import ./dice { between }
-import ./geometry { Point, Segment, direction, distance, gap_between }
+import ./geometry { Point, Segment, clip, direction, distance, gap_between, shortest_line }
 import ./streets { LinkId, Network }
 
 // From the edge of a street to the front of a house.
@@ -12,13 +12,15 @@ const doorstep = 0.7
 const street_gap = 0.2
 const house_gap = 0.15
 
+const deepest_plot = 34.0
 const narrowest_house = 4.2
 const shallowest_house = 6.5
 
 // `door` is the middle of the front wall, and `inward` points away from the street.
 pub data Roof { door: Point, inward: Point, width: F64, depth: F64 }
 
-pub data Plot { street: LinkId, roof: Roof }
+// `land` is a convex shape that includes the roof.
+pub data Plot { street: LinkId, roof: Roof, land: List<Point> = [] }
 
 // One of the links round a block.
 data Frontage { link: LinkId, line: Segment, half_width: F64 }
@@ -52,12 +54,12 @@ fn Roof.is_clear_of(self, near: [Frontage], plots: [Plot]) -> Bool {
   for street in near {
     needed = street.half_width + street_gap
     if street.line.distance_to(middle) > radius + needed { continue }
-    if gap_between(corners, [street.line.from, street.line.to]).width < needed { return false }
+    if gap_between(corners, [street.line.from, street.line.to]) < needed { return false }
   }
 
   plots.all(plot => {
     distance(middle, plot.roof.middle()) > radius + plot.roof.radius() + house_gap
-      or gap_between(corners, plot.roof.corners()).width >= house_gap
+      or gap_between(corners, plot.roof.corners()) >= house_gap
   })
 }
 
@@ -107,7 +109,7 @@ pub fn stake_out(network: Network, block: Block, edit rng: Rng) -> List<Plot> {
     var along = 0.0
     while along < length {
       width = between(edit rng, 4.6, 6.6) + 0.4 * grandeur
-      depth = between(edit rng, 8.0, 11.5) + 1.8 * grandeur
+      depth = between(edit rng, 7.5, 10.5) + 1.5 * grandeur
       sizes = [(width, depth), (narrowest_house, depth), (width, shallowest_house)]
       var step = 0.4
       for (wide, deep) in sizes {
@@ -123,5 +125,37 @@ pub fn stake_out(network: Network, block: Block, edit rng: Rng) -> List<Plot> {
     }
   }
 
+  share_land(edit plots, near)
   plots
+}
+
+// Gives each plot the land beside and behind its house, up to halfway to each other house.
+fn share_land(edit plots: List<Plot>, near: [Frontage]) {
+  for edit plot in plots {
+    door = plot.roof.door - plot.roof.inward.scale(doorstep)
+    plot.land.extend(
+      Roof { ..plot.roof, door, width: plot.roof.width + 12.0, depth: deepest_plot }.corners()
+    )
+  }
+
+  for second in 0..plots.size {
+    for first in 0..second {
+      gap = shortest_line(plots[first].roof.corners(), plots[second].roof.corners())
+      toward = direction(gap.from, gap.to)
+      fence = gap.from.mix(gap.to, 0.5).dot(toward)
+      plots[first].land = clip(plots[first].land, toward, fence)
+      plots[second].land = clip(plots[second].land, -toward, -fence)
+    }
+  }
+
+  // Where a street bends, its paving may hide a sliver of a plot.
+  for edit plot in plots {
+    for street in near {
+      line = [street.line.from, street.line.to]
+      if gap_between(plot.land, line) >= street.half_width - doorstep { continue }
+      gap = shortest_line(plot.roof.corners(), line)
+      toward = direction(gap.from, gap.to)
+      plot.land = clip(plot.land, toward, gap.to.dot(toward) - street.half_width)
+    }
+  }
 }

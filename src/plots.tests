@@ -22,3 +22,15 @@ test "a block that's too thin for a house has no plots" {
   var rng = random.new(1)
   expect stake_out(network, block, edit rng).is_empty()
 }
+
+test "each plot holds its house, and no two share any land" (seed: Int) {
+  (network, block) = blocks.rectangle(80.0, 50.0)
+  var rng = random.new(seed)
+  plots = stake_out(network, block, edit rng)
+  for at, plot in plots {
+    expect plot.roof.corners().all(corner => geometry.contains(plot.land, corner))
+    expect plots[..at].all(other => gap_between(plot.land, other.land) > -1e-5)
+  }
+
+  expect plots.sum(plot => geometry.area(plot.land)) > 0.8 * 75.2 * 45.2
+}

@@ -170,7 +170,7 @@ pub fn inspect(town: Town) -> Surveyed {
     if site.house_fault(house) is some(fault) { fail Flaw { fault, at: house.roof.door } }
     corners = house.roof.corners()
     if earlier.near(corners, 0.0)
-        .any(other => gap_between(corners, houses[other].roof.corners()).width <= 0.0) {
+        .any(other => gap_between(corners, houses[other].roof.corners()) <= 0.0) {
       fail Flaw { fault: :overlapping_houses, at: house.roof.door }
     }
 

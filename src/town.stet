@@ -13,7 +13,7 @@ import ./streets { Network, waypoints }
 import ./walls { Rampart }
 
 // In square metres, with a share of the streets and gardens.
-const land_per_house = 130.0
+const land_per_house = 135.0
 
 pub data Town {
   request: Brief,
@@ -140,7 +140,7 @@ fn Town.wall_in(edit self, index: Size, houses: Int, era: Size, edit rng: Rng) -
     belt = trial.expand(edit network, land, era, edit rng) else continue
 
     // The oldest quarter is the most crowded.
-    blocks = lanes.subdivide(edit network, belt, if era == 0 { 3000.0 } else { 4000.0 }, edit rng)
+    blocks = lanes.subdivide(edit network, belt, if era == 0 { 3300.0 } else { 4300.0 }, edit rng)
     var ranked = List<(F64, Plot)>()
     for block in blocks {
       for plot in plots.stake_out(network, block, edit rng) {

@@ -3,6 +3,7 @@ import markup
 import ../river { River }
 import ../survey { Surveyed }
 import ../town { Town }
+import ./gardens
 import ./masonry
 import ./paving
 import ./pen { number }
@@ -16,9 +17,12 @@ pub fn draw(surveyed: Surveyed) -> Text {
   page: Html = """
     <svg xmlns="http://www.w3.org/2000/svg" width="{number(map_pixels)}" height="{number(map_pixels)}" viewBox="{pen.pair(frame.low)} {pen.pair(frame.size())}">
     <title>{town.request.name}</title>
+    <defs>{gardens.tree_definitions}</defs>
     {water(town.river)}
+    {gardens.ground(town)}
     {paving.all_streets(town.network)}
     {paving.bridges(town.network)}
+    {gardens.trees(town)}
     {houses(town)}
     {masonry.standing_walls(town)}
     </svg>
