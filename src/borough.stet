@@ -23,6 +23,7 @@ pub data Borough {
   bank: Bank,
   approach: List<NodeId>,     // from the foot of the first bridge to where the ways part
   quays: List<List<NodeId>>,  // for each hand, a node for each station from the bridge
+  landings: List<NodeId>,     // where on the quays a bridge starts
   ways: List<Way> = [],
   square: List<NodeId> = [],   // empty until the bank is settled
   walls: List<Wall> = [],      // oldest first, and only the last is standing
@@ -33,7 +34,13 @@ pub data Borough {
 
 pub fn Borough.new(bank: Bank, approach: [NodeId]) -> Borough {
   profile = List.filled(profile_steps + 1, 2.0 * approach_length)
-  Borough { bank, approach, quays: [[approach[0]], [approach[0]]], profile }
+  Borough {
+    bank,
+    approach,
+    quays: [[approach[0]], [approach[0]]],
+    landings: [approach[0]],
+    profile,
+  }
 }
 
 pub data CountryRoad { road: Size?, nodes: List<NodeId> }
@@ -46,7 +53,7 @@ pub fn Borough.fork(self) -> NodeId { @approach[@approach.size - 1] }
 pub fn Borough.rampart(self, network: Network, wall: Wall) -> Rampart {
   first = @quays[0].find(wall.ring[0]) else panic("a ring starts on a quay")
   last = @quays[1].find(wall.ring[wall.ring.size - 1]) else panic("a ring ends on a quay")
-  wall.rampart(network, @quays[1][1..last].reversed() + @quays[0][..first], [@approach[0]])
+  wall.rampart(network, @quays[1][1..last].reversed() + @quays[0][..first], @landings)
 }
 
 pub fn Borough.standing_wall(self, network: Network) -> Rampart? {

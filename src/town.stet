@@ -2,6 +2,7 @@
 import random { Rng }
 import ./bank { Bank, side_of }
 import ./borough { Borough, CountryRoad, Way, fork_of }
+import ./bridges
 import ./brief { Brief }
 import ./census
 import ./dice
@@ -113,6 +114,7 @@ fn Town.settle(edit self, count: Size, era: Size, edit rng: Rng) -> List<Plot> {
     @vacant.append(plots)
   }
 
+  bridges.add(edit @network, edit @boroughs[0], edit @boroughs[1])
   taken
 }
 
