@@ -5,6 +5,7 @@ import math { pi, tau }
 import random { Rng }
 import ./bank { Bank }
 import ./blocks { Block, Clearance, Cut }
+import ./churches { Church }
 import ./dice { Wave, between }
 import ./geometry { Point, angle_of, distance, heading, mix }
 import ./streets { Kind, Network, NodeId, link_length, waypoints }
@@ -25,6 +26,7 @@ pub data Borough {
   quays: List<List<NodeId>>,  // for each hand, a node for each station from the bridge
   landings: List<NodeId>,     // where on the quays a bridge starts
   ways: List<Way> = [],
+  churches: List<Church> = [],
   square: List<NodeId> = [],   // empty until the bank is settled
   walls: List<Wall> = [],      // oldest first, and only the last is standing
   rim: List<NodeId> = [],      // the streets that the next belt of blocks will lie outside

@@ -5,6 +5,7 @@ import ./borough { Borough, CountryRoad, Way, fork_of }
 import ./bridges
 import ./brief { Brief }
 import ./census
+import ./churches { Church }
 import ./dice
 import ./geometry { Bounds, bearing_angle, distance }
 import ./lanes
@@ -142,7 +143,10 @@ fn Town.wall_in(edit self, index: Size, houses: Int, era: Size, edit rng: Rng) -
     belt = trial.expand(edit network, land, era, edit rng) else continue
 
     // The oldest quarter is the most crowded.
-    blocks = lanes.subdivide(edit network, belt, if era == 0 { 3300.0 } else { 4300.0 }, edit rng)
+    var blocks =
+      lanes.subdivide(edit network, belt, if era == 0 { 3300.0 } else { 4300.0 }, edit rng)
+    square = network.at(trial.fork())
+    churches.found(edit trial.churches, network, edit blocks, houses, square)
     var ranked = List<(F64, Plot)>()
     for block in blocks {
       for plot in plots.stake_out(network, block, edit rng) {
@@ -177,6 +181,8 @@ fn remoteness(network: Network, home: Borough, plot: Plot) -> F64 {
 pub fn Town.standing_walls(self) -> List<Rampart> {
   @boroughs.filter_map(each => each.standing_wall(@network))
 }
+
+pub fn Town.churches(self) -> List<Church> { @boroughs.flat_map(each => each.churches) }
 
 // Returns the square of land that the plan shows.
 pub fn Town.frame(self) -> Bounds {

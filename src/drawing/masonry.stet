@@ -3,6 +3,7 @@ import markup
 import ../geometry { Point }
 import ../town { Town }
 import ../walls { Gate, Rampart }
+import ./paving
 import ./pen { number }
 
 const stone = "#b9b0a0"
@@ -27,7 +28,7 @@ fn gatehouse(gate: Gate) -> Html {
 
   passage = pen.line([gate.at - gate.outward.scale(2.5), gate.at + gate.outward.scale(2.5)])
   """
-    <path class="gate" d="{passage}" stroke="#f6eed8" stroke-width="6"/><path d="{towers}"/>
+    <path class="gate" d="{passage}" stroke="{paving.colour}" stroke-width="6"/><path d="{towers}"/>
 
     """
 }

@@ -4,7 +4,7 @@ import ../geometry { direction }
 import ../streets { Kind, Network }
 import ./pen { number }
 
-const paving = "#f6eed8"
+pub const colour = "#f6eed8"
 
 // Returns path data for all the links of one kind.
 fn course(network: Network, kind: Kind) -> Text {
@@ -36,7 +36,7 @@ pub fn all_streets(network: Network) -> Html {
   """
     <g fill="none" stroke-linecap="round" stroke-linejoin="round">
     <g stroke="#9a8866">{edges}</g>
-    <g id="streets" stroke="{paving}">{surfaces}</g>
+    <g id="streets" stroke="{colour}">{surfaces}</g>
     </g>
     """
 }
@@ -65,7 +65,7 @@ pub fn bridges(network: Network) -> Html {
     drawn.push("""
       <path d="{piers}" fill="#b3a78f" stroke="#4a4036" stroke-width="0.5"/>
       <path d="{parapets}" stroke="#4a4036" stroke-width="{number(link.kind.width + 1.8)}"/>
-      <path class="bridge" d="{pen.line([span.from, span.to])}" stroke="{paving}" stroke-width="{number(link.kind.width)}"/>
+      <path class="bridge" d="{pen.line([span.from, span.to])}" stroke="{colour}" stroke-width="{number(link.kind.width)}"/>
 
       """)
   }

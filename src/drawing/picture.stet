@@ -4,6 +4,7 @@ import ../river { River }
 import ../survey { Surveyed }
 import ../town { Town }
 import ./gardens
+import ./landmarks
 import ./masonry
 import ./paving
 import ./pen { number }
@@ -17,11 +18,13 @@ pub fn draw(surveyed: Surveyed) -> Text {
   page: Html = """
     <svg xmlns="http://www.w3.org/2000/svg" width="{number(map_pixels)}" height="{number(map_pixels)}" viewBox="{pen.pair(frame.low)} {pen.pair(frame.size())}">
     <title>{town.request.name}</title>
-    <defs>{gardens.tree_definitions}</defs>
+    <defs>{gardens.tree_definitions}{landmarks.definitions}</defs>
     {water(town.river)}
     {gardens.ground(town)}
+    {landmarks.churchyards(town)}
     {paving.all_streets(town.network)}
     {paving.bridges(town.network)}
+    {landmarks.all(town)}
     {gardens.trees(town)}
     {houses(town)}
     {masonry.standing_walls(town)}
