@@ -94,6 +94,10 @@ pub fn Bounds.has(self, target: Point) -> Bool {
   @low.x <= target.x <= @high.x and @low.y <= target.y <= @high.y
 }
 
+pub fn Bounds.corners(self) -> List<Point> {
+  [@low, point(@high.x, @low.y), @high, point(@low.x, @high.y)]
+}
+
 pub fn Bounds.size(self) -> Point { @high - @low }
 pub fn Bounds.middle(self) -> Point { @low.mix(@high, 0.5) }
 

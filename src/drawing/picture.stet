@@ -3,6 +3,7 @@ import markup
 import ../river { River }
 import ../survey { Surveyed }
 import ../town { Town }
+import ./countryside
 import ./gardens
 import ./landmarks
 import ./masonry
@@ -19,6 +20,7 @@ pub fn draw(surveyed: Surveyed) -> Text {
     <svg xmlns="http://www.w3.org/2000/svg" width="{number(map_pixels)}" height="{number(map_pixels)}" viewBox="{pen.pair(frame.low)} {pen.pair(frame.size())}">
     <title>{town.request.name}</title>
     <defs>{gardens.tree_definitions}{landmarks.definitions}</defs>
+    {countryside.draw(town)}
     {water(town.river)}
     {gardens.ground(town)}
     {landmarks.churchyards(town)}
