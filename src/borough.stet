@@ -58,6 +58,8 @@ pub fn Borough.rampart(self, network: Network, wall: Wall) -> Rampart {
   wall.rampart(network, @quays[1][1..last].reversed() + @quays[0][..first], @landings)
 }
 
+pub fn Borough.old_walls(self) -> [Wall] { @walls[..max(@walls.size - 1, 0)] }
+
 pub fn Borough.standing_wall(self, network: Network) -> Rampart? {
   @rampart(network, try @walls.last())
 }

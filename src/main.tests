@@ -47,3 +47,13 @@ test "it prints the picture, or saves the same one" with scenarios {
     expect failed.exit_code == 1 and failed.stderr.contains("no such file or folder")
   })
 }
+
+test "the plan names its river, its roads and its old walls" with scenarios {
+  with_tool(() => {
+    svg = run_command(
+      "--river W-E --river-name Alder --road S:Ashby --era 1100:300 --era 1300:3000"
+    ).stdout
+    for name in ["Alder", "to Ashby", "Wall of 1100"] { expect svg.contains(">{name}</text>") }
+    expect not svg.contains("Wall of 1300</text>")
+  })
+}

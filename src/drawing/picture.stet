@@ -6,9 +6,11 @@ import ../town { Town }
 import ./countryside
 import ./gardens
 import ./landmarks
+import ./lettering
 import ./masonry
 import ./paving
 import ./pen { number }
+import ./ring_roads
 import ./roofs
 
 const map_pixels = 1400.0
@@ -17,7 +19,7 @@ pub fn draw(surveyed: Surveyed) -> Text {
   town = surveyed.town
   frame = town.frame()
   page: Html = """
-    <svg xmlns="http://www.w3.org/2000/svg" width="{number(map_pixels)}" height="{number(map_pixels)}" viewBox="{pen.pair(frame.low)} {pen.pair(frame.size())}">
+    <svg xmlns="http://www.w3.org/2000/svg" font-family="Georgia, 'Liberation Serif', serif" width="{number(map_pixels)}" height="{number(map_pixels)}" viewBox="{pen.pair(frame.low)} {pen.pair(frame.size())}">
     <title>{town.request.name}</title>
     <defs>{gardens.tree_definitions}{landmarks.definitions}</defs>
     {countryside.draw(town)}
@@ -26,10 +28,12 @@ pub fn draw(surveyed: Surveyed) -> Text {
     {landmarks.churchyards(town)}
     {paving.all_streets(town.network)}
     {paving.bridges(town.network)}
+    {ring_roads.draw(town)}
     {landmarks.all(town)}
     {gardens.trees(town)}
     {houses(town)}
     {masonry.standing_walls(town)}
+    {lettering.names(town)}
     </svg>
 
     """
