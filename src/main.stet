@@ -2,10 +2,10 @@ import cli
 import io
 import system
 import ./brief { Brief, Eras, Flow, Household, RiverWidth, Roads }
-import ./census
+import ./chronicle
 import ./drawing/picture
 import ./survey
-import ./town
+import ./town { Town }
 
 // Invents the plan of a walled town that grew over several eras, and draws it as an SVG.
 // A direction is a point of the compass, such as NE, or degrees clockwise from north.
@@ -42,21 +42,13 @@ fn Options.brief(self) -> Brief {
 }
 
 // Has a line for each era.
-fn summary(request: Brief) -> Text {
-  var lines = List<Text>(), standing = 0
-  for era, built in census.houses_built(request.eras, request.household) {
-    standing += built
-    houses = built.with_noun("house", "houses")
-    lines.push("{request.eras[era].label}: {houses} built, {standing} standing")
-  }
-
-  lines.join("\n")
+fn summary(grown: Town) -> Text {
+  chronicle.entries(grown).map(entry => "{entry.label}: {entry.totals()}").join("\n")
 }
 
 fn main() -> u8 {
   options = cli.read<Options>("walled-town") catch e { return cli.report(e) }
-  request = options.brief()
-  grown = town.grow(request)
+  grown = town.grow(options.brief())
   surveyed = survey.inspect(grown) catch flaw {
     problem = system.unquoted_line(flaw.fault.message)
     return io.report(1, "walled-town: because of a bug, {problem}. Try another --seed")
@@ -67,6 +59,6 @@ fn main() -> u8 {
     return io.report(1, "walled-town: {e}")
   }
 
-  io.print_error(summary(request))
+  io.print_error(summary(grown))
   0
 }

@@ -6,8 +6,8 @@ import ../walls { Gate, Rampart }
 import ./paving
 import ./pen { number }
 
-const stone = "#b9b0a0"
-const dark_stone = "#3d342c"
+pub const stone = "#b9b0a0"
+pub const dark_stone = "#3d342c"
 
 fn tower(at: Point, radius: F64) -> Html {
   """

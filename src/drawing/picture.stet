@@ -1,11 +1,13 @@
 // Puts the layers of the plan together.
 import markup
+import ../geometry { Bounds, point }
 import ../river { River }
 import ../survey { Surveyed }
 import ../town { Town }
 import ./countryside
 import ./gardens
 import ./landmarks
+import ./legend
 import ./lettering
 import ./masonry
 import ./paving
@@ -13,15 +15,40 @@ import ./pen { number }
 import ./ring_roads
 import ./roofs
 
+// The page is measured in pixels, and the map in metres.
 const map_pixels = 1400.0
+const margin = 36.0
 
 pub fn draw(surveyed: Surveyed) -> Text {
   town = surveyed.town
   frame = town.frame()
+
+  // A long chronicle makes the page taller, and the map grows to match.
+  side = max(map_pixels, legend.least_height(town))
+  width = number(side + legend.width + 3.0 * margin)
+  height = number(side + 2.0 * margin)
+  border = Bounds { low: point(margin, margin), high: point(margin + side, margin + side) }
   page: Html = """
-    <svg xmlns="http://www.w3.org/2000/svg" font-family="Georgia, 'Liberation Serif', serif" width="{number(map_pixels)}" height="{number(map_pixels)}" viewBox="{pen.pair(frame.low)} {pen.pair(frame.size())}">
+    <svg xmlns="http://www.w3.org/2000/svg" width="{width}" height="{height}" viewBox="0 0 {width} {height}" font-family="Georgia, 'Liberation Serif', serif">
     <title>{town.request.name}</title>
     <defs>{gardens.tree_definitions}{landmarks.definitions}</defs>
+    <rect width="{width}" height="{height}" fill="#f1e7cb"/>
+    <svg x="{number(margin)}" y="{number(margin)}" width="{number(side)}" height="{number(side)}" viewBox="{pen.pair(frame.low)} {pen.pair(frame.size())}">
+    {map(town)}
+    </svg>
+    <g fill="none" stroke="{lettering.ink}"><path d="{pen.shape(border.corners())}" stroke-width="1.2"/><path d="{pen.shape(border.grown(7.0).corners())}" stroke-width="3.5"/></g>
+    <g transform="translate({number(side + 2.0 * margin)} {number(margin)})">
+    {legend.draw(town, side, side / frame.size().x)}
+    </g>
+    </svg>
+
+    """
+  page.xml()
+}
+
+// The layers run from the ground up.
+fn map(town: Town) -> Html {
+  """
     {countryside.draw(town)}
     {water(town.river)}
     {gardens.ground(town)}
@@ -34,10 +61,7 @@ pub fn draw(surveyed: Surveyed) -> Text {
     {houses(town)}
     {masonry.standing_walls(town)}
     {lettering.names(town)}
-    </svg>
-
     """
-  page.xml()
 }
 
 // Returns a group of roofs for each era.
@@ -45,7 +69,7 @@ fn houses(town: Town) -> List<Html> {
   var groups = List<Html>()
   for era, built in town.houses {
     if built.is_empty() { continue }
-    colours = roofs.tiles(groups.size)
+    colours = roofs.tiles(town, era)
     groups.push("""
       <defs>{roofs.definitions(era + 1, colours)}</defs>
       <g id="era-{era + 1}">

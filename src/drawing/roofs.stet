@@ -2,6 +2,7 @@
 import markup
 import ../geometry { point }
 import ../plots { Plot, Roof }
+import ../town { Town }
 import ./pen { number }
 
 // The colours of the sunny slope and the shaded one.
@@ -19,15 +20,17 @@ const palette: List<Tiles> = [
   Tiles { lit: "#d8d2c0", shaded: "#a09a88" },
 ]
 
-// `building_era` counts only the eras that built something.
-pub fn tiles(building_era: Size) -> Tiles { palette[building_era % palette.size] }
+// An era that built nothing doesn't use up a colour.
+pub fn tiles(town: Town, era: Size) -> Tiles {
+  palette[town.houses[..era].count(built => not built.is_empty()) % palette.size]
+}
 
 // Each is drawn 6 wide and 10 deep, with its door at the origin and the sun on its left.
-table Style | lit: Str                 | ridges: Str {
-  gabled    | "M-3 0H0V10H-3Z"         | "M0 0V10"
-  hipped    | "M-3 0L0 2.4V7.6L-3 10Z" | "M-3 0L0 2.4 3 0M0 2.4V7.6M-3 10L0 7.6 3 10"
-  chimneyed | "M-3 0H0V10H-3Z"         | "M0 0V10M0.9 6.4h1v1h-1Z"
-  winged    | "M-3 0H3V2.2H0V10H-3Z"   | "M-3 2.2H3M0 2.2V10M-3 4.6L0 2.2 3 4.6"
+pub table Style | lit: Str                 | ridges: Str {
+  gabled        | "M-3 0H0V10H-3Z"         | "M0 0V10"
+  hipped        | "M-3 0L0 2.4V7.6L-3 10Z" | "M-3 0L0 2.4 3 0M0 2.4V7.6M-3 10L0 7.6 3 10"
+  chimneyed     | "M-3 0H0V10H-3Z"         | "M0 0V10M0.9 6.4h1v1h-1Z"
+  winged        | "M-3 0H3V2.2H0V10H-3Z"   | "M-3 2.2H3M0 2.2V10M-3 4.6L0 2.2 3 4.6"
 }
 
 pub fn definitions(era: Size, colours: Tiles) -> List<Html> {
@@ -36,8 +39,14 @@ pub fn definitions(era: Size, colours: Tiles) -> List<Html> {
 
 fn definition(era: Size, style: Style, colours: Tiles) -> Html {
   """
-    <g id="roof-{era}-{Int(style)}"><path d="M-3 0H3V10H-3Z" fill="{colours.shaded}"/><path d="{style.lit}" fill="{colours.lit}"/><path d="M-3 0H3V10H-3Z{style.ridges}" fill="none" stroke="#3a2a20" stroke-width="0.32" stroke-linejoin="round"/></g>
+    <g id="roof-{era}-{Int(style)}">{drawing(style, colours)}</g>
 
+    """
+}
+
+pub fn drawing(style: Style, colours: Tiles) -> Html {
+  """
+    <path d="M-3 0H3V10H-3Z" fill="{colours.shaded}"/><path d="{style.lit}" fill="{colours.lit}"/><path d="M-3 0H3V10H-3Z{style.ridges}" fill="none" stroke="#3a2a20" stroke-width="0.32" stroke-linejoin="round"/>
     """
 }
 

@@ -1,0 +1,43 @@
+// Tells what happened in each era, by counting what's in the finished town.
+import ./town { Town }
+
+pub data Entry { label: Text, people: Int, built: Int, standing: Int, event: Text }
+
+fn event(town: Town, era: Size, standing: Int) -> Text {
+  far = town.boroughs[1].walls
+  if era == 0 { return "Founded by the bridge, and walled" }
+  if far.first()?.era == era { return "Spread across the river" }
+  if town.boroughs.any(home => home.walls.any(wall => wall.era == era)) {
+    return "Outgrew its wall, and built another"
+  }
+
+  if not town.houses[era].is_empty() { return "Filled the gardens within its walls" }
+  empty = standing - town.request.eras[era].people.ceil_div(town.request.household)
+  if empty > 0 { "{houses(empty)} stood empty" } else { "Had houses enough" }
+}
+
+pub fn entries(town: Town) -> List<Entry> {
+  claim result.size == town.houses.size
+  claim every era in 0..result.size { result[era].built == town.houses[era].size }
+
+  var all = List<Entry>(), standing = 0
+  for era, built in town.houses {
+    standing += built.size
+    asked = town.request.eras[era]
+    all.push(Entry {
+      label: asked.label,
+      people: asked.people,
+      built: built.size,
+      standing,
+      event: event(town, era, standing),
+    })
+  }
+
+  all
+}
+
+fn houses(count: Int) -> Text {
+  "{count.with_commas()} {if count == 1 { "house" } else { "houses" }}"
+}
+
+pub fn Entry.totals(self) -> Text { "{houses(@built)} built, {@standing.with_commas()} standing" }

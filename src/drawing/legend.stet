@@ -1,0 +1,126 @@
+// Draws the panel beside the map: the title, the chronicle, the key, a compass and a scale. It's
+// measured in pixels from its own top left corner.
+import markup
+import ../chronicle { Entry }
+import ../town { Town }
+import ./lettering { ink, size_to_fit }
+import ./masonry { dark_stone, stone }
+import ./paving
+import ./pen { number }
+import ./ring_roads { footings }
+import ./roofs
+
+pub const width = 400.0
+
+const title_height = 190.0
+const entry_height = 112.0
+const key_height = 470.0
+
+pub fn least_height(town: Town) -> F64 {
+  title_height + entry_height * F64(town.houses.size) + key_height
+}
+
+fn title(name: Str) -> Html {
+  """
+    <g text-anchor="middle">
+    <text x="200" y="44" font-size="17" letter-spacing="5">A PLAN OF</text>
+    <text x="200" y="106" font-size="{number(size_to_fit(name, width - 20.0, 56.0), 2)}">{name}</text>
+    </g>
+    <path d="M40 142H182M218 142H360M200 135l9 7-9 7-9-7Z" stroke="{ink}"/>
+    """
+}
+
+fn entry(era: Size, told: Entry, colours: roofs.Tiles) -> Html {
+  swatch: Html = if told.built == 0 {
+    ""
+  } else {
+    """
+      <g transform="translate(32 0)scale(4.4)">{roofs.drawing(:hipped, colours)}</g>
+      """
+  }
+
+  people = "{told.people.with_commas()} {if told.people == 1 { "person" } else { "people" }}"
+  """
+    <g transform="translate(0 {number(title_height + entry_height * F64(era))})">{swatch}
+    <text x="66" y="18" font-size="{number(size_to_fit(told.label, 180.0, 27.0), 2)}" font-weight="bold">{told.label}</text>
+    <text x="385" y="18" font-size="18" text-anchor="end">{people}</text>
+    <text x="66" y="45" font-size="18" font-style="italic">{told.event}</text>
+    <text id="totals-{era + 1}" x="66" y="69" font-size="18">{told.totals()}</text>
+    </g>
+
+    """
+}
+
+fn key() -> Html {
+  """
+    <path d="M40 0H360" stroke="{ink}"/>
+    <g font-size="18">
+    <path d="M14 38H76" stroke="{dark_stone}" stroke-width="7"/><path d="M14 38H76" stroke="{stone}" stroke-width="2.6" stroke-dasharray="4 1.6"/><circle cx="45" cy="38" r="7" fill="{stone}" stroke="{dark_stone}" stroke-width="2"/>
+    <text x="94" y="44">Standing wall and tower</text>
+    <path d="M14 76H76" stroke="#9a8866" stroke-width="19"/><path d="M14 76H76" stroke="{paving.colour}" stroke-width="17"/><path d="M14 70H76" stroke="{footings}" stroke-width="2" stroke-dasharray="5 3"/>
+    <use href="#tree" transform="translate(28 81)scale(3.6)"/><use href="#tree" transform="translate(45 81)scale(3.6)"/><use href="#tree" transform="translate(62 81)scale(3.6)"/>
+    <text x="94" y="82">Old wall, now a ring road</text>
+    <use href="#church" transform="translate(45 118)scale(1.3)"/><text x="94" y="124">Church</text>
+    <use href="#stall" fill="#b8432f" transform="translate(45 158)scale(6)"/><text x="94" y="164">Market square</text>
+    </g>
+    """
+}
+
+fn compass() -> Html {
+  var points = List<Html>()
+  for step in [1, 3, 5, 7, 0, 2, 4, 6] {
+    length = if step % 2 == 0 { 66 } else { 42 }
+    points.push("""
+      <g transform="rotate({step * 45})"><path d="M0 0L-9-9 0-{length}Z" fill="#fbf6e6"/><path d="M0 0L9-9 0-{length}Z"/></g>
+      """)
+  }
+
+  """
+    <g stroke="{ink}" stroke-linejoin="round"><circle r="50" fill="none"/><circle r="46" fill="none" stroke-width="0.5"/>{points}</g>
+    <text y="-74" font-size="22" text-anchor="middle">N</text>
+    """
+}
+
+// Returns the longest round number of metres that fits in this many.
+fn round_length(most: F64) -> Int {
+  var length = 1, power = 1
+  loop {
+    for digit in [1, 2, 5] {
+      if F64(digit * power) > most { return length }
+      length = digit * power
+    }
+
+    power *= 10
+  }
+}
+
+fn scale_bar(pixels_per_metre: F64) -> Html {
+  metres = round_length(340.0 / pixels_per_metre)
+  half = F64(metres) * pixels_per_metre / 2.0
+  quarter = number(half / 2.0)
+  """
+    <path d="M{number(-half)} 0H{number(half)}v7H{number(-half)}Z" fill="#fbf6e6" stroke="{ink}"/>
+    <path d="M{number(-half)} 0h{quarter}v7h-{quarter}ZM0 0h{quarter}v7H0Z"/>
+    <text y="30" font-size="17" text-anchor="middle">{metres.with_commas()} metres</text>
+    """
+}
+
+pub fn draw(town: Town, height: F64, pixels_per_metre: F64) -> Html {
+  var entries = List<Html>()
+  for era, told in chronicle.entries(town) {
+    entries.push(entry(era, told, roofs.tiles(town, era)))
+  }
+
+  """
+    <g fill="{ink}">
+    {title(town.request.name)}
+    {entries}<g transform="translate(0 {number(height - key_height)})">
+    {key()}
+    <g transform="translate(200 310)">{compass()}</g>
+    <g transform="translate(200 420)">{scale_bar(pixels_per_metre)}</g>
+    </g>
+    </g>
+    """
+}
+
+expect round_length(499.0) == 200 and round_length(500.0) == 500
