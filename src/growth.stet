@@ -142,7 +142,7 @@ fn Borough.best_gate(self, network: Network, ring: [Point], way: Way) -> Size {
   best
 }
 
-// Gives each way a gate, and adds a way wherever a long stretch of wall would have none.
+// Gives each way a gate.
 fn Borough.plan_exits(self, network: Network, ring: [Point]) -> List<Exit> {
   var exits = List<Exit>()
 
@@ -166,22 +166,26 @@ fn Borough.plan_exits(self, network: Network, ring: [Point]) -> List<Exit> {
     exits.push(Exit { way: Way { ..way, head }, gate })
   }
 
+  exits
+}
+
+// Returns gates to the fields, for wherever a long stretch of wall has none.
+fn Borough.plan_field_gates(self, network: Network, ring: [Point], exits: [Exit]) -> List<Exit> {
   // A quay serves the houses near it almost as well as a gate does.
   stops = [0] + exits.map(each => each.gate) + [ring.size - 1]
+  var extra = List<Exit>()
   for at in 1..stops.size {
     gap = stops[at] - stops[at - 1]
     parts = gap.ceil_div(furthest_gates)
     for part in 1..parts {
       gate = stops[at - 1] + gap * part / parts
       angle = angle_of(ring[gate] - @bank.origin())
-      exits.push(Exit {
-        way: Way { angle, head: @nearest_outlet(network, ring[gate]), road: none },
-        gate,
-      })
+      way = Way { angle, head: @nearest_outlet(network, ring[gate]), road: none }
+      extra.push(Exit { way, gate })
     }
   }
 
-  exits
+  extra
 }
 
 // Lays a high street between two nodes of one block. Returns false if there's no room for it.
@@ -227,7 +231,8 @@ pub fn Borough.expand(
   around = first + wall.ring[1..] + last.reversed()[1..] + @rim[1..@rim.size - 1].reversed()
   var belt: List<Block> = [Block { nodes: around }]
 
-  exits = @plan_exits(network, network.points(wall.ring))
+  ring = network.points(wall.ring)
+  var exits = @plan_exits(network, ring)
   var laid = Set<(NodeId, NodeId)>()
   for each in exits {
     gate = wall.ring[each.gate]
@@ -235,6 +240,14 @@ pub fn Borough.expand(
     if not lay_high_street(edit network, edit belt, each.way.head, gate, edit rng) { return none }
     laid.add((each.way.head, gate))
     wall.gates.push_unique(gate)
+  }
+
+  // Across a deep belt, there may not be room for all these streets to fan out.
+  for each in @plan_field_gates(network, ring, exits) {
+    if lay_high_street(edit network, edit belt, each.way.head, wall.ring[each.gate], edit rng) {
+      wall.gates.push(wall.ring[each.gate])
+      exits.push(each)
+    }
   }
 
   gates = network.points(wall.gates)

@@ -1,0 +1,18 @@
+#!/bin/sh
+# Draws a city of a million people, and counts each era's roofs in the picture.
+set -eu
+
+"$PROGRAM" --river W-E --road N --road SE --road SW \
+  --era a:1000 --era b:300000 --era c:200000 --era d:1000000 -o city.svg 2> summary
+
+expect_roofs() {
+  drawn=$(grep -c "<use href=\"#roof-$1-" city.svg || true)
+  [ "$drawn" = "$2" ] || { echo "era $1 has $drawn roofs, and should have $2"; exit 1; }
+}
+
+expect_roofs 1 200
+expect_roofs 2 59800
+expect_roofs 3 0
+expect_roofs 4 140000
+grep -q '^d: 140,000 houses built, 200,000 standing$' summary
+[ "$(tail -n 1 city.svg)" = '</svg>' ]
