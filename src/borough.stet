@@ -95,8 +95,12 @@ pub fn Borough.lay_country_roads(
     points = List.filled_by(streets.link_count(length), step => {
       out = F64(step + 1) * link_length
       here = start + out
-      share = @bank.road_share(here, way.angle + 12.0 * swing.at(here + 50.0 * way.angle) / here)
-      @bank.place(here, mix(start_share, share, ease(out / run_in)))
+      course = @bank.road_share(here, way.angle + 12.0 * swing.at(here + 50.0 * way.angle) / here)
+      share = mix(start_share, course, ease(out / run_in))
+
+      // Where the wall bulges across its path, the road goes round.
+      past_the_wall = radius_at(@profile, share) + 18.0 + min(out / 2.0, 30.0)
+      @bank.place(if @walls.is_empty() { here } else { max(here, past_the_wall) }, share)
     })
 
     laid.push(CountryRoad { road: way.road, nodes: network.lay(from, points, kind) })

@@ -73,7 +73,7 @@ pub fn Borough.least_growth(self) -> F64 {
 
 fn radius_at(profile: [F64], share: F64) -> F64 {
   position = share * F64(profile_steps)
-  step = position.floor().to_int(0, profile_steps - 1) else panic("a corner is between the quays")
+  step = position.floor().to_int(0, profile_steps - 1) else panic("a share is between the quays")
   mix(profile[step], profile[step + 1], position - F64(step))
 }
 

@@ -16,3 +16,7 @@ expect_roofs 3 0
 expect_roofs 4 140000
 grep -q '^d: 140,000 houses built, 200,000 standing$' summary
 [ "$(tail -n 1 city.svg)" = '</svg>' ]
+
+# One of this city's roads once ran back into a bulge of its wall.
+"$PROGRAM" --river 294-204 --river-width 125 --seed 62 --road 227 --road 107 --road 327 --road 117 \
+  --road 7 --era a:128721 --era b:906982 -o city.svg
