@@ -77,3 +77,8 @@ test "streets never cross without a junction" (river: samples.AnyRiver, seed: In
     }
   }
 }
+
+test "the node that every street leads to is a corner of the market square" {
+  town = grow(samples.request([300]))
+  expect town.boroughs[0].square.has(streets.market)
+}
