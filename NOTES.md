@@ -14,4 +14,20 @@
 4. Each era's house total matches the roofs drawn from that era, and is enough for its people.
 5. Every house stands inside the walls, and never on a street, on the river or on another house.
 6. A wall that the town has outgrown survives as a ring road.
-7. The same request draws the same town, and adding an era never moves an older house.
+7. The same request draws the same town, and adding a later era never moves an older house.
+
+## Other rules that a user would notice
+- The market is on the bank with more roads. In a tie, it's on the outside of the river's bend.
+- There's always a bridge by the market. More are added only where both banks have a quay.
+- Each settled bank has its own closed wall, which runs along the river too, with a gate at each bridge.
+  An era may build a new wall on one bank or on both.
+- A wall leaves some plots vacant, which are drawn as orchards. Later eras fill them first, so a few
+  newer roofs stand inside an older ring.
+- A wall is never closer than about 45 metres to the one before, so a small town, or a small step in
+  growth, leaves many plots vacant.
+- Roads that are close together share a gate, and part outside it. A road that would run into the river
+  follows its bank instead.
+- A long stretch of wall with no road gets a gate to the fields, if a street can reach it.
+- Churches and market stalls aren't houses, and aren't in the totals.
+- There are eight roof colours, which repeat if more than eight eras build houses.
+- Eras are taken in the order given. Their names are only labels.
