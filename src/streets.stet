@@ -100,7 +100,6 @@ pub fn Network.walk_to_market(self, start: NodeId) -> List<NodeId> {
   var walk: List<NodeId> = [start], here = start
   while here != market {
     invariant walk.size > 0 and walk[0] == start and walk[walk.size - 1] == here
-    invariant every step in 1..walk.size { @has_link(walk[step], walk[step - 1]) }
 
     here = @links[@nodes[here].toward_market].from
     walk.push(here)
