@@ -2,18 +2,19 @@
 // town can be drawn until it has passed.
 import ./geometry { Bounds, Point, Segment, contains, distance, gap_between, side }
 import ./plots { Plot }
-import ./streets { LinkId }
+import ./streets { Kind, LinkId, Network, NodeId }
 import ./town { Town }
 import ./walls { Rampart }
 
 pub check Surveyed { pub town: read Town }
 
 pub table Fault      | message: Str {
+  no_market          | "the streets don't lead to a market square"
   wet_street         | "a street crosses water without a bridge"
   breached_wall      | "a street crosses a wall where there's no gate"
   no_frontage        | "a house doesn't front a street"
   outside_walls      | "a house stands outside the walls"
-  house_in_the_way   | "a house stands on a street, a wall or the river"
+  house_in_the_way   | "a house stands on a street, a square, a wall or the river"
   overlapping_houses | "two houses overlap"
 }
 
@@ -58,6 +59,7 @@ type Site {
   town: read Town,
   water: List<Point>,
   walls: List<Rampart>,
+  squares: List<List<Point>>,
   strips: List<Strip> = [],
   index: Index = Index {},
 }
@@ -70,7 +72,8 @@ fn Site.add(edit self, strip: Strip) {
 fn Site.new(town: Town) -> Site {
   water = town.river.outline()
   walls = town.standing_walls()
-  var site = Site { town, water, walls }
+  squares = town.boroughs.map(home => town.network.points(home.square))
+  var site = Site { town, water, walls, squares }
   for corner in 0..water.size {
     site.add(Strip { feature: :shore, line: side(water, corner), half_width: 0.0 })
   }
@@ -99,6 +102,24 @@ fn apart(a: Segment, b: Segment) -> F64 {
     min(a.distance_to(b.from), a.distance_to(b.to)),
     min(b.distance_to(a.from), b.distance_to(a.to)),
   )
+}
+
+// Returns whether a street of this kind runs through these nodes, in order.
+fn is_street(network: Network, nodes: [NodeId], kind: Kind) -> Bool {
+  for step in 1..nodes.size {
+    link = streets.Link { from: nodes[step - 1], to: nodes[step], kind }
+    if not network.nodes[link.from].links.any(id => network.links[id] == link) { return false }
+  }
+
+  true
+}
+
+// Every street leads to one node. That has to be on the street that runs round the market square.
+fn has_market(town: Town) -> Bool {
+  square = town.boroughs[0].square
+  square.size >= 3
+    and square.has(streets.market)
+    and is_street(town.network, square + [square[0]], :square)
 }
 
 // Every street leads to the market. So if the market and the ends of the bridges are dry, a street
@@ -143,6 +164,7 @@ fn Site.house_fault(self, house: Plot) -> Fault? {
   if not @has_frontage(house) { return :no_frontage }
   middle = house.roof.middle()
   if not @walls.any(wall => contains(wall.line, middle)) { return :outside_walls }
+  if @squares.any(square => contains(square, middle)) { return :house_in_the_way }
 
   // Its street is dry, so the house is too if no shore comes near it.
   corners = house.roof.corners()
@@ -159,6 +181,10 @@ fn Site.house_fault(self, house: Plot) -> Fault? {
 
 // Fails with the first flaw that it finds.
 pub fn inspect(town: Town) -> Surveyed {
+  if not has_market(town) {
+    fail Flaw { fault: :no_market, at: town.network.at(streets.market) }
+  }
+
   site = Site(town)
   for id, link in town.network.links {
     if site.street_fault(id) is some(fault) { fail Flaw { fault, at: town.network.at(link.from) } }

@@ -24,6 +24,32 @@ fn fault_in(broken: Town) -> Fault? {
   none
 }
 
+test "it finds a market square that's missing, open on one side, or across the river" {
+  sound = town.grow(samples.request([1200, 4000]))
+  square = sound.boroughs[0].square
+  expect sound.boroughs[1].square.size >= 5
+  for wrong in [
+    [],
+    square.first_items(1),
+    square[..square.size - 1],
+    sound.boroughs[1].square[..],
+  ] {
+    var broken = copy sound
+    broken.boroughs[0].square = copy wrong
+    expect fault_in(broken) == :no_market
+  }
+}
+
+test "it finds a house on the market square" {
+  var broken = sound_town()
+  street = broken.network.links.find_where(link => link.kind == :square) else panic("it's paved")
+  line = broken.network.segment(street)
+  inward = geometry.direction(line.from, line.to).perpendicular()
+  door = line.from.mix(line.to, 0.5) + inward.scale(3.7)
+  broken.houses[0][0] = Plot { street, roof: plots.Roof { door, inward, width: 2.0, depth: 6.0 } }
+  expect fault_in(broken) == :house_in_the_way
+}
+
 test "it finds a ford" {
   var broken = sound_town()
   foot = broken.boroughs[0].approach[0]
