@@ -15,6 +15,7 @@
 5. Every house stands inside the walls, and never on a street, on the river or on another house.
 6. A wall that the town has outgrown survives as a ring road.
 7. The same request draws the same town, and adding a later era never moves an older house.
+8. Streets never cross without a junction, and only share their paving for a short way beside one.
 
 ## Other rules that a user would notice
 - The market is on the bank with more roads. In a tie, it's on the outside of the river's bend.
@@ -26,8 +27,9 @@
 - A wall is never closer than about 45 metres to the one before, so a small town, or a small step in
   growth, leaves many plots vacant.
 - Roads that are close together share a gate, and part outside it. A road that would run into the river
-  follows its bank instead.
-- A long stretch of wall with no road gets a gate to the fields, if a street can reach it.
+  follows its bank instead. Roads that would meet both give way, so each leaves the map on its own.
+- A long stretch of wall with no road gets a gate to the fields, if a street can reach it. Its track
+  stops short of any road.
 - Churches and market stalls aren't houses, and aren't in the totals.
 - There are eight roof colours, which repeat if more than eight eras build houses.
 - Eras are taken in the order given. Their names are only labels.

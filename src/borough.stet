@@ -1,5 +1,5 @@
 // The part of the town that's on one bank.
-part growth
+part growth, country_roads
 
 import math { pi, tau }
 import random { Rng }
@@ -45,8 +45,6 @@ pub fn Borough.new(bank: Bank, approach: [NodeId]) -> Borough {
   }
 }
 
-pub data CountryRoad { road: Size?, nodes: List<NodeId> }
-
 pub fn fork_of(bank: Bank) -> Point { bank.origin() + bank.inland.scale(approach_length) }
 
 pub fn Borough.fork(self) -> NodeId { @approach[@approach.size - 1] }
@@ -62,54 +60,4 @@ pub fn Borough.old_walls(self) -> [Wall] { @walls[..max(@walls.size - 1, 0)] }
 
 pub fn Borough.standing_wall(self, network: Network) -> Rampart? {
   @rampart(network, try @walls.last())
-}
-
-// Carries each way on from its head. Roads run out to `radius`, and tracks end among the fields.
-pub fn Borough.lay_country_roads(
-  self,
-  edit network: Network,
-  radius: F64,
-  edit rng: Rng,
-) -> List<CountryRoad> {
-  // All of the bank's roads swing together, so that none crosses another.
-  swing = Wave(edit rng, 420.0)
-
-  // A road leaves its gate at a right angle to the wall.
-  var stubs = Map<NodeId, NodeId>(), laid = List<CountryRoad>()
-  gates = @standing_wall(network)?.gates else []
-  for way in @ways {
-    kind: Kind = if way.road is none { :track } else { :road }
-    head = network.at(way.head)
-    if gates.min_by(gate => distance(gate.at, head)) is some(gate) and not stubs.has(way.head) {
-      stubs[way.head] = network.extend(way.head, gate.at + gate.outward.scale(14.0), :road)
-    }
-
-    from = stubs.get(way.head) else way.head
-    start = @bank.radius_of(network.at(from))
-    start_share = @bank.share_of(network.at(from))
-
-    // A road that shared a gate may be far off its course, and has to return to it gently.
-    on_course = @bank.place(start, @bank.road_share(start, way.angle))
-    run_in = max(130.0, 2.5 * distance(network.at(from), on_course))
-    length = if way.road is none { 110.0 } else { radius - start }
-    points = List.filled_by(streets.link_count(length), step => {
-      out = F64(step + 1) * link_length
-      here = start + out
-      course = @bank.road_share(here, way.angle + 12.0 * swing.at(here + 50.0 * way.angle) / here)
-      share = mix(start_share, course, ease(out / run_in))
-
-      // Where the wall bulges across its path, the road goes round.
-      past_the_wall = radius_at(@profile, share) + 18.0 + min(out / 2.0, 30.0)
-      @bank.place(if @walls.is_empty() { here } else { max(here, past_the_wall) }, share)
-    })
-
-    laid.push(CountryRoad { road: way.road, nodes: network.lay(from, points, kind) })
-  }
-
-  laid
-}
-
-// Rises smoothly from 0 to 1, and then stays there.
-fn ease(x: F64) -> F64 {
-  if x >= 1.0 { 1.0 } else { x * x * (3.0 - 2.0 * x) }
 }

@@ -1,7 +1,8 @@
 // Requests for the tests to share.
-import ./brief { Bearing, Brief, Era, Flow, Population, RiverWidth, Road }
+import ./brief { Bearing, Brief, Era, Flow, Population, RiverWidth, Road, Roads }
 
 pub type Bend = Int where -90 <= it <= 90
+pub type Bearings = List<Bearing> where it.size > 0
 
 // Any river that a request can describe.
 pub data AnyRiver { source: Bearing, bend: Bend, width: RiverWidth }
@@ -12,6 +13,24 @@ pub fn request(populations: [Population], bearings: [Bearing] = [10, 140, 215]) 
     roads: bearings.map(bearing => Road { bearing }),
     eras: List.filled_by(populations.size, at => Era { label: "{at}", people: populations[at] }),
   }
+}
+
+// Returns roads in these directions, without any that a request would refuse as too close.
+pub fn roads(bearings: [Bearing]) -> Roads {
+  var kept = List<Road>()
+  for bearing in bearings {
+    if kept.all(road => brief.angle_between(road.bearing, bearing) >= 10) {
+      kept.push(Road { bearing, destination: "{bearing}" })
+    }
+  }
+
+  kept
+}
+
+// The roads from 276 and 296 degrees once lay on top of each other, as both gave way to the river.
+pub fn crowded_by_the_river() -> Brief {
+  base = Brief { ..request([406, 487]), roads: roads([276, 146, 351, 213, 296, 98, 333, 31]) }
+  on_river(base, AnyRiver { source: 297, bend: -90, width: 200 }, 243_450)
 }
 
 pub fn on_river(base: Brief, river: AnyRiver, seed: Int) -> Brief {

@@ -12,6 +12,7 @@ pub table Fault      | message: Str {
   no_market          | "the streets don't lead to a market square"
   wet_street         | "a street crosses water without a bridge"
   breached_wall      | "a street crosses a wall where there's no gate"
+  tangled_streets    | "two streets cross or overlap where there's no junction"
   no_frontage        | "a house doesn't front a street"
   outside_walls      | "a house stands outside the walls"
   house_in_the_way   | "a house stands on a street, a square, a wall or the river"
@@ -50,7 +51,7 @@ fn Index.near(self, shape: [Point], margin: F64) -> List<Size> {
   ids
 }
 
-type Feature = shore | wall | street
+type Feature = shore | wall | street(LinkId)
 
 // A straight piece of something long.
 data Strip { feature: Feature, line: Segment, half_width: F64 }
@@ -86,7 +87,7 @@ fn Site.new(town: Town) -> Site {
 
   for id, link in town.network.links {
     site.add(Strip {
-      feature: :street,
+      feature: :street(id),
       line: town.network.segment(id),
       half_width: link.kind.width / 2.0,
     })
@@ -112,6 +113,34 @@ fn is_street(network: Network, nodes: [NodeId], kind: Kind) -> Bool {
   }
 
   true
+}
+
+// Streets that meet at a sharp angle share their paving for a while. They have to part within about
+// 40 metres, and so be at most this many links from each other.
+const longest_merge = 8
+
+fn is_short_walk(network: Network, from: LinkId, to: LinkId) -> Bool {
+  var reached = Set.of([from])
+  for _ in 0..longest_merge {
+    for id in reached.keys() {
+      link = network.links[id]
+      reached.extend(network.nodes[link.from].links)
+      reached.extend(network.nodes[link.to].links)
+    }
+
+    if reached.has(to) { return true }
+  }
+
+  false
+}
+
+// Returns whether two links cross, or lie on top of each other away from a junction.
+fn are_tangled(network: Network, a: LinkId, b: LinkId) -> Bool {
+  (first, second) = (network.links[a], network.links[b])
+  if [first.from, first.to].any(end => end == second.from or end == second.to) { return false }
+  gap = apart(network.segment(a), network.segment(b))
+  gap == 0.0
+    or (gap < (first.kind.width + second.kind.width) / 2.0 and not is_short_walk(network, a, b))
 }
 
 // Every street leads to one node. That has to be on the street that runs round the market square.
@@ -141,7 +170,9 @@ fn Site.street_fault(self, id: LinkId) -> Fault? {
       :wall => if line.crossing(strip.line) is some(at) and not @is_gate(at) {
         return :breached_wall
       }
-      :street => {}
+      :street(other) => if other < id and are_tangled(@town.network, id, other) {
+        return :tangled_streets
+      }
     }
   }
 

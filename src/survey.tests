@@ -72,6 +72,21 @@ test "it finds a street through a wall" {
   expect fault_in(broken) == :breached_wall
 }
 
+test "it finds a road that crosses another, or runs along it" {
+  sound = sound_town()
+  road = sound.country_roads[0].nodes
+  course = sound.network.points(road[1..12])
+  aside = geometry.direction(course[0], course[10]).perpendicular()
+  for detour in [
+    [course[0] + aside.scale(9.0), course[1] - aside.scale(9.0)],
+    course.map(at => at + aside.scale(4.0)),
+  ] {
+    var broken = copy sound
+    _ = broken.network.lay(road[0], detour, :road)
+    expect fault_in(broken) == :tangled_streets
+  }
+}
+
 test "it finds a house that's out of place" {
   sound = sound_town()
   roof = sound.houses[0][0].roof
@@ -111,4 +126,8 @@ test "a large town with two close roads passes" {
   large = samples.request([27_644], [273, 253])
   grown = town.grow(samples.on_river(large, AnyRiver { source: 239, bend: -62, width: 36 }, 7442))
   expect inspect(grown) succeeds
+}
+
+test "a town whose roads crowd against the river passes" {
+  expect inspect(town.grow(samples.crowded_by_the_river())) succeeds
 }

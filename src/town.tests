@@ -64,10 +64,8 @@ test "adding an era never moves an older house" {
   expect late.houses[..2] == early.houses[..]
 }
 
-test "streets never cross without a junction" (river: samples.AnyRiver, seed: Int) {
-  set_time_limit(120s)
-  network =
-    grow(samples.on_river(samples.request([300, 1500], [0, 10, 100, 200]), river, seed)).network
+// This tries every pair of links, so it doesn't depend on the survey or its index.
+fn expect_no_crossing(network: Network) {
   for id, link in network.links {
     line = network.segment(id)
     for other in 0..id {
@@ -76,6 +74,40 @@ test "streets never cross without a junction" (river: samples.AnyRiver, seed: In
       expect line.crossing(network.segment(other)) is none
     }
   }
+}
+
+test "streets never cross without a junction" (river: samples.AnyRiver, seed: Int) {
+  set_time_limit(120s)
+  expect_no_crossing(
+    grow(samples.on_river(samples.request([300, 1500], [0, 10, 100, 200]), river, seed)).network
+  )
+}
+
+// Each road has to be there, and to be clear of all the others where it leaves the map.
+fn expect_separate_roads(town: Town) {
+  frame = town.frame()
+  for index in 0..town.request.roads.size {
+    [laid] = town.country_roads.filter(each => each.road == index) else panic("it's laid once")
+    exit = town.network.points(laid.nodes).first_where(at => not frame.has(at))
+      else panic("a road leaves the map")
+    for id, link in town.network.links {
+      if not laid.nodes.has(link.to) { expect town.network.segment(id).distance_to(exit) > 6.0 }
+    }
+  }
+}
+
+test "any roads stay apart" (bearings: samples.Bearings, river: samples.AnyRiver, seed: Int) {
+  set_time_limit(120s)
+  request = Brief { ..samples.request([300]), roads: samples.roads(bearings) }
+  town = grow(samples.on_river(request, river, seed))
+  expect_separate_roads(town)
+  expect_no_crossing(town.network)
+}
+
+test "roads that both give way to the river stay apart" {
+  town = grow(samples.crowded_by_the_river())
+  expect_separate_roads(town)
+  expect_no_crossing(town.network)
 }
 
 test "the node that every street leads to is a corner of the market square" {

@@ -1,0 +1,136 @@
+// Carries a borough's ways on from its gates into the country.
+part of borough
+
+// Roads from one gate part by at least this much for each metre that they've gone.
+const road_flare = 0.35
+
+// In metres. A road is never pushed closer than this to the line of the quay.
+const river_clearance = 20.0
+
+// A track runs for this many links, unless it comes this close to a road or another track.
+const track_links = 11
+const track_clearance = 15.0
+
+pub data CountryRoad { road: Size?, nodes: List<NodeId> }
+
+// A way's course from the node where it starts, which is `lead` metres beyond the borough's rim. It
+// takes `run_in` metres to turn toward the way's own angle.
+data Route { way: Way, from: NodeId, share: F64, lead: F64, run_in: F64, points: List<Point> }
+
+fn Borough.start_route(self, network: Network, way: Way, from: NodeId) -> Route {
+  at = network.at(from)
+  radius = @bank.radius_of(at)
+  share = @bank.share_of(at)
+
+  // A road that shared a gate may be far off its course, and has to return to it gently.
+  on_course = @bank.place(radius, @bank.road_share(radius, way.angle))
+  run_in = max(130.0, 2.5 * distance(at, on_course))
+  Route { way, from, share, lead: radius - radius_at(@profile, share), run_in, points: [at] }
+}
+
+fn Route.end(self) -> Point { @points[@points.size - 1] }
+
+// Returns where across the bank the route would be after `out` metres, if it were alone.
+fn Route.wanted_share(self, bank: Bank, swing: Wave, out: F64) -> F64 {
+  here = bank.radius_of(@end()) + link_length
+  course = bank.road_share(here, @way.angle + 12.0 * swing.at(here + 50.0 * @way.angle) / here)
+  mix(@share, course, ease(out / @run_in))
+}
+
+// Rises smoothly from 0 to 1, and then stays there.
+fn ease(x: F64) -> F64 {
+  if x >= 1.0 { 1.0 } else { x * x * (3.0 - 2.0 * x) }
+}
+
+// Moves the shares until each is `gap` beyond the one before, and all are `margin` from 0 and 1. If
+// there's no room for that, the gap is narrower. Shares that have room stay where they are.
+fn spread(shares: [F64], gap: F64, margin: F64) -> List<F64> {
+  step = min(gap, (1.0 - 2.0 * margin) / F64(shares.size))
+
+  // With the gaps taken out, they only have to be put in order.
+  packed = List.filled_by(shares.size, at => shares[at] - step * F64(at))
+  List.filled_by(shares.size, at => {
+    highest_before = packed[..=at].max() else panic("it includes this one")
+    lowest_after = packed[at..].min() else panic("it includes this one")
+    ordered = mix(highest_before, lowest_after, 0.5)
+    ordered.clamp(margin, 1.0 - margin - step * F64(shares.size - 1)) + step * F64(at)
+  })
+}
+
+// Returns the radius of a line that's `out` metres or more beyond the rim. It follows the rim's
+// bulges at first, and rounds into a circle further out.
+fn Borough.contour(self, share: F64, out: F64) -> F64 {
+  least = @profile.min() else panic("a profile has many radii")
+  most = @profile.max() else panic("a profile has many radii")
+  mix(radius_at(@profile, share), most, ease(out / (60.0 + 2.0 * (most - least)))) + out
+}
+
+// Returns the radius of whichever route has got the least far.
+fn Borough.hindmost(self, routes: [Route]) -> F64 {
+  routes.map(route => @bank.radius_of(route.end())).min() else F64.infinity()
+}
+
+// Adds a link to each of the routes, which are in clockwise order. They advance abreast, with a gap
+// between each two, so that none crosses another or runs back into the wall.
+fn Borough.advance(self, edit routes: List<Route>, swing: Wave) {
+  out = F64(routes[0].points.size) * link_length
+  radius = @hindmost(routes) + link_length
+  arc = radius * @bank.breadth(radius)
+
+  // The gap opens until it has room for a road's name, whose size grows with the town's.
+  full_gap = 16.0 + 0.05 * radius
+  gap = full_gap * (road_flare * out / full_gap).tanh()
+  wanted = routes.map(route => route.wanted_share(@bank, swing, out))
+  for at, share in spread(wanted, gap / arc, river_clearance / arc) {
+    edit route = routes[at]
+    route.points.push(@bank.place(@contour(share, out) + route.lead, share))
+  }
+}
+
+// Returns a route for each way. A way leaves its gate at a right angle to the wall.
+fn Borough.leave_gates(self, edit network: Network) -> List<Route> {
+  var stubs = Map<NodeId, NodeId>(), routes = List<Route>()
+  gates = @standing_wall(network)?.gates else []
+  for way in @ways {
+    head = network.at(way.head)
+    if gates.min_by(gate => distance(gate.at, head)) is some(gate) and not stubs.has(way.head) {
+      stubs[way.head] = network.extend(way.head, gate.at + gate.outward.scale(14.0), :road)
+    }
+
+    routes.push(@start_route(network, way, stubs.get(way.head) else way.head))
+  }
+
+  routes.sorted_by(route => (route.share, @bank.road_share(300.0, route.way.angle)))
+}
+
+fn is_near_a_road(network: Network, laid: [CountryRoad], at: Point) -> Bool {
+  laid.any(road => road.nodes.any(node => distance(network.at(node), at) < track_clearance))
+}
+
+// Carries each way on from its head. Roads run out to `radius`, and tracks end among the fields.
+pub fn Borough.lay_country_roads(
+  self,
+  edit network: Network,
+  radius: F64,
+  edit rng: Rng,
+) -> List<CountryRoad> {
+  swing = Wave(edit rng, 420.0)
+  routes = @leave_gates(edit network)
+
+  var roads = routes.filter(route => route.way.road is not none), laid = List<CountryRoad>()
+  while @hindmost(roads) < radius { @advance(edit roads, swing) }
+  for route in roads {
+    nodes = network.lay(route.from, route.points[1..], :road)
+    laid.push(CountryRoad { road: route.way.road, nodes })
+  }
+
+  for route in routes.filter(each => each.way.road is none) {
+    var alone: List<Route> = [route]
+    for _ in 0..track_links { @advance(edit alone, swing) }
+    course = alone[0].points[1..]
+    end = course.find_where(at => is_near_a_road(network, laid, at)) else course.size
+    laid.push(CountryRoad { road: none, nodes: network.lay(route.from, course[..end], :track) })
+  }
+
+  laid
+}
