@@ -50,11 +50,12 @@ Towns of about 1,000 to 40,000 people look best. A million people take about 6 s
 - Every house faces a street, with its door within a metre of it.
 - Streets cross water only on bridges, and standing walls only at gates.
 - Streets never cross without a junction, or lie on top of each other away from one.
+- Every wall has a ring road from quay to quay, and each old one is inside the next.
 - Every house is inside a standing wall, and clear of streets, walls, the river and other houses.
 
 **Only tested:**
 - A town is found for every request, and passes those checks.
 - The SVG has each roof, street, bridge and gate where the checked town has it, and each era's printed
   total is the number of its roofs.
-- Old walls survive as ring roads, and lanes snap to junctions.
+- Lanes snap to junctions.
 - The same request draws the same picture, and adding a later era moves no older house.

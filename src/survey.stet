@@ -1,5 +1,6 @@
 // Inspects a finished town. It takes nothing on trust from the way that the town was built, and no
 // town can be drawn until it has passed.
+import ./borough { Borough }
 import ./geometry { Bounds, Point, Segment, contains, distance, gap_between, side }
 import ./plots { Plot }
 import ./streets { Kind, LinkId, Network, NodeId }
@@ -13,6 +14,7 @@ pub table Fault      | message: Str {
   wet_street         | "a street crosses water without a bridge"
   breached_wall      | "a street crosses a wall where there's no gate"
   tangled_streets    | "two streets cross or overlap where there's no junction"
+  lost_ring          | "a wall has no ring road, or an old one isn't inside the next"
   no_frontage        | "a house doesn't front a street"
   outside_walls      | "a house stands outside the walls"
   house_in_the_way   | "a house stands on a street, a square, a wall or the river"
@@ -151,6 +153,22 @@ fn has_market(town: Town) -> Bool {
     and is_street(town.network, square + [square[0]], :square)
 }
 
+// Each wall has a ring road from one quay to the other, and the next wall lies outside it. Streets
+// don't cross, so it's enough that one point of that road is inside.
+fn has_rings(network: Network, home: Borough) -> Bool {
+  for at, wall in home.walls {
+    [first, _, .., last] = wall.ring else return false
+    if not home.quays[0].has(first) or not home.quays[1].has(last) { return false }
+    if not is_street(network, wall.ring, :ring) { return false }
+    if at == 0 { continue }
+    inner = home.walls[at - 1].ring
+    if wall.ring.any(node => inner.has(node)) { return false }
+    if not contains(home.rampart(network, wall).line, network.at(inner[1])) { return false }
+  }
+
+  true
+}
+
 // Every street leads to the market. So if the market and the ends of the bridges are dry, a street
 // can only get wet by touching a shore.
 fn Site.street_fault(self, id: LinkId) -> Fault? {
@@ -214,6 +232,10 @@ fn Site.house_fault(self, house: Plot) -> Fault? {
 pub fn inspect(town: Town) -> Surveyed {
   if not has_market(town) {
     fail Flaw { fault: :no_market, at: town.network.at(streets.market) }
+  }
+
+  if town.boroughs.first_where(home => not has_rings(town.network, home)) is some(home) {
+    fail Flaw { fault: :lost_ring, at: home.bank.origin() }
   }
 
   site = Site(town)

@@ -50,6 +50,26 @@ test "it finds a house on the market square" {
   expect fault_in(broken) == :house_in_the_way
 }
 
+type RingDamage = gap | cut_short | inside_out | repeated
+
+test "it finds an old wall with no ring road, on either bank" {
+  sound = town.grow(samples.request([1200, 4000, 9000]))
+  for bank in 0..2 {
+    for damage in RingDamage.all {
+      var broken = copy sound
+      edit old_walls = broken.boroughs[bank].walls
+      match damage {
+        :gap => _ = old_walls[0].ring.remove(5)
+        :cut_short => _ = old_walls[0].ring.pop()
+        :inside_out => old_walls.swap(0, 1)
+        :repeated => old_walls[0] = old_walls[1]
+      }
+
+      expect fault_in(broken) == :lost_ring
+    }
+  }
+}
+
 test "it finds a ford" {
   var broken = sound_town()
   foot = broken.boroughs[0].approach[0]
@@ -98,6 +118,12 @@ test "it finds a house that's out of place" {
   var broken = sound
   broken.houses[0][0].roof = moved
   expect fault_in(broken) == fault
+}
+
+test "it finds a house that reaches back over another street" {
+  var broken = sound_town()
+  broken.houses[0][0].roof.depth = 90.0
+  expect fault_in(broken) == :house_in_the_way
 }
 
 test "it finds two houses on one plot" {
