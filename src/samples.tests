@@ -1,5 +1,5 @@
 // Requests for the tests to share.
-import ./brief { Bearing, Brief, Era, Flow, Population, RiverWidth, Road, Roads }
+import ./brief { Bearing, Brief, Era, Flow, Household, Population, RiverWidth, Road, Roads }
 
 pub type Bend = Int where -90 <= it <= 90
 pub type Bearings = List<Bearing> where it.size > 0
@@ -36,4 +36,23 @@ pub fn crowded_by_the_river() -> Brief {
 pub fn on_river(base: Brief, river: AnyRiver, seed: Int) -> Brief {
   flow = Flow { source: river.source, mouth: (river.source + 180 + river.bend) % 360 }
   Brief { ..base, flow, river_width: river.width, seed }
+}
+
+// A town's cost to test depends on its houses and not its people, so these are what's limited.
+type Houses = Int where 1 <= it <= 800
+type History = List<Houses> where 1 <= it.size <= 5
+
+// Any request for a small town. Each era has this many full houses, less `absent` people.
+pub data AnyRequest {
+  history: History,
+  household: Household,
+  absent: Size,
+  bearings: Bearings,
+  river: AnyRiver,
+  seed: Int,
+}
+
+pub fn AnyRequest.brief(self) -> Brief {
+  base = request(@history.map(houses => houses * @household - @absent % @household))
+  on_river(Brief { ..base, roads: roads(@bearings), household: @household }, @river, @seed)
 }

@@ -17,6 +17,11 @@ test "any small town passes" (history: History, spokes: Spokes, river: AnyRiver,
   expect inspect(grown) succeeds
 }
 
+test "a town passes with any roads and any household" (asked: samples.AnyRequest) {
+  set_time_limit(120s)
+  expect inspect(town.grow(asked.brief())) succeeds
+}
+
 fn sound_town() -> Town { town.grow(samples.request([600, 1500])) }
 
 fn fault_in(broken: Town) -> Fault? {

@@ -64,6 +64,58 @@ test "adding an era never moves an older house" {
   expect late.houses[..2] == early.houses[..]
 }
 
+// Returns how many of the earlier town's standing walls have been outgrown, and expects each to
+// have left a ring road on the same ground, inside the later town's wall.
+fn count_new_ring_roads(early: Town, late: Town) -> Int {
+  var rings = 0
+  for bank, home in early.boroughs {
+    wall = home.walls.last() else continue
+    if late.boroughs[bank].walls.last() == wall { continue }
+    rings += 1
+    expect late.boroughs[bank].old_walls().has(wall)
+    street = early.network.points(wall.ring)
+    expect late.network.points(wall.ring) == street
+    outer = late.boroughs[bank].standing_wall(late.network) else panic("the bank is still walled")
+    expect street.all(at => geometry.contains(outer.line, at))
+    for step in 1..wall.ring.size {
+      link = streets.Link { from: wall.ring[step - 1], to: wall.ring[step], kind: :ring }
+      expect late.network.links.has(link)
+    }
+  }
+
+  rings
+}
+
+// Grows the town as it stood after each era, and compares that with the era before.
+fn expect_to_keep_its_past(request: Brief) {
+  var early = grow(Brief { ..request, eras: copy request.eras[..1] }), rings = 0
+  for eras in 2..=request.eras.size {
+    late = grow(Brief { ..request, eras: copy request.eras[..eras] })
+    expect late.houses[..eras - 1] == early.houses[..]
+    for house in early.houses.flat_map(era => era) {
+      expect late.network.segment(house.street) == early.network.segment(house.street)
+    }
+
+    rings += count_new_ring_roads(early, late)
+    early = late
+  }
+
+  // No ring road is made up, either.
+  expect early.boroughs.sum(home => home.old_walls().size) == rings
+}
+
+test "any era keeps the older houses, and the walls it outgrows" (asked: samples.AnyRequest) {
+  set_time_limit(120s)
+  expect_to_keep_its_past(asked.brief())
+}
+
+test "a town keeps its past through a decline, and through several walls on each bank" {
+  set_time_limit(120s)
+  request = samples.request([1200, 4000, 2000, 4100, 9000, 16_000])
+  expect_to_keep_its_past(request)
+  expect grow(request).boroughs.all(home => home.old_walls().size >= 2)
+}
+
 // This tries every pair of links, so it doesn't depend on the survey or its index.
 fn expect_no_crossing(network: Network) {
   for id, link in network.links {
