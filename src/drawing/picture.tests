@@ -2,26 +2,14 @@
 import ../brief { Household, Population }
 import ../geometry { Point, distance }
 import ../samples
-
 import ../streets
+import ./reading { Plan }
 
 fn drawn(grown: Town) -> Text { draw(survey.inspect(grown)) }
 
 // Returns the text between each `before` and the next `after`.
 fn pieces(svg: Str, before: Str, after: Str) -> List<Text> {
   svg.split_text(before).list()[1..].map(rest => "{rest.cut_text(after).0}")
-}
-
-fn numbers(text: Str) -> List<F64> {
-  text.words().map(word => word.to_float() else panic("it isn't a number"))
-}
-
-// Returns the lines in some path data.
-fn lines_in(data: Str) -> List<List<Point>> {
-  data.trim_suffix("Z").split('M').list()[1..].map(line => {
-    values = numbers(line)
-    List.filled_by(values.size / 2, at => point(values[2 * at], values[2 * at + 1]))
-  })
 }
 
 type Villagers = Population where it <= 400
@@ -51,50 +39,169 @@ test "each era's printed total is the number of its roofs" (
   expect svg.count("<use href=\"#roof-") == standing
 }
 
-test "each roof is drawn where its house stands" {
-  grown = town.grow(samples.request([300, 1200]))
-  houses = grown.houses.flat_map(era => era)
-  matrices = pieces(drawn(grown), "matrix(", ")").map(text => numbers(text))
-  expect matrices.size == houses.size
-  for at, m in matrices {
-    for (x, y) in [(-3.0, 0.0), (3.0, 0.0), (3.0, 10.0), (-3.0, 10.0)] {
-      corner = point(m[0] * x + m[2] * y + m[4], m[1] * x + m[3] * y + m[5])
-      expect houses[at].roof.corners().any(real => distance(real, corner) < 0.02)
-    }
-  }
+// Places are rounded to a tenth of a metre.
+fn is_same_line(seen: [Point], real: [Point]) -> Bool {
+  seen.size == real.size and every at in 0..seen.size { distance(seen[at], real[at]) < 0.1 }
 }
 
-test "every street and bridge is drawn where it runs, and no others are" {
-  grown = town.grow(samples.request([1500, 5000, 9000]))
-  svg = drawn(grown)
+fn expect_roofs(plan: Plan, grown: Town) {
+  var seen = plan.roofs()[..]
+  for era, built in grown.houses {
+    for at, house in built {
+      expect seen[at].get("href").starts_with("#roof-{era + 1}-")
+      corners = seen[at].roof_corners()
+      expect corners.all(corner => plan.view.has(corner))
+      for real in house.roof.corners() {
+        expect corners.any(corner => distance(real, corner) < 0.02)
+      }
+    }
+
+    seen = seen[built.size..]
+  }
+
+  expect seen.is_empty()
+}
+
+fn expect_streets(plan: Plan, grown: Town) {
   for kind in streets.Kind.all {
     links = grown.network.links.filter(link => link.kind == kind)
+    paths = plan.having("class", kind.name)
+    expect paths.all(path => path.number("stroke-width") == kind.width)
     var next = 0
-    for line in pieces(svg, "class=\"{kind.name}\" d=\"", "\"").flat_map(data => lines_in(data)) {
+    for line in paths.flat_map(path => path.lines()) {
       for at in 1..line.size {
-        expect distance(line[at - 1], grown.network.at(links[next].from)) < 0.1
-        expect distance(line[at], grown.network.at(links[next].to)) < 0.1
+        expect is_same_line(line[at - 1..=at], grown.network.points([
+          links[next].from,
+          links[next].to,
+        ]))
         next += 1
       }
     }
 
     expect next == links.size
   }
+
+  [market] = plan.having("class", "market") else panic("a town has one market")
+  expect is_same_line(market.lines()[0], grown.network.points(grown.boroughs[0].square))
 }
 
-test "each standing wall is drawn with all its gates, and each old one as a ring road" {
-  grown = town.grow(samples.request([1500, 5000, 9000]))
-  svg = drawn(grown)
-  gates = grown.standing_walls().flat_map(wall => wall.gates)
-  passages = pieces(svg, `class="gate" d="`, `"`).flat_map(data => lines_in(data))
-  expect passages.size == gates.size
-  for at, passage in passages {
-    expect distance(passage[0].mix(passage[1], 0.5), gates[at].at) < 0.1
+fn expect_river(plan: Plan, grown: Town) {
+  [shallows] = plan.having("fill", "#b4cfcb") else panic("there's one river")
+  expect shallows.lines().size == 1 and is_same_line(shallows.lines()[0], grown.river.outline())
+
+  // The deep water is two metres in from each shore. The wells have its colour too.
+  [deeps] = plan.having("fill", "#9cbfc2").filter(mark => mark.name == "path")
+    else panic("there's one river")
+  expect deeps.lines().size == 1 and is_same_line(deeps.lines()[0], grown.river.outline(-2.0))
+
+  // It doesn't end on the map, and it isn't painted over a bridge.
+  for way in [-1, 1] {
+    expect not plan.view.has(grown.river.station(way * grown.river.reach).middle)
   }
 
-  // Each bank's wall has a side to the land and a side to the river.
-  expect svg.count(`class="wall"`) == 4
-  expect svg.count(`class="old-wall"`) == 3
+  bridge =
+    plan.marks.find_where(mark => mark.get("class") == "bridge") else panic("there's a bridge")
+  expect plan.marks[..bridge].has(shallows) and plan.marks[..bridge].has(deeps)
+}
+
+// This goes by colour, so that it sees all that looks like a wall.
+fn expect_standing_walls(plan: Plan, grown: Town) {
+  walls = grown.standing_walls()
+  dark = plan.having("stroke", masonry.dark_stone)
+  courses = dark.filter(mark => mark.get("fill") == "none").flat_map(mark => mark.lines())
+  battlements = plan.having("stroke", masonry.stone).flat_map(mark => mark.lines())
+  expect courses.size == 2 * walls.size and battlements.size == walls.size
+  for at, wall in walls {
+    // The side to the land and the side to the river join, and leave no gap.
+    (river_side, land_side) = (courses[2 * at], courses[2 * at + 1])
+    expect is_same_line(land_side + river_side[1..], wall.line + [wall.line[0]])
+    expect river_side.first() == land_side.last() and battlements[at] == land_side
+    expect wall.line.all(corner => plan.view.has(corner))
+  }
+
+  towers = dark.filter(mark => mark.name == "circle").map(mark => mark.centre())
+  expect is_same_line(towers, walls.flat_map(wall => wall.towers))
+
+  gates = walls.flat_map(wall => wall.gates)
+  passages = plan.having("class", "gate").flat_map(mark => mark.lines())
+  gatehouses = dark.filter(mark => mark.name == "path" and mark.get("fill") == masonry.stone)
+  expect passages.size == gates.size and gatehouses.size == gates.size
+  for at, gate in gates {
+    expect is_same_line(passages[at], [-2.5, 2.5].map(out => gate.at + gate.outward.scale(out)))
+
+    // A tower stands on each hand, and leaves the passage open.
+    along = gate.outward.perpendicular()
+    [left, right] = gatehouses[at].lines() else panic("a gatehouse has two towers")
+    expect left.all(corner => (corner - gate.at).dot(along) < -2.9)
+    expect right.all(corner => (corner - gate.at).dot(along) > 2.9)
+    expect (left + right).all(corner => distance(corner, gate.at) < 10.0)
+  }
+}
+
+// All that's left of an old wall lies on the paving of its own ring road, where no house can be.
+fn expect_ring_roads(plan: Plan, grown: Town) {
+  var rings = List<List<Point>>(), names = List<Text>()
+  for home in grown.boroughs {
+    for wall in home.walls.first_items(max(home.walls.size - 1, 0)) {
+      rings.push(grown.network.points(wall.ring))
+      names.push("Wall of {grown.request.eras[wall.era].label}")
+    }
+  }
+
+  remains = plan.having("stroke", ring_roads.footings)
+  footings = remains.filter(mark => mark.name == "path").flat_map(mark => mark.lines())
+  captions = plan.marks.filter(mark => mark.text.starts_with("Wall of "))
+  expect footings.size == rings.size and captions.map(mark => mark.text) == names
+  for index, ring in rings {
+    expect footings[index].size == ring.size - 2
+    for at, stone in footings[index] { expect distance(stone, ring[at + 1]) < 5.0 }
+    expect ring.any(node => distance(node, captions[index].place()) < 8.0)
+  }
+
+  for stump in remains.filter(mark => mark.name == "circle") {
+    expect rings.any(ring => ring.any(node => distance(node, stump.centre()) < 5.0))
+  }
+}
+
+fn expect_true_picture(request: brief.Brief) {
+  grown = town.grow(request)
+  plan = Plan(drawn(grown))
+  expect_roofs(plan, grown)
+  expect_streets(plan, grown)
+  expect_river(plan, grown)
+  expect_standing_walls(plan, grown)
+  expect_ring_roads(plan, grown)
+}
+
+test "everything is drawn where the town has it, and nowhere else" (asked: samples.AnyRequest) {
+  set_time_limit(120s)
+  expect_true_picture(asked.brief())
+}
+
+test "that holds for a town with old walls on both banks" {
+  expect_true_picture(samples.request([300, 1200]))
+  request = samples.request([1500, 5000, 9000])
+  expect town.grow(request).boroughs.map(home => home.walls.size) == [3, 2]
+  expect_true_picture(request)
+}
+
+test "each era's roofs have the colours beside its total, and no other era's do" {
+  svg = drawn(town.grow(samples.request([100, 200, 150, 300, 400, 500, 600, 700, 800])))
+  all = reading.elements(svg)
+  var used = List<Text>()
+  for era in [1, 2, 4, 5, 6, 7, 8, 9] {
+    total = all.find_where(each => each.get("id") == "totals-{era}") else panic("it has a total")
+    swatch = all[..total].find_last_where(each => each.name == "g") else panic("it has a swatch")
+    colours = all[swatch + 1..swatch + 3].map(each => "{each.get("fill")}")
+    expect colours.all(colour => not used.has(colour))
+    used.extend(colours)
+    for roof in all.filter(each => each.get("href").starts_with("#roof-{era}-")) {
+      shape = all.find_where(each => "#{each.get("id")}" == roof.get("href"))
+        else panic("a roof is defined")
+      expect all[shape + 1].get("d") == "M-3 0H3V10H-3Z"
+      expect all[shape + 1..shape + 3].map(each => "{each.get("fill")}") == colours
+    }
+  }
 }
 
 test "a name can't break the picture" {

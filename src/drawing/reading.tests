@@ -1,0 +1,102 @@
+// Reads a finished picture, for the tests to share. It knows only as much SVG as the plan uses.
+import ../geometry { Point, point }
+
+// `attributes` includes those that the element inherits. `ancestors` has the outermost first.
+pub data Element { name: Text, attributes: Map<Text, Text>, ancestors: List<Text>, text: Text }
+
+const inherited: List<Text> = ["fill", "stroke", "stroke-width"]
+
+fn Element.new(tag: Str, text: Str, open: [Element]) -> Element {
+  (name, rest) = tag.cut(' ')
+  var attributes = Map<Text, Text>()
+  if open.last() is some(parent) {
+    for key in inherited {
+      if parent.attributes.get(key) is some(value) { attributes[key] = value }
+    }
+  }
+
+  parts = (rest else "").split('"').list()
+  for at in 0..parts.size / 2 {
+    attributes[parts[2 * at].trim().trim_suffix("=")] = parts[2 * at + 1]
+  }
+
+  Element { name, attributes, ancestors: open.map(each => each.name), text }
+}
+
+pub fn Element.get(self, key: Str) -> Str { @attributes.get(key) else "" }
+
+// Returns the elements in the order that they're painted, and expects each to be closed.
+pub fn elements(svg: Str) -> List<Element> {
+  var all = List<Element>(), open = List<Element>()
+  for piece in svg.split('<').list()[1..] {
+    (tag, some(text)) = piece.cut('>') else panic("a tag has an end")
+    if tag.strip_prefix("/") is some(name) {
+      expect open.pop()?.name == "{name}"
+      continue
+    }
+
+    element = Element(tag.trim_suffix("/"), text, open)
+    if not tag.ends_with("/") { open.push(element) }
+    all.push(element)
+  }
+
+  expect open.is_empty()
+  all
+}
+
+// What's painted on the map, which is an svg element inside the page's.
+pub data Plan { view: geometry.Bounds, marks: List<Element> }
+
+pub fn Plan.new(svg: Str) -> Plan {
+  all = elements(svg)
+  [_, map] = all.filter(each => each.name == "svg") else panic("a page has one map")
+  [x, y, width, height] = numbers(map.get("viewBox")) else panic("a view has four numbers")
+  marks = all
+    .filter(each => each.ancestors.count(name => name == "svg") == 2)
+    .filter(each => not each.ancestors.has("defs"))
+
+  // Only a repeated shape or a name may be moved, so a path is where its numbers say.
+  expect marks.all(each => each.name is "use" | "text" or not each.attributes.has("transform"))
+  Plan { view: geometry.Bounds { low: point(x, y), high: point(x + width, y + height) }, marks }
+}
+
+pub fn Plan.having(self, key: Str, value: Str) -> List<Element> {
+  @marks.filter(each => each.name != "g" and each.get(key) == value)
+}
+
+fn numbers(text: Str) -> List<F64> {
+  text.words().map(word => word.to_float() else panic("it isn't a number"))
+}
+
+pub fn Element.number(self, key: Str) -> F64 { numbers(@get(key))[0] }
+pub fn Element.centre(self) -> Point { point(@number("cx"), @number("cy")) }
+
+// Returns the numbers of one step of the element's transform, such as "translate".
+pub fn Element.transform(self, step: Str) -> List<F64> {
+  rest = @get("transform").cut_text("{step}(").1 else panic("the transform has that step")
+  numbers(rest.cut(')').0)
+}
+
+pub fn Element.place(self) -> Point {
+  [x, y] = @transform("translate") else panic("a place has two numbers")
+  point(x, y)
+}
+
+// Returns the lines in a path.
+pub fn Element.lines(self) -> List<List<Point>> {
+  @get("d").split('M').list()[1..].map(line => {
+    values = numbers(line.trim_suffix("Z"))
+    List.filled_by(values.size / 2, at => point(values[2 * at], values[2 * at + 1]))
+  })
+}
+
+// Returns the corners of a roof, with the two on its front wall first.
+pub fn Element.roof_corners(self) -> List<Point> {
+  m = @transform("matrix")
+  corners: List<(F64, F64)> = [(-3.0, 0.0), (3.0, 0.0), (3.0, 10.0), (-3.0, 10.0)]
+  corners.map(((x, y)) => point(m[0] * x + m[2] * y + m[4], m[1] * x + m[3] * y + m[5]))
+}
+
+pub fn Plan.roofs(self) -> List<Element> {
+  @marks.filter(each => each.get("href").starts_with("#roof-"))
+}
