@@ -14,7 +14,8 @@ pub fn size_to_fit(text: Str, room: F64, largest: F64) -> F64 {
   if width_of(text, largest) <= room { largest } else { room / width_of(text, 1.0) }
 }
 
-// `rise` lifts the text off its line, as a share of its size.
+// `rise` moves the text off its line, as a share of its size. That's always to the line's left, so
+// the names of two roads that run side by side don't share the gap between them.
 pub data Caption { text: Text, size: F64, rise: F64 = 0.0, colour: Text = ink }
 
 // Sets the caption along the middle of the line, running whichever way keeps it upright. The text
@@ -29,12 +30,13 @@ pub fn along(line: [Point], caption: Caption) -> Html {
   }
 
   ahead = under[under.size - 1] - under[0]
-  angle = angle_of(if ahead.x < 0.0 { -ahead } else { ahead }).to_degrees()
+  reading = if ahead.x < 0.0 { -1.0 } else { 1.0 }
+  angle = angle_of(ahead.scale(reading)).to_degrees()
   middle = under[0]
     .mix(under[under.size - 1], 0.5)
     .mix(under[under.size / 2].mix(under[(under.size - 1) / 2], 0.5), 0.5)
   """
-    <text transform="translate({pen.pair(middle)})rotate({number(angle)})" y="{number(size * (0.3 - caption.rise))}" font-size="{number(size, 2)}" font-style="italic" fill="{caption.colour}" text-anchor="middle">{caption.text}</text>
+    <text transform="translate({pen.pair(middle)})rotate({number(angle)})" y="{number(size * (0.3 - reading * caption.rise))}" font-size="{number(size, 2)}" font-style="italic" fill="{caption.colour}" text-anchor="middle">{caption.text}</text>
 
     """
 }
@@ -67,18 +69,30 @@ fn river_name(town: Town, size: F64) -> Html {
   })
 }
 
+// Returns the outer part of a road, where it's furthest from the others, with room for its name.
+fn far_stretch(road: [Point], room: F64) -> [Point] {
+  var stretch = road.last_items(max(road.size / 2, 2))
+  while stretch.size < road.size and distance(stretch[0], stretch[stretch.size - 1]) < room {
+    stretch = road.last_items(stretch.size + 1)
+  }
+
+  stretch
+}
+
 pub fn names(town: Town) -> Html {
   size = town.frame().size().x / 66.0
-  inside = town.frame().grown(-0.7 * size)
+  rise = 0.6 + 3.5 / size
+
+  // A road may run along the edge of the map, with its name on the outside.
+  inside = town.frame().grown(-(rise + 0.5) * size)
   var roads = List<Html>()
   for laid in town.country_roads {
     index = laid.road else continue
     destination = town.request.roads[index].destination
     if destination.is_blank() { continue }
     seen = town.network.points(laid.nodes).filter(at => inside.has(at))
-    caption = Caption { text: "to {destination}", size, rise: 0.6 + 3.5 / size }
-
-    roads.push(along(seen.last_items(max(seen.size / 2, 14)), caption))
+    caption = Caption { text: "to {destination}", size, rise }
+    roads.push(along(far_stretch(seen, width_of(caption.text, size)), caption))
   }
 
   river: Html = if town.request.river_name.is_blank() { "" } else { river_name(town, 1.2 * size) }

@@ -6,3 +6,10 @@ test "a caption reads from left to right, and shrinks to fit its line" {
   expect drawn.contains("translate(14 0)rotate(0)") and drawn.contains(`font-size="5"`)
   expect drawn.contains(">Tom &amp; Sons<")
 }
+
+test "a caption is on the left of its line, whichever way it reads" {
+  caption = Caption { text: "Ashby", size: 10.0, rise: 1.0 }
+  eastward = [point(0.0, 0.0), point(50.0, 0.0)]
+  expect along(eastward, caption).text().contains(`rotate(0)" y="-7"`)
+  expect along(eastward.reversed(), caption).text().contains(`rotate(0)" y="13"`)
+}

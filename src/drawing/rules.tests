@@ -94,3 +94,28 @@ test "a picture with ring roads and several bridges keeps the rules" {
   set_time_limit(120s)
   expect_rules_to_hold(samples.request([1500, 5000, 9000]))
 }
+
+// Returns roughly the box that a name's letters fill, running clockwise.
+fn box_round(name: Element) -> List<Point> {
+  size = name.number("font-size")
+  half = 0.25 * size * F64(name.text.size)
+  (top, bottom) = (name.number("y") - 0.7 * size, name.number("y") + 0.1 * size)
+  ahead = geometry.heading(name.transform("rotate")[0].to_radians())
+  corners: List<(F64, F64)> = [(-half, top), (half, top), (half, bottom), (-half, bottom)]
+  corners.map(((x, y)) => name.place() + ahead.scale(x) + ahead.perpendicular().scale(y))
+}
+
+test "each road's name can be read, where the roads crowd against the river" {
+  request = samples.crowded_by_the_river()
+  plan = plan_of(request)
+  boxes = request.roads.map(road => {
+    [name] = plan.marks.filter(mark => mark.text == "to {road.destination}")
+      else panic("a road is named once")
+    box_round(name)
+  })
+
+  for at, box in boxes {
+    expect box.all(corner => plan.view.has(corner))
+    expect boxes[..at].all(other => geometry.gap_between(box, other) > 0.0)
+  }
+}
