@@ -40,8 +40,8 @@ Towns of about 1,000 to 40,000 people look best. A million people take about 6 s
 ## How sure it is
 
 **Proved,** for every town that the program finishes:
-- From any point where streets meet or bend, a walk along the streets reaches one and the same point.
-  That this point is a corner of the market square is only tested.
+- From any point where streets meet or bend, a walk along the streets reaches a corner of the market
+  square.
 - Each era builds just enough houses for its people, and the town and its chronicle have exactly that
   many from that era. The list of an era's roofs has one for each of its houses. Writing the roofs and
   the totals into the SVG is only tested.

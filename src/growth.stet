@@ -12,6 +12,8 @@ const furthest_gates = 30
 // Lays a five-sided square at the top of the street from the bridge. The first wall grows from it
 // as a later wall does from the one before.
 pub fn Borough.lay_square(edit self, edit network: Network, radius: F64, edit rng: Rng) {
+  claim @square.first() == @approach.last()
+
   middle = network.at(@fork()) + @bank.inland.scale(radius)
   var nodes: List<NodeId> = [@fork()]
   for corner in 1..5 {
@@ -224,6 +226,11 @@ pub fn Borough.expand(
   era: Size,
   edit rng: Rng,
 ) -> List<Block>? {
+  // An outgrown wall is never forgotten.
+  claim if result is not none {
+    @walls.size == old @walls.size + 1 and @walls.starts_with(old @walls)
+  }
+
   @profile = @next_profile(land, edit rng)
   first = @extend_quay(edit network, 0, @profile[0])
   last = @extend_quay(edit network, 1, @profile[profile_steps])

@@ -65,6 +65,8 @@ pub fn Network.join(edit self, from: NodeId, to: NodeId, kind: Kind) {
 
 // Lays a street through these points. Returns its nodes, starting with `from`.
 pub fn Network.lay(edit self, from: NodeId, points: [Point], kind: Kind) -> List<NodeId> {
+  claim result.size == points.size + 1 and result[0] == from
+
   var chain: List<NodeId> = [from]
   for next in points { chain.push(@extend(chain[chain.size - 1], next, kind)) }
   chain

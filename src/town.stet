@@ -27,13 +27,30 @@ pub data Town {
   country_roads: List<CountryRoad> = [],
 }
 
+// The street from the bridge leads to the market's node, which is on the square once there's a
+// wall.
+spec fn Town.is_centred(self) -> Bool {
+  @boroughs.size == 2
+    and @boroughs[0].approach.last() == streets.market
+    and (@boroughs[0].walls.is_empty() or @boroughs[0].square.has(streets.market))
+}
+
 pub fn grow(request: Brief) -> Town {
   claim result.houses.map(era => era.size) == census.houses_built(request.eras, request.household)
+
+  // The node that every street leads to is a corner of the market square.
+  claim result.boroughs.size == 2 and result.boroughs[0].square.has(streets.market)
 
   built = census.houses_built(request.eras, request.household)
   var town = found(request, built.sum()), rng = dice.for_job(request.seed, :growth)
   var houses = List<List<Plot>>()
-  for era, count in built { houses.push(town.settle(count, era, edit rng)) }
+  for era, count in built {
+    invariant town.is_centred()
+    invariant if era == 0 { town.vacant.is_empty() } else { not town.boroughs[0].walls.is_empty() }
+
+    houses.push(town.settle(count, era, edit rng))
+  }
+
   town.lay_country_roads()
   Town { ..town, houses }
 }
@@ -47,6 +64,8 @@ fn market_side(request: Brief) -> Side {
 
 // Every town starts as a bridge, with a fork in the road at each end.
 fn found(request: Brief, houses: Int) -> Town {
+  claim result.is_centred() and result.vacant.is_empty()
+
   // This is several times as far as the town and its roads can reach.
   river = River(request, 3000.0 + 120.0 * F64(houses).sqrt())
   near = Bank(river, market_side(request))
@@ -84,6 +103,8 @@ fn found(request: Brief, houses: Int) -> Town {
 // Returns how many of these houses go across the river from the market. A bank isn't given so few
 // that they'd leave its new wall half empty, if the other bank would suit them better.
 fn Town.far_share(self, houses: Int) -> Int {
+  claim if @boroughs[0].walls.is_empty() and houses > 0 { result < houses }
+
   near_least = @boroughs[0].least_growth() / land_per_house
   far_least = @boroughs[1].least_growth() / land_per_house
   fair = 0.1 * @boroughs[1].bank.breadth(400.0) * F64(houses)
@@ -97,13 +118,19 @@ fn Town.far_share(self, houses: Int) -> Int {
     0.0
   }
 
-  share.floor().to_int(0, houses) else panic("a share is no more than the whole")
+  most = if @boroughs[0].walls.is_empty() { max(houses - 1, 0) } else { houses }
+  share.floor().to_int(0, most) else panic("a share leaves some houses for a new market")
 }
 
 // Returns the plots for an era's new houses. The town fills its vacant plots before it builds a
 // wall.
 fn Town.settle(edit self, count: Size, era: Size, edit rng: Rng) -> List<Plot> {
   claim result.size == count
+  claim if (old self).is_centred() { @is_centred() }
+  claim if (old self).is_centred()
+      and (count > old @vacant.size or not (old @boroughs)[0].walls.is_empty()) {
+    not @boroughs[0].walls.is_empty()
+  }
 
   var taken = take_first(edit @vacant, min(count, @vacant.size))
   homeless = count - taken.size
@@ -130,6 +157,12 @@ fn take_first(edit plots: List<Plot>, count: Size) -> List<Plot> {
 // Builds a wall with room for this many more houses and a few to spare. Returns the new plots, with
 // the best first.
 fn Town.wall_in(edit self, index: Size, houses: Int, era: Size, edit rng: Rng) -> List<Plot> {
+  claim if (old self).is_centred() { @is_centred() }
+  claim @boroughs.size == old @boroughs.size and not @boroughs[index].walls.is_empty()
+  claim every other in 0..@boroughs.size {
+    other == index or identical(@boroughs[other], (old @boroughs)[other])
+  }
+
   wanted = houses + houses / 25
   var land = F64(houses) * land_per_house
   for _ in 0..100 {
