@@ -10,6 +10,8 @@ const furthest_bridges = 30
 const tower_clearance = 3
 
 pub fn add(edit network: Network, edit near: Borough, edit far: Borough) {
+  claim network.keeps(old network)
+
   for hand in 0..2 {
     // The banks face each other, so one's first quay is across from the other's last.
     here = copy near.quays[hand]

@@ -114,6 +114,8 @@ pub fn Borough.lay_country_roads(
   radius: F64,
   edit rng: Rng,
 ) -> List<CountryRoad> {
+  claim network.keeps(old network)
+
   swing = Wave(edit rng, 420.0)
   routes = @leave_gates(edit network)
 

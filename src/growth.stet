@@ -13,6 +13,7 @@ const furthest_gates = 30
 // as a later wall does from the one before.
 pub fn Borough.lay_square(edit self, edit network: Network, radius: F64, edit rng: Rng) {
   claim @square.first() == @approach.last()
+  claim network.keeps(old network)
 
   middle = network.at(@fork()) + @bank.inland.scale(radius)
   var nodes: List<NodeId> = [@fork()]
@@ -96,10 +97,15 @@ fn Borough.lay_ring(
   era: Size,
   edit rng: Rng,
 ) -> Wall {
+  claim network.has_street(result.ring, :ring)
+  claim network.keeps(old network)
+
   length = @profile.sum(radius => radius * @bank.breadth(radius)) / F64(@profile.size)
   sides = (length / tower_spacing).ceil().to_int() else panic("a wall's length is finite")
   var wall = Wall { era, ring: [from], towers: [from], gates: [] }, last = from
   for corner in 1..sides {
+    invariant network.has_street(wall.ring, :ring) and wall.ring.last() == last
+
     share = (F64(corner) + between(edit rng, -0.2, 0.2)) / F64(sides)
     at = @bank.place(radius_at(@profile, share) + between(edit rng, -2.0, 5.0), share)
     wall.ring.extend(network.lay(last, waypoints(network.at(last), at) + [at], :ring)[1..])
@@ -198,6 +204,8 @@ fn lay_high_street(
   to: NodeId,
   edit rng: Rng,
 ) -> Bool {
+  claim network.keeps(old network)
+
   for index in 0..belt.size {
     start = belt[index].nodes.find(from) else continue
     end = belt[index].nodes.find(to) else continue
@@ -230,6 +238,9 @@ pub fn Borough.expand(
   claim if result is not none {
     @walls.size == old @walls.size + 1 and @walls.starts_with(old @walls)
   }
+
+  claim if result is not none { network.has_street(@walls[@walls.size - 1].ring, :ring) }
+  claim network.keeps(old network)
 
   @profile = @next_profile(land, edit rng)
   first = @extend_quay(edit network, 0, @profile[0])

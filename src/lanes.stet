@@ -25,6 +25,8 @@ pub fn subdivide(
   land: F64,
   edit rng: Rng,
 ) -> List<Block> {
+  claim network.keeps(old network)
+
   var finished = List<Block>()
   while belt.pop() is some(block) {
     size = area(network.points(block.nodes))

@@ -39,6 +39,21 @@ pub type Network { pub readonly nodes: List<Node>, pub readonly links: List<Link
       and @links[@nodes[id].toward_market].from < id
   }
 
+// The earlier network's streets are all still here, in the same places.
+pub spec fn Network.keeps(self, earlier: Network) -> Bool {
+  @links.size >= earlier.links.size
+    and @nodes.size >= earlier.nodes.size
+    and (every id in 0..earlier.links.size { @links[id] == earlier.links[id] })
+    and (every id in 0..earlier.nodes.size { identical(@nodes[id].at, earlier.nodes[id].at) })
+}
+
+// A street of this kind runs through these nodes, in order.
+pub spec fn Network.has_street(self, nodes: [NodeId], kind: Kind) -> Bool {
+  every step in 1..nodes.size {
+    @links.has(Link { from: nodes[step - 1], to: nodes[step], kind })
+  }
+}
+
 pub fn Network.new(market_corner: Point) -> Network {
   Network { nodes: [Node { at: market_corner, toward_market: 0, links: [] }], links: [] }
 }
@@ -46,6 +61,8 @@ pub fn Network.new(market_corner: Point) -> Network {
 // Adds a link from an old node to a new one, which it returns.
 pub fn Network.extend(edit self, from: NodeId, to: Point, kind: Kind) -> NodeId {
   require from < @nodes.size
+  claim @keeps(old self)
+  claim @links.has(Link { from, to: result, kind })
 
   id = @nodes.size
   link = @links.size
@@ -57,6 +74,8 @@ pub fn Network.extend(edit self, from: NodeId, to: Point, kind: Kind) -> NodeId 
 
 pub fn Network.join(edit self, from: NodeId, to: NodeId, kind: Kind) {
   require from < @nodes.size, to < @nodes.size
+  claim @keeps(old self)
+  claim @links.has(Link { from, to, kind })
 
   @nodes[from].links.push(@links.size)
   @nodes[to].links.push(@links.size)
@@ -66,6 +85,7 @@ pub fn Network.join(edit self, from: NodeId, to: NodeId, kind: Kind) {
 // Lays a street through these points. Returns its nodes, starting with `from`.
 pub fn Network.lay(edit self, from: NodeId, points: [Point], kind: Kind) -> List<NodeId> {
   claim result.size == points.size + 1 and result[0] == from
+  claim @keeps(old self) and @has_street(result, kind)
 
   var chain: List<NodeId> = [from]
   for next in points { chain.push(@extend(chain[chain.size - 1], next, kind)) }
@@ -80,6 +100,9 @@ pub fn Network.connect(
   to: NodeId,
   kind: Kind,
 ) -> List<NodeId> {
+  claim result.size >= 2 and result[0] == from and result[result.size - 1] == to
+  claim @keeps(old self) and @has_street(result, kind)
+
   var chain = @lay(from, via, kind)
   @join(chain[chain.size - 1], to, kind)
   chain.push(to)

@@ -35,17 +35,36 @@ spec fn Town.is_centred(self) -> Bool {
     and (@boroughs[0].walls.is_empty() or @boroughs[0].square.has(streets.market))
 }
 
+spec fn Town.has_ring_roads(self) -> Bool {
+  every home in @boroughs {
+    every wall in home.walls { @network.has_street(wall.ring, :ring) }
+  }
+}
+
+// The earlier town's streets and walls are all still in this one, though a wall may not be
+// standing.
+spec fn Town.keeps(self, earlier: Town) -> Bool {
+  @network.keeps(earlier.network)
+    and @boroughs.size == earlier.boroughs.size
+    and every bank in 0..@boroughs.size {
+      @boroughs[bank].walls.starts_with(earlier.boroughs[bank].walls)
+    }
+}
+
 pub fn grow(request: Brief) -> Town {
   claim result.houses.map(era => era.size) == census.houses_built(request.eras, request.household)
 
   // The node that every street leads to is a corner of the market square.
   claim result.boroughs.size == 2 and result.boroughs[0].square.has(streets.market)
 
+  // Every wall that was ever built has a ring road in the finished town.
+  claim result.has_ring_roads()
+
   built = census.houses_built(request.eras, request.household)
   var town = found(request, built.sum()), rng = dice.for_job(request.seed, :growth)
   var houses = List<List<Plot>>()
   for era, count in built {
-    invariant town.is_centred()
+    invariant town.is_centred() and town.has_ring_roads()
     invariant if era == 0 { town.vacant.is_empty() } else { not town.boroughs[0].walls.is_empty() }
 
     houses.push(town.settle(count, era, edit rng))
@@ -64,7 +83,7 @@ fn market_side(request: Brief) -> Side {
 
 // Every town starts as a bridge, with a fork in the road at each end.
 fn found(request: Brief, houses: Int) -> Town {
-  claim result.is_centred() and result.vacant.is_empty()
+  claim result.is_centred() and result.has_ring_roads() and result.vacant.is_empty()
 
   // This is several times as far as the town and its roads can reach.
   river = River(request, 3000.0 + 120.0 * F64(houses).sqrt())
@@ -126,6 +145,8 @@ fn Town.far_share(self, houses: Int) -> Int {
 // wall.
 fn Town.settle(edit self, count: Size, era: Size, edit rng: Rng) -> List<Plot> {
   claim result.size == count
+  claim @keeps(old self)
+  claim if (old self).has_ring_roads() { @has_ring_roads() }
   claim if (old self).is_centred() { @is_centred() }
   claim if (old self).is_centred()
       and (count > old @vacant.size or not (old @boroughs)[0].walls.is_empty()) {
@@ -157,6 +178,8 @@ fn take_first(edit plots: List<Plot>, count: Size) -> List<Plot> {
 // Builds a wall with room for this many more houses and a few to spare. Returns the new plots, with
 // the best first.
 fn Town.wall_in(edit self, index: Size, houses: Int, era: Size, edit rng: Rng) -> List<Plot> {
+  claim @keeps(old self)
+  claim if (old self).has_ring_roads() { @has_ring_roads() }
   claim if (old self).is_centred() { @is_centred() }
   claim @boroughs.size == old @boroughs.size and not @boroughs[index].walls.is_empty()
   claim every other in 0..@boroughs.size {
@@ -225,6 +248,8 @@ pub fn Town.frame(self) -> Bounds {
 }
 
 fn Town.lay_country_roads(edit self) {
+  claim @network.keeps(old @network)
+
   var rng = dice.for_job(@request.seed, :countryside)
   frame = @frame()
   for each in @boroughs {
