@@ -19,6 +19,9 @@ fn event(town: Town, era: Size, standing: Int) -> Text {
 pub fn entries(town: Town) -> List<Entry> {
   claim result.size == town.houses.size
   claim every era in 0..result.size { result[era].built == town.houses[era].size }
+  claim every era in 0..result.size {
+    result[era].standing == town.houses[..era + 1].sum(built => built.size)
+  }
 
   var all = List<Entry>(), standing = 0
   for era, built in town.houses {
