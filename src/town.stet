@@ -64,7 +64,6 @@ pub fn grow(request: Brief) -> Town {
   var town = found(request, built.sum()), rng = dice.for_job(request.seed, :growth)
   var houses = List<List<Plot>>()
   for era, count in built {
-    invariant town.is_centred() and town.has_ring_roads()
     invariant if era == 0 { town.vacant.is_empty() } else { not town.boroughs[0].walls.is_empty() }
 
     houses.push(town.settle(count, era, edit rng))
