@@ -82,6 +82,21 @@ test "it finds a ford" {
   expect fault_in(broken) == :wet_street
 }
 
+test "it finds any kind of street that crosses the river, or has its edge in it" {
+  sound = sound_town()
+  side = sound.boroughs[0].bank.side
+
+  // This is far downstream, where there's nothing but the river to run into.
+  station = sound.river.station(200)
+  for kind in Kind.all.filter(each => each != :bridge) {
+    for end in [station.shore(side, 1.0), station.shore(side, -90.0)] {
+      var broken = copy sound
+      _ = broken.network.lay(streets.market, [station.shore(side, 20.0), end], kind)
+      expect Site(broken).street_fault(broken.network.links.size - 1) == :wet_street
+    }
+  }
+}
+
 test "it finds a bridge that stops in midstream" {
   var broken = sound_town()
   foot = broken.boroughs[0].approach[0]
@@ -94,6 +109,17 @@ test "it finds a street through a wall" {
   wall = broken.boroughs[0].walls[broken.boroughs[0].walls.size - 1]
   from = broken.network.at(wall.towers[2])
   _ = broken.network.extend(wall.towers[2], from.scale(1.2), :lane)
+  expect fault_in(broken) == :breached_wall
+}
+
+test "it finds a street that just misses a gate" {
+  var broken = sound_town()
+  wall = broken.boroughs[0].walls[broken.boroughs[0].walls.size - 1]
+  gate = broken.standing_walls()[0].gates[0]
+  beside = gate.at + gate.outward.perpendicular().scale(2.0) + gate.outward
+  from =
+    wall.gates.min_by(node => distance(broken.network.at(node), gate.at)) else panic("it has one")
+  _ = broken.network.extend(from, beside, :lane)
   expect fault_in(broken) == :breached_wall
 }
 

@@ -1,5 +1,6 @@
 import ./geometry { angle_of, turn_between }
 import ./samples
+import ./survey
 
 test "each road leaves the map in its own direction, and leads to the market" {
   town = grow(samples.request([300], [0, 60, 140, 215]))
@@ -160,6 +161,15 @@ test "roads that both give way to the river stay apart" {
   town = grow(samples.crowded_by_the_river())
   expect_separate_roads(town)
   expect_no_crossing(town.network)
+}
+
+test "a field track gives way to a road that leaves by the same gate" {
+  var town = found(samples.request([300]), 60), rng = random.new(1)
+  _ = town.settle(60, 0, edit rng)
+  edit ways = town.boroughs[0].ways
+  ways.push(Way { ..ways[0], road: none })
+  town.lay_country_roads()
+  expect survey.inspect(town) succeeds
 }
 
 test "the node that every street leads to is a corner of the market square" {
