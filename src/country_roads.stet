@@ -1,8 +1,8 @@
 // Carries a borough's ways on from its gates into the country.
 part of borough
 
-// Roads from one gate part by at least this much for each metre that they've gone.
-const road_flare = 0.35
+// From the middle of one road to the middle of the next, once they've parted.
+const road_clearance = 7.0
 
 // In metres. A road is never pushed closer than this to the line of the quay.
 const river_clearance = 20.0
@@ -11,6 +11,7 @@ const river_clearance = 20.0
 const track_links = 11
 const track_clearance = 15.0
 
+// `nodes` starts outside the gate, and its first few may be shared with other roads.
 pub data CountryRoad { road: Size?, nodes: List<NodeId> }
 
 // A way's course from the node where it starts, which is `lead` metres beyond the borough's rim. It
@@ -65,6 +66,17 @@ fn Borough.contour(self, share: F64, out: F64) -> F64 {
   mix(radius_at(@profile, share), most, ease(out / (60.0 + 2.0 * (most - least)))) + out
 }
 
+// Returns how many metres apart these roads keep, when they're `out` metres from their gates. The
+// gap opens until it has room for a road's name, whose size grows with the town's.
+fn road_gap(roads: Size, radius: F64, out: F64) -> F64 {
+  full = 16.0 + 0.05 * radius
+
+  // Many roads can't part quickly, or the outer ones would be swept along the wall. They still have
+  // to part before the edge of the map, which is close if the town is small.
+  flare = min(0.35, 1.2 / F64(roads) + 40.0 / radius)
+  full * (flare * out / full).tanh()
+}
+
 // Returns the radius of whichever route has got the least far.
 fn Borough.hindmost(self, routes: [Route]) -> F64 {
   routes.map(route => @bank.radius_of(route.end())).min() else F64.infinity()
@@ -77,9 +89,7 @@ fn Borough.advance(self, edit routes: List<Route>, swing: Wave) {
   radius = @hindmost(routes) + link_length
   arc = radius * @bank.breadth(radius)
 
-  // The gap opens until it has room for a road's name, whose size grows with the town's.
-  full_gap = 16.0 + 0.05 * radius
-  gap = full_gap * (road_flare * out / full_gap).tanh()
+  gap = road_gap(routes.size, radius, out)
   wanted = routes.map(route => route.wanted_share(@bank, swing, out))
   for at, share in spread(wanted, gap / arc, river_clearance / arc) {
     edit route = routes[at]
@@ -103,8 +113,28 @@ fn Borough.leave_gates(self, edit network: Network) -> List<Route> {
   routes.sorted_by(route => (route.share, @bank.road_share(300.0, route.way.angle)))
 }
 
+// Returns the last position at which a road would be too close to the one beside it.
+fn parting(course: [Point], beside: [Point]) -> Size {
+  var last: Size = 0
+  for step, at in course {
+    for near in max(step - 2, 1)..min(step + 3, beside.size) {
+      link = Segment { from: beside[near - 1], to: beside[near] }
+      if link.distance_to(at) < road_clearance { last = step }
+    }
+  }
+
+  last
+}
+
 fn is_near_a_road(network: Network, laid: [CountryRoad], at: Point) -> Bool {
-  laid.any(road => road.nodes.any(node => distance(network.at(node), at) < track_clearance))
+  for road in laid {
+    for step in 1..road.nodes.size {
+      link = Segment { from: network.at(road.nodes[step - 1]), to: network.at(road.nodes[step]) }
+      if link.distance_to(at) < track_clearance { return true }
+    }
+  }
+
+  false
 }
 
 // Carries each way on from its head. Roads run out to `radius`, and tracks end among the fields.
@@ -122,7 +152,15 @@ pub fn Borough.lay_country_roads(
   var roads = routes.filter(route => route.way.road is not none), laid = List<CountryRoad>()
   while @hindmost(roads) < radius { @advance(edit roads, swing) }
   for route in roads {
-    nodes = network.lay(route.from, route.points[1..], :road)
+    // Roads from one gate are one road, until there's room for both.
+    trunk: List<NodeId> = if laid.last() is some(beside) and beside.nodes[0] == route.from {
+      copy beside.nodes[..=parting(route.points, network.points(beside.nodes))]
+    } else {
+      [route.from]
+    }
+
+    branch = network.lay(trunk[trunk.size - 1], route.points[trunk.size..], :road)
+    nodes = trunk + branch[1..]
     laid.push(CountryRoad { road: route.way.road, nodes })
   }
 

@@ -141,8 +141,10 @@ fn expect_separate_roads(town: Town) {
   frame = town.frame()
   for index in 0..town.request.roads.size {
     [laid] = town.country_roads.filter(each => each.road == index) else panic("it's laid once")
-    exit = town.network.points(laid.nodes).first_where(at => not frame.has(at))
+    last = laid.nodes.first_where(node => not frame.has(town.network.at(node)))
       else panic("a road leaves the map")
+    expect town.country_roads.count(each => each.nodes.has(last)) == 1
+    exit = town.network.at(last)
     for id, link in town.network.links {
       if not laid.nodes.has(link.to) { expect town.network.segment(id).distance_to(exit) > 6.0 }
     }

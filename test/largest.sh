@@ -20,3 +20,8 @@ grep -q '^d: 140,000 houses built, 200,000 standing$' summary
 # One of this city's roads once ran back into a bulge of its wall.
 "$PROGRAM" --river 294-204 --river-width 125 --seed 62 --road 227 --road 107 --road 327 --road 117 \
   --road 7 --era a:128721 --era b:906982 -o city.svg
+
+# Eleven of this city's roads share a gate, and some once lay on top of each other along the wall.
+roads=$(seq 1 10 351 | grep -vx 21 | sed 's/^/--road /')
+"$PROGRAM" --river 62-261 --seed 857107 $roads \
+  --era a:313 --era b:48091 --era c:74882 --era d:106533 --era e:121916 -o city.svg
