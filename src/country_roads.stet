@@ -4,7 +4,7 @@ part of borough
 // From the middle of one road to the middle of the next, once they've parted.
 const road_clearance = 7.0
 
-// In metres. A road is never pushed closer than this to the line of the quay.
+// In metres. A road's gate is at least this far from the line of the quay, and so is the road.
 const river_clearance = 20.0
 
 // A track runs for this many links, unless it comes this close to a road or another track.

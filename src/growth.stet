@@ -129,15 +129,23 @@ fn Borough.nearest_outlet(self, network: Network, to: Point) -> NodeId {
   if @outlets.has(junction) { junction } else { nearest }
 }
 
+// A wall may meet the river at a sharp angle, and then a gate near its end would face the water.
+fn Borough.has_room_for_a_gate(self, at: Point) -> Bool {
+  radius = @bank.radius_of(at)
+  share = @bank.share_of(at)
+  min(share, 1.0 - share) * radius * @bank.breadth(radius) >= river_clearance
+}
+
 // Returns the position on the ring that's closest to the way's course. A street can't cross a
 // narrow belt at too much of a slant, so a way that's off its course only makes up some of the
 // difference.
 fn Borough.best_gate(self, network: Network, ring: [Point], way: Way) -> Size {
   head = network.at(way.head)
+  sites = List.filled_by(ring.size - 6, at => at + 3).filter(at => @has_room_for_a_gate(ring[at]))
   straight_across =
-    ring[3..ring.size - 3].map(at => distance(head, at)).min() else panic("a ring has many nodes")
-  var best = 3, least_off = F64.infinity()
-  for position in 3..ring.size - 3 {
+    sites.map(at => distance(head, ring[at])).min() else panic("a ring has many nodes")
+  var best = sites[0], least_off = F64.infinity()
+  for position in sites {
     at = ring[position]
     if not @walls.is_empty() and distance(head, at) > 1.25 * straight_across { continue }
     off = (@bank.share_of(at) - @bank.road_share(@bank.radius_of(at), way.angle)).abs()

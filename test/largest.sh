@@ -25,3 +25,7 @@ grep -q '^d: 140,000 houses built, 200,000 standing$' summary
 roads=$(seq 1 10 351 | grep -vx 21 | sed 's/^/--road /')
 "$PROGRAM" --river 62-261 --seed 857107 $roads \
   --era a:313 --era b:48091 --era c:74882 --era d:106533 --era e:121916 -o city.svg
+
+# This city's wall meets the river at a sharp angle, and a gate there once faced the water.
+"$PROGRAM" --river 132-224 --river-width 175 --seed 240 --road 199 --road 215 --road 45 --road 113 \
+  --road 142 --era a:319 --era b:23041 --era c:67743 --era d:82254 --era e:83551 --household 2 -o city.svg
