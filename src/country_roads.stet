@@ -4,6 +4,10 @@ part of borough
 // From the middle of one road to the middle of the next, once they've parted.
 const road_clearance = 7.0
 
+// Roads from different gates have no junction to fork at, so they keep this far apart from the
+// start.
+const gate_gap = 25.0
+
 // In metres. A road's gate is at least this far from the line of the quay, and so is the road.
 const river_clearance = 20.0
 
@@ -43,18 +47,22 @@ fn ease(x: F64) -> F64 {
   if x >= 1.0 { 1.0 } else { x * x * (3.0 - 2.0 * x) }
 }
 
-// Moves the shares until each is `gap` beyond the one before, and all are `margin` from 0 and 1. If
-// there's no room for that, the gap is narrower. Shares that have room stay where they are.
-fn spread(shares: [F64], gap: F64, margin: F64) -> List<F64> {
-  step = min(gap, (1.0 - 2.0 * margin) / F64(shares.size))
+// Moves the shares until each is at least its gap before the next, and all are `margin` from 0 and
+// 1. If there's no room for that, the gaps are narrower. Shares that have room stay where they are.
+fn spread(shares: [F64], gaps: [F64], margin: F64) -> List<F64> {
+  require gaps.size == shares.size - 1
+
+  room = 1.0 - 2.0 * margin
+  squeeze = if gaps.sum() > room { room / gaps.sum() } else { 1.0 }
+  offsets = List.filled_by(shares.size, at => squeeze * gaps[..at].sum())
+  slack = max(room - gaps.sum(), 0.0)
 
   // With the gaps taken out, they only have to be put in order.
-  packed = List.filled_by(shares.size, at => shares[at] - step * F64(at))
+  packed = List.filled_by(shares.size, at => shares[at] - offsets[at])
   List.filled_by(shares.size, at => {
     highest_before = packed[..=at].max() else panic("it includes this one")
     lowest_after = packed[at..].min() else panic("it includes this one")
-    ordered = mix(highest_before, lowest_after, 0.5)
-    ordered.clamp(margin, 1.0 - margin - step * F64(shares.size - 1)) + step * F64(at)
+    mix(highest_before, lowest_after, 0.5).clamp(margin, margin + slack) + offsets[at]
   })
 }
 
@@ -90,8 +98,12 @@ fn Borough.advance(self, edit routes: List<Route>, swing: Wave) {
   arc = radius * @bank.breadth(radius)
 
   gap = road_gap(routes.size, radius, out)
+  gaps = List.filled_by(routes.size - 1, at => {
+    (if routes[at].from == routes[at + 1].from { gap } else { max(gap, gate_gap) }) / arc
+  })
+
   wanted = routes.map(route => route.wanted_share(@bank, swing, out))
-  for at, share in spread(wanted, gap / arc, river_clearance / arc) {
+  for at, share in spread(wanted, gaps, river_clearance / arc) {
     edit route = routes[at]
     route.points.push(@bank.place(@contour(share, out) + route.lead, share))
   }
