@@ -26,8 +26,10 @@
   newer roofs stand inside an older ring.
 - A wall is never closer than about 45 metres to the one before, so a small town, or a small step in
   growth, leaves many plots vacant.
-- Roads that are close together share a gate, and part outside it. A road that would run into the river
-  follows its bank instead. Roads that would meet both give way, so each leaves the map on its own.
+- Roads that are close together share a gate, and fork outside it. A road that would run into the river
+  follows its bank instead. Roads that would meet both give way, so each leaves the map on its own, but
+  perhaps some way off its direction.
+- A road's name is on its left, as seen by someone who leaves the town.
 - A long stretch of wall with no road gets a gate to the fields, if a street can reach it. Its track
   stops short of any road.
 - Churches and market stalls aren't houses, and aren't in the totals.

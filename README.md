@@ -39,23 +39,43 @@ Towns of about 1,000 to 40,000 people look best. A million people take about 6 s
 
 ## How sure it is
 
-**Proved,** for every town that the program finishes:
+**Proved,** for every town that the program finishes. The proofs are about what's joined to what, and
+how many there are. They stop at geometry, and at the text of the SVG.
 - From any point where streets meet or bend, a walk along the streets reaches a corner of the market
   square.
+- No era removes a street, moves one or forgets a wall, and every wall that was built has an unbroken
+  ring road in the finished town. Where that road lies is checked on every run.
 - Each era builds just enough houses for its people, and the town and its chronicle have exactly that
-  many from that era. The list of an era's roofs has one for each of its houses. Writing the roofs and
-  the totals into the SVG is only tested.
+  many from that era. The chronicle's count of standing houses is their running total. The list of an
+  era's roofs has one for each of its houses. Writing the roofs and the totals into the SVG is only
+  tested.
 
-**Checked on every run,** before anything is drawn (src/survey.stet):
+**Checked on every run,** before anything is drawn (src/survey.stet). The checks themselves are only
+tested, on towns that were broken on purpose.
+- A street runs all the way round the market square.
 - Every house faces a street, with its door within a metre of it.
 - Streets cross water only on bridges, and standing walls only at gates.
 - Streets never cross without a junction, or lie on top of each other away from one.
 - Every wall has a ring road from quay to quay, and each old one is inside the next.
-- Every house is inside a standing wall, and clear of streets, walls, the river and other houses.
+- Every house is inside a standing wall, and clear of streets, squares, walls, the river and other
+  houses.
 
-**Only tested:**
-- A town is found for every request, and passes those checks.
-- The SVG has each roof, street, bridge and gate where the checked town has it, and each era's printed
-  total is the number of its roofs.
-- Lanes snap to junctions.
-- The same request draws the same picture, and adding a later era moves no older house.
+**Only tested,** on generated requests with any river, roads and household, and up to 800 houses:
+- A town is found, and passes those checks. A rare request may still fail, and then nothing is drawn.
+- The SVG has the river, the market, and each roof, street, bridge, wall, tower, gate and ring road
+  where the checked town has it. Each era's printed total is the number of its roofs.
+- In the SVG itself, houses front streets that reach the market, and streets cross water only on
+  bridges and walls only at gates.
+- Adding a later era moves no older house, and leaves a ring road where each outgrown wall stood.
+- Each road leaves the map on its own (in villages of 60 houses).
+
+Scripts also draw 24 random towns of 4,000 to 24,000 houses, and a few larger ones. They rely on the
+checks above, and count the roofs of all but three. After a change to the layout, run
+`slow/many_towns.sh`, which draws 430 more.
+
+**Only tested on a few examples:**
+- The same request draws the same picture.
+- Lanes snap to junctions, and roads leave in the directions that were asked for.
+- Each era's roofs have the colours that are shown beside its total.
+- Roads' names can be read. Nothing guarantees that, and where several roads share a gate near the edge
+  of a small map, their names sometimes overlap.

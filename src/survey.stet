@@ -118,7 +118,7 @@ fn is_street(network: Network, nodes: [NodeId], kind: Kind) -> Bool {
 }
 
 // Streets that meet at a sharp angle share their paving for a while. They have to part within about
-// 40 metres, and so be at most this many links from each other.
+// four links of their junction, and so be at most this many links from each other.
 const longest_merge = 8
 
 fn is_short_walk(network: Network, from: LinkId, to: LinkId) -> Bool {
