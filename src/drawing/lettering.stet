@@ -92,7 +92,13 @@ pub fn names(town: Town) -> Html {
     if destination.is_blank() { continue }
     seen = town.network.points(laid.nodes).filter(at => inside.has(at))
     caption = Caption { text: "to {destination}", size, rise }
-    roads.push(along(far_stretch(seen, width_of(caption.text, size)), caption))
+
+    // A long name is set a little smaller, rather than reach back to where the roads fork.
+    forks = town.country_roads.count(
+      other => other.road is not none and other.nodes[0] == laid.nodes[0]
+    ) > 1
+    room = width_of(caption.text, size) * (if forks { 0.7 } else { 1.0 })
+    roads.push(along(far_stretch(seen, room), caption))
   }
 
   river: Html = if town.request.river_name.is_blank() { "" } else { river_name(town, 1.2 * size) }
