@@ -14,6 +14,26 @@ test "each road leaves the map in its own direction, and leads to the market" {
   }
 }
 
+// Returns how many degrees a road is from the direction that was asked for, where it leaves the
+// map. It's seen from the foot of the first bridge, on its own bank.
+fn degrees_off_course(town: Town, road: Size) -> F64 {
+  home = town.boroughs.first_where(each => each.ways.any(way => way.road == road))
+    else panic("a road has a bank")
+  laid = town.country_roads.first_where(each => each.road == road) else panic("a road is laid")
+  frame = town.frame()
+  exit = town.network.points(laid.nodes).first_where(at => not frame.has(at))
+    else panic("a road leaves the map")
+  asked = bearing_angle(town.request.roads[road].bearing)
+  turn_between(asked, angle_of(exit - home.bank.origin())).abs().to_degrees()
+}
+
+test "a city's roads don't all make for the one dent in its wall" {
+  set_time_limit(120s)
+  city = samples.request([515, 37_348], [305, 358, 33, 182])
+  town = grow(samples.on_river(city, samples.AnyRiver { source: 281, bend: 53, width: 200 }, 106))
+  for road in 0..4 { expect degrees_off_course(town, road) < 20.0 }
+}
+
 test "the market is on the bank with more roads" {
   expect market_side(samples.request([300], [10, 140, 215])) == :right
   expect market_side(samples.request([300], [10, 330, 215])) == :left
