@@ -15,11 +15,11 @@ pub fn request(populations: [Population], bearings: [Bearing] = [10, 140, 215]) 
   }
 }
 
-// Returns roads in these directions, without any that a request would refuse as too close.
-pub fn roads(bearings: [Bearing]) -> Roads {
+// Returns roads in these directions, without any that are too close. A request allows 10 degrees.
+pub fn roads(bearings: [Bearing], apart: Int = 10) -> Roads {
   var kept = List<Road>()
   for bearing in bearings {
-    if kept.all(road => brief.angle_between(road.bearing, bearing) >= 10) {
+    if kept.all(road => brief.angle_between(road.bearing, bearing) >= apart) {
       kept.push(Road { bearing, destination: "{bearing}" })
     }
   }

@@ -34,6 +34,35 @@ test "a city's roads don't all make for the one dent in its wall" {
   for road in 0..4 { expect degrees_off_course(town, road) < 20.0 }
 }
 
+type VillageHouses = Int where 1 <= it <= 200
+type TownHouses = Int where 2000 <= it <= 4000
+
+// Any village that becomes a town in one era. Its roads had few gates to share, and now have room.
+data Boom {
+  before: VillageHouses,
+  after: TownHouses,
+  bearings: samples.Bearings,
+  river: samples.AnyRiver,
+  seed: Int,
+}
+
+test "in a town, a road with nothing in its way leaves in its own direction" (boom: Boom) {
+  set_time_limit(120s)
+  base = Brief {
+    ..samples.request([boom.before, boom.after]),
+    roads: samples.roads(boom.bearings, apart: 30),
+    household: 1,
+  }
+
+  request = samples.on_river(base, boom.river, boom.seed)
+  town = grow(request)
+  for index, road in request.roads {
+    ends = [request.flow.source, request.flow.mouth]
+    if ends.any(end => brief.angle_between(end, road.bearing) < 30) { continue }
+    expect degrees_off_course(town, index) < 30.0
+  }
+}
+
 test "the market is on the bank with more roads" {
   expect market_side(samples.request([300], [10, 140, 215])) == :right
   expect market_side(samples.request([300], [10, 330, 215])) == :left
