@@ -136,26 +136,35 @@ fn Borough.has_room_for_a_gate(self, at: Point) -> Bool {
   min(share, 1.0 - share) * radius * @bank.breadth(radius) >= river_clearance
 }
 
-// Returns the position on the ring that's closest to the way's course. A street can't cross a
-// narrow belt at too much of a slant, so a way that's off its course only makes up some of the
-// difference.
-fn Borough.best_gate(self, network: Network, ring: [Point], way: Way) -> Size {
-  head = network.at(way.head)
-  sites = List.filled_by(ring.size - 6, at => at + 3).filter(at => @has_room_for_a_gate(ring[at]))
-  straight_across =
-    sites.map(at => distance(head, ring[at])).min() else panic("a ring has many nodes")
-  var best = sites[0], least_off = F64.infinity()
-  for position in sites {
-    at = ring[position]
-    if not @walls.is_empty() and distance(head, at) > 1.25 * straight_across { continue }
-    off = (@bank.share_of(at) - @bank.road_share(@bank.radius_of(at), way.angle)).abs()
-    if off < least_off {
-      best = position
-      least_off = off
-    }
-  }
+// Returns those of the sites on a new ring that a street can reach from a gate in the old wall. It
+// can't cross the belt at too much of a slant, so it leaves within 45 degrees of a right angle to
+// that wall, or else goes nearly the shortest way.
+fn Borough.within_reach(
+  self,
+  network: Network,
+  old_gate: NodeId,
+  ring: [Point],
+  sites: [Size],
+) -> List<Size> {
+  position = @rim.find(old_gate) else panic("a way starts on the rim")
+  outward =
+    direction(network.at(@rim[position + 1]), network.at(@rim[position - 1])).perpendicular()
+  start = network.at(old_gate)
+  shortest = sites.map(at => distance(start, ring[at])).min() else panic("a ring has many nodes")
+  sites.filter(at => {
+    direction(start, ring[at]).dot(outward) >= 0.7 or distance(start, ring[at]) <= 1.25 * shortest
+  })
+}
 
-  best
+// Returns the position on the ring that's closest to the way's course. Across a narrow belt, a way
+// that's off its course only makes up some of the difference.
+fn Borough.best_gate(self, network: Network, ring: [Point], way: Way) -> Size {
+  var sites =
+    List.filled_by(ring.size - 6, at => Size(at + 3)).filter(at => @has_room_for_a_gate(ring[at]))
+  if not @walls.is_empty() { sites = @within_reach(network, way.head, ring, sites) }
+  sites.min_by(at => {
+    (@bank.share_of(ring[at]) - @bank.road_share(@bank.radius_of(ring[at]), way.angle)).abs()
+  }) else panic("a ring has many nodes")
 }
 
 // Gives each way a gate.

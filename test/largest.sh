@@ -29,3 +29,8 @@ roads=$(seq 1 10 351 | grep -vx 21 | sed 's/^/--road /')
 # This city's wall meets the river at a sharp angle, and a gate there once faced the water.
 "$PROGRAM" --river 132-224 --river-width 175 --seed 240 --road 199 --road 215 --road 45 --road 113 \
   --road 142 --era a:319 --era b:23041 --era c:67743 --era d:82254 --era e:83551 --household 2 -o city.svg
+
+# This city has a gate on the flank of a bulge, where a street straight away from the bridge would
+# run along the wall.
+"$PROGRAM" --river 223-313 --river-width 5 --seed 95 --road 167 --road 348 --road 326 --road 62 \
+  --road 113 --era a:16930 --era b:858477 --era c:1000000 -o city.svg
