@@ -1,0 +1,24 @@
+import ./reading
+import ./typeface
+
+fn expect_title_to_fit(name: Str) {
+  [_, set] = reading.elements(title(name).text()).filter(each => each.name == "text")
+    else panic("a title has two lines")
+  expect typeface.width(name, set.number("font-size")) <= width
+}
+
+// The era's name and its population share a line, and are set from its two ends.
+fn expect_era_to_fit(label: Str, people: Int) {
+  told = Entry { label, people, built: 0, standing: 0, event: "" }
+  drawn = entry(0, told, roofs.Tiles { lit: "", shaded: "" }).text()
+  [name, count, ..] = reading.elements(drawn).filter(each => each.name == "text")
+    else panic("an entry has a name and a population")
+  name_end = name.number("x") + typeface.width(label, name.number("font-size"))
+  expect name_end < count.number("x") - typeface.width(count.text, count.number("font-size"))
+}
+
+test "a title in capitals stays on the page" { expect_title_to_fit("WOLVERHAMPTON") }
+
+test "an era's name in capitals stays clear of its population" {
+  expect_era_to_fit("WORMWOOD MOON", 30_000)
+}
