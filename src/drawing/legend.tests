@@ -1,3 +1,4 @@
+import ../brief { Population }
 import ./reading
 import ./typeface
 
@@ -21,4 +22,13 @@ test "a title in capitals stays on the page" { expect_title_to_fit("WOLVERHAMPTO
 
 test "an era's name in capitals stays clear of its population" {
   expect_era_to_fit("WORMWOOD MOON", 30_000)
+}
+
+type Printable = u8 where 32 <= it <= 126
+type Repeats = Int where 1 <= it <= 20
+
+test "any name fits its place" (letters: List<Printable>, repeats: Repeats, people: Population) {
+  name = letters.map(letter => "{Char(letter)}").join("").repeat(repeats)
+  expect_title_to_fit(name)
+  expect_era_to_fit(name, people)
 }
