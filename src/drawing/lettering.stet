@@ -1,17 +1,39 @@
 // Writes names along the river and the roads.
 import markup
+import unicode
 import ../geometry { Point, angle_of, distance }
 import ../town { Town }
 import ./pen { number }
 
 pub const ink = "#3d342c"
 
-// This is a little more than most text takes.
-fn width_of(text: Str, size: F64) -> F64 { 0.56 * size * F64(text.char_count()) }
+// Returns a generous width for a character, as a share of the font's size. The viewer chooses the
+// font, so it can't be exact.
+fn letter_width(letter: Char) -> F64 {
+  match letter {
+    'M' | 'W' | '%' | '&' | '@' => 1.0
+    'm' | 'w' => 0.84
+    'A'..='Z' | '+' | '<' | '=' | '>' | '^' => 0.78
+    ' '..='~' => 0.56
+    else => if unicode.char_width(letter) == 2 {
+      1.25
+    } else if unicode.is_lower(letter) {
+      0.7
+    } else {
+      1.0
+    }
+  }
+}
 
-// Returns a font size, up to `largest`, at which the text is no longer than `room`.
+fn width_of(text: Str, size: F64) -> F64 {
+  size * text.char_list().sum(letter => letter_width(letter))
+}
+
+// Returns a font size, up to `largest`, at which the text is no longer than `room`. A size is
+// printed to two places, so it's rounded down to those.
 pub fn size_to_fit(text: Str, room: F64, largest: F64) -> F64 {
-  if width_of(text, largest) <= room { largest } else { room / width_of(text, 1.0) }
+  if width_of(text, largest) <= room { return largest }
+  (100.0 * room / width_of(text, 1.0)).floor() / 100.0
 }
 
 // `rise` moves the text off its line, as a share of its size. That's always to the line's left, so
