@@ -1,12 +1,13 @@
 // Tests the spec's rules on the picture alone, as a game host would see it. These tests don't look
 // at the town, so they'd notice a mistake that the survey shared with the layout or the drawing.
-import ../brief { Brief }
-import ../geometry { Point, Segment, contains, distance }
-import ../samples
+import ../brief { Brief, Road }
+import ../geometry { Point, Segment, contains, distance, gap_between }
+import ../samples { AnyRiver }
 import ../survey
 import ../town
 import ./picture
 import ./reading { Element, Plan }
+import ./typeface
 
 fn plan_of(request: Brief) -> Plan { Plan(picture.draw(survey.inspect(town.grow(request)))) }
 
@@ -98,24 +99,59 @@ test "a picture with ring roads and several bridges keeps the rules" {
 // Returns roughly the box that a name's letters fill, running clockwise.
 fn box_round(name: Element) -> List<Point> {
   size = name.number("font-size")
-  half = 0.25 * size * F64(name.text.size)
+  half = typeface.width(name.text, size) / 2.0
   (top, bottom) = (name.number("y") - 0.7 * size, name.number("y") + 0.1 * size)
   ahead = geometry.heading(name.transform("rotate")[0].to_radians())
   corners: List<(F64, F64)> = [(-half, top), (half, top), (half, bottom), (-half, bottom)]
   corners.map(((x, y)) => name.place() + ahead.scale(x) + ahead.perpendicular().scale(y))
 }
 
-test "each road's name can be read, where the roads crowd against the river" {
-  request = samples.crowded_by_the_river()
+// Each name has to be on the map once, and clear of its edge, of the town and of the other names.
+fn expect_names_to_be_clear(request: Brief) {
   plan = plan_of(request)
-  boxes = request.roads.map(road => {
-    [name] = plan.marks.filter(mark => mark.text == "to {road.destination}")
-      else panic("a road is named once")
-    box_round(name)
+  var names = request.roads.map(road => "to {road.destination}")
+  if not request.river_name.is_empty() { names.push(request.river_name) }
+  boxes = names.map(name => {
+    [set] = plan.marks.filter(mark => mark.text == name) else panic("a name is written once")
+    box_round(set)
   })
 
+  walls = plan.having("class", "wall")
+  enclosures = walls.chunks(2).map(sides => sides.flat_map(side => side.lines()[0]))
+  stones = strokes(walls)
   for at, box in boxes {
     expect box.all(corner => plan.view.has(corner))
-    expect boxes[..at].all(other => geometry.gap_between(box, other) > 0.0)
+    expect boxes[..at].all(other => gap_between(box, other) > 0.0)
+    expect stones.all(wall => gap_between(box, [wall.line.from, wall.line.to]) > wall.half_width)
+    expect enclosures.all(enclosure => not contains(enclosure, box[0]))
   }
+}
+
+test "each road's name can be read, where the roads crowd against the river" {
+  expect_names_to_be_clear(samples.crowded_by_the_river())
+}
+
+test "each road's name can be read, where two roads fork near the edge of the map" {
+  roads: List<Road> = [
+    Road { bearing: 181, destination: "Highcombe" },
+    Road { bearing: 42, destination: "Ashby" },
+    Road { bearing: 195, destination: "Kingsferry" },
+    Road { bearing: 255, destination: "Wold" },
+  ]
+  village = Brief { ..samples.request([64]), roads }
+  expect_names_to_be_clear(
+    samples.on_river(village, AnyRiver { source: 111, bend: 90, width: 36 }, 338)
+  )
+}
+
+test "a stream's name isn't written over the town" {
+  base = Brief {
+    ..samples.request([1558, 7213]),
+    roads: samples.roads([326]),
+    river_name: "River Alder",
+  }
+
+  expect_names_to_be_clear(
+    samples.on_river(base, AnyRiver { source: 287, bend: -90, width: 5 }, 28)
+  )
 }
