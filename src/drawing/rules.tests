@@ -155,3 +155,13 @@ test "a stream's name isn't written over the town" {
     samples.on_river(base, AnyRiver { source: 287, bend: -90, width: 5 }, 28)
   )
 }
+
+type Syllables = Int where 0 <= it <= 6
+
+test "any map's names are clear" (asked: samples.AnyRequest, syllables: Syllables) {
+  set_time_limit(120s)
+  request = asked.brief()
+  place = "Ash{"ham".repeat(syllables)}"
+  roads = request.roads.map(road => Road { ..road, destination: "{place} {road.bearing}" })
+  expect_names_to_be_clear(Brief { ..request, roads, river_name: "River {place}" })
+}
