@@ -10,6 +10,7 @@ import ./landmarks
 import ./legend
 import ./lettering
 import ./masonry
+import ./names
 import ./paving
 import ./pen { number }
 import ./ring_roads
@@ -60,7 +61,7 @@ fn map(town: Town) -> Html {
     {gardens.trees(town)}
     {houses(town)}
     {masonry.standing_walls(town)}
-    {lettering.names(town)}
+    {names.draw(town)}
     """
 }
 

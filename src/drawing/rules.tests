@@ -113,6 +113,12 @@ fn expect_names_to_be_clear(request: Brief) {
   if not request.river_name.is_empty() { names.push(request.river_name) }
   boxes = names.map(name => {
     [set] = plan.marks.filter(mark => mark.text == name) else panic("a name is written once")
+
+    // Shrinking names to nothing would clear them too. The map is 1,400 pixels wide.
+    if names.size <= 9 and names.all(each => each.size <= 13) {
+      expect set.number("font-size") * 1400.0 / plan.view.size().x >= 6.0
+    }
+
     box_round(set)
   })
 
