@@ -82,6 +82,10 @@ fn radius_at(profile: [F64], share: F64) -> F64 {
 
 // Extends one of the quays to this radius, and returns the new stretch.
 fn Borough.extend_quay(edit self, edit network: Network, hand: Size, radius: F64) -> List<NodeId> {
+  claim result.size > 0 and result.last() == @quays[hand].last()
+  claim @quays.size == old @quays.size
+  claim every other in 0..@quays.size { other == hand or @quays[other] == (old @quays)[other] }
+
   edit quay = @quays[hand]
   stretch = network.lay(quay[quay.size - 1], @bank.quay_within(hand, radius)[quay.size..], :quay)
   quay.extend(stretch[1..])
@@ -98,6 +102,7 @@ fn Borough.lay_ring(
   edit rng: Rng,
 ) -> Wall {
   claim network.has_street(result.ring, :ring)
+  claim result.ring.size >= 2 and result.ring.first() == from and result.ring.last() == to
   claim network.keeps(old network)
 
   length = @profile.sum(radius => radius * @bank.breadth(radius)) / F64(@profile.size)
@@ -105,6 +110,7 @@ fn Borough.lay_ring(
   var wall = Wall { era, ring: [from], towers: [from], gates: [] }, last = from
   for corner in 1..sides {
     invariant network.has_street(wall.ring, :ring) and wall.ring.last() == last
+    invariant wall.ring.first() == from
 
     share = (F64(corner) + between(edit rng, -0.2, 0.2)) / F64(sides)
     at = @bank.place(radius_at(@profile, share) + between(edit rng, -2.0, 5.0), share)
@@ -257,6 +263,13 @@ pub fn Borough.expand(
   }
 
   claim if result is not none { network.has_street(@walls[@walls.size - 1].ring, :ring) }
+
+  // Its ring road runs all the way from the end of one quay to the end of the other.
+  claim if result is not none {
+    @walls[@walls.size - 1].ring.first() == @quays[0].last()
+      and @walls[@walls.size - 1].ring.last() == @quays[1].last()
+  }
+
   claim network.keeps(old network)
 
   @profile = @next_profile(land, edit rng)

@@ -247,7 +247,7 @@ pub fn Town.frame(self) -> Bounds {
 }
 
 fn Town.lay_country_roads(edit self) {
-  claim @network.keeps(old @network)
+  claim @keeps(old self)
 
   var rng = dice.for_job(@request.seed, :countryside)
   frame = @frame()
