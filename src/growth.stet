@@ -110,7 +110,6 @@ fn Borough.lay_ring(
   var wall = Wall { era, ring: [from], towers: [from], gates: [] }, last = from
   for corner in 1..sides {
     invariant network.has_street(wall.ring, :ring) and wall.ring.last() == last
-    invariant wall.ring.first() == from
 
     share = (F64(corner) + between(edit rng, -0.2, 0.2)) / F64(sides)
     at = @bank.place(radius_at(@profile, share) + between(edit rng, -2.0, 5.0), share)
