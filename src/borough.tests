@@ -27,3 +27,13 @@ test "roads from different gates keep apart from their first link, even on the s
   home.advance(edit routes, Wave(edit rng, 420.0))
   expect distance(routes[0].end(), routes[1].end()) > 20.0
 }
+
+test "a gate keeps away from the river, even if that's furthest from its road's course" {
+  grown = town.grow(samples.request([300]))
+  home = Borough { ..grown.boroughs[0], walls: [] }
+  ring = [0.0, 0.0, 0.0, 0.01, 0.5, 0.99, 1.0, 1.0, 1.0].map(share => home.bank.place(300.0, share))
+  for beside_the_quay in [ring[3], ring[5]] {
+    way = Way { ..home.ways[0], angle: angle_of(beside_the_quay - home.bank.origin()) }
+    expect home.best_gate(grown.network, ring, way) == 4
+  }
+}
