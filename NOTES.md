@@ -6,6 +6,13 @@
 - **Does every era get a wall?** Here only one that outgrows the standing wall does.
 - **What is an era's house total?** Here it's the houses built in that era, since those are the roofs
   drawn from it. The number standing is given beside it.
+- **How far off its direction may a road be?** Roads that share a village's gate have little room to
+  part, and the same goes for a town that grows by many narrow belts. About one village in 40 with four
+  roads has one more than 45 degrees off. More gates or a wider map would help, and change the look.
+- **Should more than eight eras have their own roofs?** Here the eight colours repeat, so the first and
+  the ninth era that build houses look alike, and their roofs can't be counted apart by eye.
+- **May a field track leave the map?** Here it often does, and can be taken for a thin road that nobody
+  asked for. It could stop among the fields instead.
 
 ## Rules that must always hold
 1. Every house fronts a street, and I can walk from that street to the market square.
@@ -29,9 +36,9 @@
 - Roads that are close together share a gate, and fork outside it. A road that would run into the river
   follows its bank instead. Roads that would meet both give way, so each leaves the map on its own, but
   perhaps some way off its direction.
-- A road's name is on its left, as seen by someone who leaves the town.
+- A road's name is near the edge of the map, and on its left as seen by someone who leaves the town. A
+  narrow river's name is beside it, beyond the walls. A name with too little room is set smaller.
 - A long stretch of wall with no road gets a gate to the fields, if a street can reach it. Its track
   stops short of any road.
 - Churches and market stalls aren't houses, and aren't in the totals.
-- There are eight roof colours, which repeat if more than eight eras build houses.
 - Eras are taken in the order given. Their names are only labels.

@@ -35,7 +35,7 @@ from north. The exit code is 2 for a mistake in the options, and 1 if the plan c
 failed its checks.
 
 Towns of about 1,000 to 40,000 people look best. A million people take about 6 seconds, and make a
-55 MB file.
+55 MB file. With `--household 1`, they take about a minute and make 275 MB.
 
 ## How sure it is
 
@@ -44,7 +44,7 @@ how many there are. They stop at geometry, and at the text of the SVG.
 - From any point where streets meet or bend, a walk along the streets reaches a corner of the market
   square.
 - No era removes a street, moves one or forgets a wall, and every wall that was built has an unbroken
-  ring road in the finished town. Where that road lies is checked on every run.
+  ring road from quay to quay in the finished town. Where that road lies is checked on every run.
 - Each era builds just enough houses for its people, and the town and its chronicle have exactly that
   many from that era. The chronicle's count of standing houses is their running total. The list of an
   era's roofs has one for each of its houses. Writing the roofs and the totals into the SVG is only
@@ -68,6 +68,13 @@ tested, on towns that were broken on purpose.
   bridges and walls only at gates.
 - Adding a later era moves no older house, and leaves a ring road where each outgrown wall stood.
 - Each road leaves the map on its own (in villages of 60 houses).
+- Where a village has just become a town of 2,000 to 4,000 houses, a road that's 30 degrees from the
+  river and the other roads leaves within 30 degrees of its direction. Other roads can be further off
+  (see NOTES.md).
+- The names of the roads and the river are on the map, and clear of each other and of the town. Where
+  many roads share a gate, their names can be too small to read without zooming in.
+- The title and the eras' names fit the panel, if they're in ASCII and the font is Liberation Serif.
+  The widths of other letters and fonts are estimated.
 
 Scripts also draw 24 random towns of 4,000 to 24,000 houses, and a few larger ones. They rely on the
 checks above, and count the roofs of all but three. After a change to the layout, run
@@ -75,7 +82,5 @@ checks above, and count the roofs of all but three. After a change to the layout
 
 **Only tested on a few examples:**
 - The same request draws the same picture.
-- Lanes snap to junctions, and roads leave in the directions that were asked for.
+- Lanes snap to junctions.
 - Each era's roofs have the colours that are shown beside its total.
-- Roads' names can be read. Nothing guarantees that, and where several roads share a gate near the edge
-  of a small map, their names sometimes overlap.
