@@ -1,5 +1,6 @@
 // These tests run the real main on a simulated machine.
 import server/scenarios { CommandResult, run_command }
+import ./drawing/reading { Plan }
 
 fn with_tool(scene: fn()) { scenarios.run(main, autostart: false, scene) }
 
@@ -55,5 +56,35 @@ test "the plan names its river, its roads and its old walls" with scenarios {
     ).stdout
     for name in ["Alder", "to Ashby", "Wall of 1100"] { expect svg.contains(">{name}</text>") }
     expect not svg.contains("Wall of 1300</text>")
+  })
+}
+
+// Returns the picture that a sound request saves.
+fn saved_picture(arguments: Str) -> Text {
+  run = run_command("{arguments} -o town.svg")
+  expect run.exit_code == 0 and run.stdout == ""
+  scenarios.read_file("town.svg") else panic("the picture was saved")
+}
+
+const aldermouth: Text = "--name Aldermouth --river NW-E --river-name 'River Alder'"
+  + " --road N:Highcombe --road 'SE:the Coast' --road SSW:Kingsferry --road WSW:Ashby"
+  + " --era 1120:1200 --era 1230:3600 --era 1350:2400 --era 1480:8500"
+
+const one_bank: Text = "--river W-E --road S:Oxley --era 1100:300"
+
+test "four roads leave Aldermouth, and its two tracks end among the fields" with scenarios {
+  set_time_limit(120s)
+  with_tool(() => {
+    plan = Plan(saved_picture(aldermouth))
+    expect plan.count_exits() == 4 and plan.tracks().size == 2
+    plan.expect_tracks_to_end_inside()
+  })
+}
+
+test "a bridge to a bank with no road leads to a track, which ends inside the map" with scenarios {
+  with_tool(() => {
+    plan = Plan(saved_picture(one_bank))
+    expect plan.count_exits() == 1 and plan.tracks().size == 1
+    plan.expect_tracks_to_end_inside()
   })
 }

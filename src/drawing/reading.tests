@@ -100,3 +100,20 @@ pub fn Element.roof_corners(self) -> List<Point> {
 pub fn Plan.roofs(self) -> List<Element> {
   @marks.filter(each => each.get("href").starts_with("#roof-"))
 }
+
+// Returns the course of each field track.
+pub fn Plan.tracks(self) -> List<List<Point>> {
+  @having("class", "track").flat_map(path => path.lines())
+}
+
+// A track's round end and its dark edge reach 1.7 metres beyond its course.
+pub fn Plan.expect_tracks_to_end_inside(self) {
+  inside = @view.grown(-(20.0 + 1.7))
+  for track in @tracks() { expect track.all(at => inside.has(at)) }
+}
+
+// Counts the ways that run off the map. This goes by colour, so that it sees all that's paved.
+pub fn Plan.count_exits(self) -> Int {
+  lines = @having("stroke", "#f6eed8").flat_map(path => path.lines())
+  lines.count(line => @view.has(line[0]) and not @view.has(line[line.size - 1]))
+}
