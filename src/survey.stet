@@ -15,6 +15,7 @@ pub table Fault      | message: Str {
   breached_wall      | "a street crosses a wall where there's no gate"
   tangled_streets    | "two streets cross or overlap where there's no junction"
   lost_ring          | "a wall has no ring road, or an old one isn't inside the next"
+  stray_street       | "a street that isn't one of the roads runs to the edge of the map"
   no_frontage        | "a house doesn't front a street"
   outside_walls      | "a house stands outside the walls"
   house_in_the_way   | "a house stands on a street, a square, a wall or the river"
@@ -228,6 +229,19 @@ fn Site.house_fault(self, house: Plot) -> Fault? {
   none
 }
 
+// Returns a place that's within 20 metres of the map's edge or beyond it, and that's on a street
+// but not on one of the roads that were asked for.
+fn stray_place(town: Town) -> Point? {
+  inside = town.frame().grown(-20.0)
+  on_roads =
+    Set.of(town.country_roads.filter(laid => laid.road is not none).flat_map(laid => laid.nodes))
+  for id, node in town.network.nodes {
+    if not inside.has(node.at) and not on_roads.has(id) { return node.at }
+  }
+
+  none
+}
+
 // Fails with the first flaw that it finds.
 pub fn inspect(town: Town) -> Surveyed {
   if not has_market(town) {
@@ -255,6 +269,8 @@ pub fn inspect(town: Town) -> Surveyed {
 
     earlier.add(id, corners, 0.0)
   }
+
+  if stray_place(town) is some(at) { fail Flaw { fault: :stray_street, at } }
 
   Surveyed { town }
 }

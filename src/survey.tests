@@ -138,6 +138,27 @@ test "it finds a road that crosses another, or runs along it" {
   }
 }
 
+test "it finds a track or a road that nobody asked for, near the edge of the map or over it" {
+  sound = sound_town()
+  inside = sound.frame().grown(-20.0)
+  road = sound.country_roads[0].nodes
+  exit =
+    road.first_where(node => not sound.frame().has(sound.network.at(node))) else panic("it leaves")
+  near_edge =
+    road.first_where(node => not inside.has(sound.network.at(node))) else panic("it leaves")
+  for from in [near_edge, exit] {
+    for kind in [Kind.track, Kind.road] {
+      var broken = copy sound
+      _ = broken.network.extend(from, sound.network.at(from).scale(1.001), kind)
+      expect fault_in(broken) == :stray_street
+    }
+  }
+
+  var unasked = copy sound
+  unasked.country_roads[0].road = none
+  expect fault_in(unasked) == :stray_street
+}
+
 test "it finds a house that's out of place" {
   sound = sound_town()
   roof = sound.houses[0][0].roof

@@ -223,6 +223,19 @@ test "a field track gives way to a road that leaves by the same gate" {
   expect survey.inspect(town) succeeds
 }
 
+// Having no track at all would keep it off the edge of the map too.
+test "a track runs well into the fields, unless another way is there" (asked: samples.AnyRequest) {
+  set_time_limit(120s)
+  town = grow(asked.brief())
+  expect town.country_roads.size == town.boroughs.sum(home => home.ways.size)
+  for at, laid in town.country_roads {
+    course = town.network.points(laid.nodes)
+    end = course[course.size - 1]
+    others = town.country_roads[..at].flat_map(other => town.network.points(other.nodes))
+    expect distance(course[0], end) > 25.0 or others.any(other => distance(other, end) < 30.0)
+  }
+}
+
 test "the node that every street leads to is a corner of the market square" {
   town = grow(samples.request([300]))
   expect town.boroughs[0].square.has(streets.market)

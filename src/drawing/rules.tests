@@ -84,6 +84,8 @@ fn expect_rules_to_hold(request: Brief) {
   expect_streets_to_reach_the_market(plan)
   expect_bridges_and_gates(plan)
   expect_houses_to_front_streets(plan)
+  expect plan.count_exits() == request.roads.size
+  plan.expect_tracks_to_end_inside()
 }
 
 test "any picture keeps the rules" (asked: samples.AnyRequest) {
