@@ -11,8 +11,6 @@
   roads has one more than 45 degrees off. More gates or a wider map would help, and change the look.
 - **Should more than eight eras have their own roofs?** Here the eight colours repeat, so the first and
   the ninth era that build houses look alike, and their roofs can't be counted apart by eye.
-- **May a field track leave the map?** Here it often does, and can be taken for a thin road that nobody
-  asked for. It could stop among the fields instead.
 
 ## Rules that must always hold
 1. Every house fronts a street, and I can walk from that street to the market square.
@@ -23,10 +21,13 @@
 6. A wall that the town has outgrown survives as a ring road.
 7. The same request draws the same town, and adding a later era never moves an older house.
 8. Streets never cross without a junction, and only share their paving for a short way beside one.
+9. Only the roads that I asked for, and the river, leave the map. Every field track ends among the
+   fields, at least 20 metres inside the edge.
 
 ## Other rules that a user would notice
 - The market is on the bank with more roads. In a tie, it's on the outside of the river's bend.
-- There's always a bridge by the market. More are added only where both banks have a quay.
+- There's always a bridge by the market. More are added only where both banks have a quay. If the far
+  bank has no road, the bridge leads to a field track.
 - Each settled bank has its own closed wall, which runs along the river too, with a gate at each bridge.
   An era may build a new wall on one bank or on both.
 - A wall leaves some plots vacant, which are drawn as orchards. Later eras fill them first, so a few

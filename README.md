@@ -57,6 +57,8 @@ tested, on towns that were broken on purpose.
 - Streets cross water only on bridges, and standing walls only at gates.
 - Streets never cross without a junction, or lie on top of each other away from one.
 - Every wall has a ring road from quay to quay, and each old one is inside the next.
+- Field tracks, and all other streets but the roads that you asked for, stay at least 20 metres inside
+  the map's edge.
 - Every house is inside a standing wall, and clear of streets, squares, walls, the river and other
   houses.
 
@@ -65,7 +67,9 @@ tested, on towns that were broken on purpose.
 - The SVG has the river, the market, and each roof, street, bridge, wall, tower, gate and ring road
   where the checked town has it. Each era's printed total is the number of its roofs.
 - In the SVG itself, houses front streets that reach the market, and streets cross water only on
-  bridges and walls only at gates.
+  bridges and walls only at gates. As many ways leave the map as you gave roads, and each track ends
+  at least 20 metres inside it.
+- A track runs at least 25 metres into the fields, unless it stops short of a road or another track.
 - Adding a later era moves no older house, and leaves a ring road where each outgrown wall stood.
 - Each road leaves the map on its own (in villages of 60 houses).
 - Where a village has just become a town of 2,000 to 4,000 houses, a road that's 30 degrees from the

@@ -7,7 +7,7 @@ import ./bank { Bank }
 import ./blocks { Block, Clearance, Cut }
 import ./churches { Church }
 import ./dice { Wave, between }
-import ./geometry { Point, Segment, angle_of, direction, distance, heading, mix }
+import ./geometry { Bounds, Point, Segment, angle_of, direction, distance, heading, mix }
 import ./streets { Kind, Network, NodeId, link_length, waypoints }
 import ./walls { Rampart, Wall }
 

@@ -15,6 +15,9 @@ const river_clearance = 20.0
 const track_links = 11
 const track_clearance = 15.0
 
+// It also stops this far inside the map's edge, which leaves 20 metres beyond its rounded end.
+const track_margin = 22.0
+
 // `nodes` starts outside the gate, and its first few may be shared with other roads.
 pub data CountryRoad { road: Size?, nodes: List<NodeId> }
 
@@ -149,11 +152,12 @@ fn is_near_a_road(network: Network, laid: [CountryRoad], at: Point) -> Bool {
   false
 }
 
-// Carries each way on from its head. Roads run out to `radius`, and tracks end among the fields.
+// Carries each way on from its head. Roads leave the frame, and tracks end among the fields inside
+// it.
 pub fn Borough.lay_country_roads(
   self,
   edit network: Network,
-  radius: F64,
+  frame: Bounds,
   edit rng: Rng,
 ) -> List<CountryRoad> {
   claim network.keeps(old network)
@@ -162,7 +166,8 @@ pub fn Borough.lay_country_roads(
   routes = @leave_gates(edit network)
 
   var roads = routes.filter(route => route.way.road is not none), laid = List<CountryRoad>()
-  while @hindmost(roads) < radius { @advance(edit roads, swing) }
+  past_the_frame = @bank.radius_of(frame.middle()) + frame.size().length() / 2.0
+  while @hindmost(roads) < past_the_frame { @advance(edit roads, swing) }
   for route in roads {
     // Roads from one gate are one road, until there's room for both.
     trunk: List<NodeId> = if laid.last() is some(beside) and beside.nodes[0] == route.from {
@@ -176,11 +181,13 @@ pub fn Borough.lay_country_roads(
     laid.push(CountryRoad { road: route.way.road, nodes })
   }
 
+  inside = frame.grown(-track_margin)
   for route in routes.filter(each => each.way.road is none) {
     var alone: List<Route> = [route]
     for _ in 0..track_links { @advance(edit alone, swing) }
     course = alone[0].points[1..]
-    end = course.find_where(at => is_near_a_road(network, laid, at)) else course.size
+    end = course.find_where(at => not inside.has(at) or is_near_a_road(network, laid, at))
+      else course.size
     laid.push(CountryRoad { road: none, nodes: network.lay(route.from, course[..end], :track) })
   }
 

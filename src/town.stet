@@ -252,7 +252,6 @@ fn Town.lay_country_roads(edit self) {
   var rng = dice.for_job(@request.seed, :countryside)
   frame = @frame()
   for each in @boroughs {
-    past_the_frame = each.bank.radius_of(frame.middle()) + frame.size().length() / 2.0
-    @country_roads.append(each.lay_country_roads(edit @network, past_the_frame, edit rng))
+    @country_roads.append(each.lay_country_roads(edit @network, frame, edit rng))
   }
 }
