@@ -88,3 +88,57 @@ test "a bridge to a bank with no road leads to a track, which ends inside the ma
     plan.expect_tracks_to_end_inside()
   })
 }
+
+const crossroads: Text = "--river N-S --road E:Ashby --road W:Kingsferry"
+
+// Returns the options for eras named a, b, c and so on.
+fn lettered_eras(populations: [Int]) -> Text {
+  List.filled_by(populations.size, at => "--era {Char(u8(97 + at))}:{populations[at]}").join(" ")
+}
+
+fn steady_growth(eras: Size, step: Int) -> Text {
+  lettered_eras(List.filled_by(eras, at => step * (at + 1)))
+}
+
+fn roofs_at_crossroads(arguments: Str) -> List<Int> {
+  reading.roofs_by_colour(saved_picture("{crossroads} {arguments}"))
+}
+
+test "ten eras that build have ten roof colours" with scenarios {
+  set_time_limit(120s)
+  with_tool(() => {
+    eras = "--era 1:1000 --era 2:1200 --era 3:1400 --era 4:1700 --era 5:2000 --era 6:2400"
+      + " --era 7:2800 --era 8:3300 --era 9:4000 --era 10:5000"
+    expect roofs_at_crossroads(eras) == [200, 40, 40, 60, 60, 80, 80, 100, 140, 200]
+  })
+}
+
+test "sixteen eras that build have sixteen roof colours" with scenarios {
+  set_time_limit(120s)
+  with_tool(() => {
+    expect roofs_at_crossroads(steady_growth(16, 500)) == List.filled(16, 100)
+  })
+}
+
+test "seventeen eras that build are refused, and nothing is printed or saved" with scenarios {
+  out = each("", " -o town.svg")
+  with_tool(() => {
+    run = run_command("{crossroads} {steady_growth(17, 100)}{out}")
+    expect run.exit_code == 2 and run.stdout == "" and run.stderr.contains("16")
+    expect scenarios.read_file("town.svg") is none
+  })
+}
+
+test "an era that builds nothing takes no colour, even after the sixteenth" with scenarios {
+  set_time_limit(120s)
+  with_tool(() => {
+    eras = lettered_eras([100, 200, 150] + List.filled_by(14, at => 300 + 100 * at) + [1600])
+    expect roofs_at_crossroads(eras) == List.filled(16, 20)
+  })
+}
+
+test "an era whose newcomers fit in the standing houses takes no colour" with scenarios {
+  with_tool(() => {
+    expect roofs_at_crossroads("--household 100 {steady_growth(17, 50)}") == List.filled(9, 1)
+  })
+}
