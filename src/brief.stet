@@ -18,6 +18,9 @@ pub type Roads = List<Road>
   where it.size > 0, "give at least one",
     are_apart(it), "no two can be within 10 degrees of each other"
 
+// Each era that builds houses needs roof colours of its own.
+pub const most_building_eras = 16
+
 pub data Brief {
   name: Text = "A Walled Town",
   flow: Flow,

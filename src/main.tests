@@ -142,3 +142,32 @@ test "an era whose newcomers fit in the standing houses takes no colour" with sc
     expect roofs_at_crossroads("--household 100 {steady_growth(17, 50)}") == List.filled(9, 1)
   })
 }
+
+// Each era brings this many people, or loses them.
+type Newcomers = Int where -3 <= it <= 12
+type LongHistory = List<Newcomers> where 12 <= it.size <= 26
+type SmallHousehold = Household where it <= 4
+
+test "any history's roofs add up by colour, or else too many of its eras build" (
+  history: LongHistory,
+  household: SmallHousehold,
+) with scenarios {
+  set_time_limit(120s)
+  var populations = List<Int>(), totals = List<Int>(), people = 100
+  for change in history {
+    people += change
+    populations.push(people)
+    built = people.ceil_div(household) - totals.sum()
+    if built > 0 { totals.push(built) }
+  }
+
+  with_tool(() => {
+    arguments = "--household {household} {lettered_eras(populations)}"
+    if totals.size <= 16 {
+      expect roofs_at_crossroads(arguments) == totals
+    } else {
+      run = run_command("{crossroads} {arguments}")
+      expect run.exit_code == 2 and run.stdout == "" and run.stderr.contains("16")
+    }
+  })
+}

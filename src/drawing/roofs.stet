@@ -1,5 +1,6 @@
 // Draws each house by repeating one of its era's few roofs.
 import markup
+import ../brief
 import ../geometry { point }
 import ../plots { Plot, Roof }
 import ../town { Town }
@@ -23,6 +24,16 @@ const palette: List<Tiles> = [
 // An era that built nothing doesn't use up a colour.
 pub fn tiles(town: Town, era: Size) -> Tiles {
   palette[town.houses[..era].count(built => not built.is_empty()) % palette.size]
+}
+
+// No two eras that built have the same colour on either slope.
+pub proof fn eras_look_different(town: Town, early: Size, late: Size) {
+  require town.houses.count(built => not built.is_empty()) <= brief.most_building_eras
+  require early < late < town.houses.size
+  require not town.houses[early].is_empty(), not town.houses[late].is_empty()
+
+  claim tiles(town, early).lit != tiles(town, late).lit
+  claim tiles(town, early).shaded != tiles(town, late).shaded
 }
 
 // Each is drawn 6 wide and 10 deep, with its door at the origin and the sun on its left.
