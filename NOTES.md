@@ -9,8 +9,6 @@
 - **How far off its direction may a road be?** Roads that share a village's gate have little room to
   part, and the same goes for a town that grows by many narrow belts. About one village in 40 with four
   roads has one more than 45 degrees off. More gates or a wider map would help, and change the look.
-- **Should more than eight eras have their own roofs?** Here the eight colours repeat, so the first and
-  the ninth era that build houses look alike, and their roofs can't be counted apart by eye.
 
 ## Rules that must always hold
 1. Every house fronts a street, and I can walk from that street to the market square.
@@ -23,6 +21,8 @@
 8. Streets never cross without a junction, and only share their paving for a short way beside one.
 9. Only the roads that I asked for, and the river, leave the map. Every field track ends among the
    fields, at least 20 metres inside the edge.
+10. No two eras have the same roof colours, so the roofs of one colour add up to the total beside it.
+    A request in which more than 16 eras would build houses is refused, and nothing is printed or saved.
 
 ## Other rules that a user would notice
 - The market is on the bank with more roads. In a tie, it's on the outside of the river's bend.

@@ -34,6 +34,9 @@ The first three are required. A direction is one of the 16 points of the compass
 from north. The exit code is 2 for a mistake in the options, and 1 if the plan couldn't be saved or
 failed its checks.
 
+At most 16 eras can build houses, since each has its own roof colours, and more is a mistake in the
+options. An era that builds nothing doesn't count, and there may be any number of those.
+
 Towns of about 1,000 to 40,000 people look best. A million people take about 6 seconds, and make a
 55 MB file. With `--household 1`, they take about a minute and make 275 MB.
 
@@ -49,6 +52,8 @@ how many there are. They stop at geometry, and at the text of the SVG.
   many from that era. The chronicle's count of standing houses is their running total. The list of an
   era's roofs has one for each of its houses. Writing the roofs and the totals into the SVG is only
   tested.
+- If at most 16 eras built houses, no two of them are given the same colour for either slope of their
+  roofs. Refusing more, and painting the roofs in those colours, is only tested.
 
 **Checked on every run,** before anything is drawn (src/survey.stet). The checks themselves are only
 tested, on towns that were broken on purpose.
@@ -66,6 +71,8 @@ tested, on towns that were broken on purpose.
 - A town is found, and passes those checks. A rare request may still fail, and then nothing is drawn.
 - The SVG has the river, the market, and each roof, street, bridge, wall, tower, gate and ring road
   where the checked town has it. Each era's printed total is the number of its roofs.
+- The roofs of each colour add up to the total beside it, or else more than 16 eras would build and the
+  request is refused (in villages of 12 to 26 eras, with one river and its roads).
 - In the SVG itself, houses front streets that reach the market, and streets cross water only on
   bridges and walls only at gates. As many ways leave the map as you gave roads, and each track ends
   at least 20 metres inside it.
@@ -87,4 +94,5 @@ checks above, and count the roofs of all but three. After a change to the layout
 **Only tested on a few examples:**
 - The same request draws the same picture.
 - Lanes snap to junctions.
-- Each era's roofs have the colours that are shown beside its total.
+- The last eight roof colours are further from every other, by Oklab's measure, than the closest two of
+  the first eight are.

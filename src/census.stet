@@ -32,3 +32,7 @@ pub fn houses_built(eras: [Era], household: Household) -> List<HouseCount> {
 
   built
 }
+
+pub fn building_eras(eras: [Era], household: Household) -> Int {
+  houses_built(eras, household).count(built => built > 0)
+}

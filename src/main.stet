@@ -2,6 +2,7 @@ import cli
 import io
 import system
 import ./brief { Brief, Eras, Flow, Household, RiverWidth, Roads }
+import ./census
 import ./chronicle
 import ./drawing/picture
 import ./survey
@@ -20,6 +21,8 @@ data Options {
   seed: Int = 1,                 // another seed gives another town
   out: cli.File?,                // where to save the SVG, in place of printing it
 }
+  where census.building_eras(eras, household) <= brief.most_building_eras,
+    "--era: at most 16 eras can build houses, since each needs a roof colour of its own"
 
 Options is cli.Cli {
   river as "--river FROM-TO",

@@ -30,13 +30,13 @@ fn title(name: Str) -> Html {
     """
 }
 
-fn entry(era: Size, told: Entry, colours: roofs.Tiles) -> Html {
-  swatch: Html = if told.built == 0 {
-    ""
-  } else {
+fn entry(era: Size, told: Entry, tiles: roofs.Tiles?) -> Html {
+  swatch: Html = if tiles is some(colours) {
     """
       <g transform="translate(32 0)scale(4.4)">{roofs.drawing(:hipped, colours)}</g>
       """
+  } else {
+    ""
   }
 
   people = "{told.people.with_commas()} {if told.people == 1 { "person" } else { "people" }}"

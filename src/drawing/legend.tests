@@ -11,7 +11,7 @@ fn expect_title_to_fit(name: Str) {
 // The era's name and its population share a line, and are set from its two ends.
 fn expect_era_to_fit(label: Str, people: Int) {
   told = Entry { label, people, built: 0, standing: 0, event: "" }
-  drawn = entry(0, told, roofs.Tiles { lit: "", shaded: "" }).text()
+  drawn = entry(0, told, none).text()
   [name, count, ..] = reading.elements(drawn).filter(each => each.name == "text")
     else panic("an entry has a name and a population")
   name_end = name.number("x") + typeface.width(label, name.number("font-size"))

@@ -69,8 +69,7 @@ fn map(town: Town) -> Html {
 fn houses(town: Town) -> List<Html> {
   var groups = List<Html>()
   for era, built in town.houses {
-    if built.is_empty() { continue }
-    colours = roofs.tiles(town, era)
+    colours = roofs.tiles(town, era) else continue
     groups.push("""
       <defs>{roofs.definitions(era + 1, colours)}</defs>
       <g id="era-{era + 1}">

@@ -19,11 +19,20 @@ const palette: List<Tiles> = [
   Tiles { lit: "#eba76c", shaded: "#c27838" },
   Tiles { lit: "#9a8671", shaded: "#675443" },
   Tiles { lit: "#d8d2c0", shaded: "#a09a88" },
+  Tiles { lit: "#6479b8", shaded: "#3e4e87" },
+  Tiles { lit: "#b04f5e", shaded: "#7c2d3d" },
+  Tiles { lit: "#a8d4e2", shaded: "#70a3b8" },
+  Tiles { lit: "#8d64a0", shaded: "#5f3f72" },
+  Tiles { lit: "#a39f45", shaded: "#726f28" },
+  Tiles { lit: "#3f8794", shaded: "#245a66" },
+  Tiles { lit: "#f2b9b6", shaded: "#c98886" },
+  Tiles { lit: "#62636a", shaded: "#3c3d45" },
 ]
 
-// An era that built nothing doesn't use up a colour.
-pub fn tiles(town: Town, era: Size) -> Tiles {
-  palette[town.houses[..era].count(built => not built.is_empty()) % palette.size]
+// An era that built nothing has no colours, and doesn't use any up.
+pub fn tiles(town: Town, era: Size) -> Tiles? {
+  if town.houses[era].is_empty() { return none }
+  palette[town.houses[..era].count(built => not built.is_empty())]
 }
 
 // No two eras that built have the same colour on either slope.
@@ -32,8 +41,10 @@ pub proof fn eras_look_different(town: Town, early: Size, late: Size) {
   require early < late < town.houses.size
   require not town.houses[early].is_empty(), not town.houses[late].is_empty()
 
-  claim tiles(town, early).lit != tiles(town, late).lit
-  claim tiles(town, early).shaded != tiles(town, late).shaded
+  claim tiles(town, early) is some(first)
+    and tiles(town, late) is some(second)
+    and first.lit != second.lit
+    and first.shaded != second.shaded
 }
 
 // Each is drawn 6 wide and 10 deep, with its door at the origin and the sun on its left.
