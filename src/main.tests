@@ -171,3 +171,19 @@ test "any history's roofs add up by colour, or else too many of its eras build" 
     }
   })
 }
+
+test "the key has an old wall only for a town that outgrew one" with scenarios {
+  set_time_limit(120s)
+  (arguments, standing_walls, is_listed) = each(
+    ("{aldermouth}", 2, true),
+    ("{one_bank}", 1, false),
+    ("{crossroads} --era 1100:1000 --era 1200:1200", 2, false),
+  )
+  with_tool(() => {
+    svg = saved_picture(arguments)
+
+    // A wall is drawn as a side to the land and a side to the river.
+    expect Plan(svg).having("class", "wall").size == 2 * standing_walls
+    expect reading.key_lines(svg).any(line => line.text == "Old wall, now a ring road") == is_listed
+  })
+}

@@ -146,3 +146,12 @@ pub fn roofs_by_colour(svg: Str) -> List<Int> {
   expect counts.sum() == roofs.size
   counts
 }
+
+// Returns the lines of text in the key, which come between the last total and the compass.
+pub fn key_lines(svg: Str) -> List<Element> {
+  texts = elements(svg).filter(each => each.name == "text")
+  total = texts.find_last_where(each => each.get("id").starts_with("totals-"))
+    else panic("there's an era")
+  north = texts.find_last_where(each => each.text == "N") else panic("there's a compass")
+  copy texts[total + 1..north]
+}
