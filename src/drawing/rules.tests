@@ -173,3 +173,34 @@ test "any map's names are clear" (asked: samples.AnyRequest, syllables: Syllable
   roads = request.roads.map(road => Road { ..road, destination: "{place} {road.bearing}" })
   expect_names_to_be_clear(Brief { ..request, roads, river_name: "River {place}" })
 }
+
+// The key has to list just what's on the map, with no hole between its lines.
+fn expect_true_key(request: Brief) {
+  svg = picture.draw(survey.inspect(town.grow(request)))
+  plan = Plan(svg)
+  features = [
+    ("Standing wall and tower", plan.having("class", "wall")),
+    ("Old wall, now a ring road", plan.having("class", "old-wall")),
+    ("Church", plan.having("href", "#church")),
+    ("Market square", plan.having("class", "market")),
+  ]
+  lines = reading.key_lines(svg)
+  expect lines.map(line => line.text)
+    == features.filter(((_, marks)) => not marks.is_empty()).map(((name, _)) => "{name}")
+  for at in 1..lines.size {
+    expect 36.0 <= lines[at].number("y") - lines[at - 1].number("y") <= 44.0
+  }
+}
+
+test "any key lists what's on its map, and nothing else" (asked: samples.AnyRequest) {
+  set_time_limit(120s)
+  expect_true_key(asked.brief())
+}
+
+test "the key has an old wall that's on only one bank, whichever that is" {
+  set_time_limit(120s)
+  (request, old_walls) =
+    each((samples.request([300, 3000]), [1, 0]), (samples.request([1000, 1400, 1800]), [0, 1]))
+  expect town.grow(request).boroughs.map(home => home.old_walls().size) == old_walls[..]
+  expect_true_key(request)
+}
