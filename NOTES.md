@@ -23,6 +23,7 @@
    fields, at least 20 metres inside the edge.
 10. No two eras have the same roof colours, so the roofs of one colour add up to the total beside it.
     A request in which more than 16 eras would build houses is refused, and nothing is printed or saved.
+11. The key shows an old wall exactly when the map does, on either bank, and has no hole without one.
 
 ## Other rules that a user would notice
 - The market is on the bank with more roads. In a tie, it's on the outside of the river's bend.

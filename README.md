@@ -76,6 +76,7 @@ tested, on towns that were broken on purpose.
 - In the SVG itself, houses front streets that reach the market, and streets cross water only on
   bridges and walls only at gates. As many ways leave the map as you gave roads, and each track ends
   at least 20 metres inside it.
+- The key lists an old wall exactly when the map has one, and nothing that the map lacks.
 - A track runs at least 25 metres into the fields, unless it stops short of a road or another track.
 - Adding a later era moves no older house, and leaves a ring road where each outgrown wall stood.
 - Each road leaves the map on its own (in villages of 60 houses).

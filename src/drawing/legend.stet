@@ -51,16 +51,24 @@ fn entry(era: Size, told: Entry, tiles: roofs.Tiles?) -> Html {
     """
 }
 
-fn key() -> Html {
+fn old_wall_line() -> Html {
   """
-    <path d="M40 0H360" stroke="{ink}"/>
-    <g font-size="18">
-    <path d="M14 38H76" stroke="{dark_stone}" stroke-width="7"/><path d="M14 38H76" stroke="{stone}" stroke-width="2.6" stroke-dasharray="4 1.6"/><circle cx="45" cy="38" r="7" fill="{stone}" stroke="{dark_stone}" stroke-width="2"/>
-    <text x="94" y="44">Standing wall and tower</text>
     <path d="M14 76H76" stroke="#9a8866" stroke-width="19"/><path d="M14 76H76" stroke="{paving.colour}" stroke-width="17"/><path d="M14 70H76" stroke="{footings}" stroke-width="2" stroke-dasharray="5 3"/>
     <use href="#tree" transform="translate(28 81)scale(3.6)"/><use href="#tree" transform="translate(45 81)scale(3.6)"/><use href="#tree" transform="translate(62 81)scale(3.6)"/>
     <text x="94" y="82">Old wall, now a ring road</text>
-    <use href="#church" transform="translate(45 118)scale(1.3)"/><text x="94" y="124">Church</text>
+
+    """
+}
+
+// With no old wall, what's above that line moves down to close the gap.
+fn key(has_old_wall: Bool) -> Html {
+  (top, old_wall): (Int, Html) = if has_old_wall { (0, old_wall_line()) } else { (38, "") }
+  """
+    <path d="M40 {top}H360" stroke="{ink}"/>
+    <g font-size="18">
+    <path d="M14 {top + 38}H76" stroke="{dark_stone}" stroke-width="7"/><path d="M14 {top + 38}H76" stroke="{stone}" stroke-width="2.6" stroke-dasharray="4 1.6"/><circle cx="45" cy="{top + 38}" r="7" fill="{stone}" stroke="{dark_stone}" stroke-width="2"/>
+    <text x="94" y="{top + 44}">Standing wall and tower</text>
+    {old_wall}<use href="#church" transform="translate(45 118)scale(1.3)"/><text x="94" y="124">Church</text>
     <use href="#stall" fill="#b8432f" transform="translate(45 158)scale(6)"/><text x="94" y="164">Market square</text>
     </g>
     """
@@ -115,7 +123,7 @@ pub fn draw(town: Town, height: F64, pixels_per_metre: F64) -> Html {
     <g fill="{ink}">
     {title(town.request.name)}
     {entries}<g transform="translate(0 {number(height - key_height)})">
-    {key()}
+    {key(town.boroughs.any(home => not home.old_walls().is_empty()))}
     <g transform="translate(200 310)">{compass()}</g>
     <g transform="translate(200 420)">{scale_bar(pixels_per_metre)}</g>
     </g>
