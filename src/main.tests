@@ -59,11 +59,13 @@ test "the plan names its river, its roads and its old walls" with scenarios {
   })
 }
 
-// Returns the picture that a sound request saves.
+// Returns the picture that a sound request saves. In every one, the tracks have to end inside.
 fn saved_picture(arguments: Str) -> Text {
   run = run_command("{arguments} -o town.svg")
   expect run.exit_code == 0 and run.stdout == ""
-  scenarios.read_file("town.svg") else panic("the picture was saved")
+  svg = scenarios.read_file("town.svg") else panic("the picture was saved")
+  Plan(svg).expect_tracks_to_end_inside()
+  svg
 }
 
 const aldermouth: Text = "--name Aldermouth --river NW-E --river-name 'River Alder'"
@@ -77,7 +79,6 @@ test "four roads leave Aldermouth, and its two tracks end among the fields" with
   with_tool(() => {
     plan = Plan(saved_picture(aldermouth))
     expect plan.count_exits() == 4 and plan.tracks().size == 2
-    plan.expect_tracks_to_end_inside()
   })
 }
 
@@ -85,7 +86,6 @@ test "a bridge to a bank with no road leads to a track, which ends inside the ma
   with_tool(() => {
     plan = Plan(saved_picture(one_bank))
     expect plan.count_exits() == 1 and plan.tracks().size == 1
-    plan.expect_tracks_to_end_inside()
   })
 }
 
