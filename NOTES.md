@@ -1,15 +1,5 @@
 # Notes
 
-## Open questions about the spec
-- **What if the population falls?** Here nothing is pulled down. The era builds no houses, and later
-  eras fill the empty ones before they build more.
-- **Does every era get a wall?** Here only one that outgrows the standing wall does.
-- **What is an era's house total?** Here it's the houses built in that era, since those are the roofs
-  drawn from it. The number standing is given beside it.
-- **How far off its direction may a road be?** Roads that share a village's gate have little room to
-  part, and the same goes for a town that grows by many narrow belts. About one village in 40 with four
-  roads has one more than 45 degrees off. More gates or a wider map would help, and change the look.
-
 ## Rules that must always hold
 1. Every house fronts a street, and I can walk from that street to the market square.
 2. Streets cross water only on bridges.
@@ -26,6 +16,10 @@
 11. The key shows an old wall exactly when the map does, on either bank, and has no hole without one.
 
 ## Other rules that a user would notice
+- When the population falls, nothing is pulled down. The era builds no houses, and later eras fill the
+  empty ones before they build more.
+- An era gets a wall only when it outgrows the standing one.
+- An era's total is the houses that it built. The number standing is given beside it.
 - The market is on the bank with more roads. In a tie, it's on the outside of the river's bend.
 - There's always a bridge by the market. More are added only where both banks have a quay. If the far
   bank has no road, the bridge leads to a field track.
@@ -37,9 +31,11 @@
   growth, leaves many plots vacant.
 - Roads that are close together share a gate, and fork outside it. A road that would run into the river
   follows its bank instead. Roads that would meet both give way, so each leaves the map on its own, but
-  perhaps some way off its direction.
+  perhaps some way off its direction. No gate is added for that, and the map isn't widened.
 - A road's name is near the edge of the map, and on its left as seen by someone who leaves the town. A
-  narrow river's name is beside it, beyond the walls. A name with too little room is set smaller.
+  narrow river's name is beside it, beyond the walls. A name with too little room is set smaller, and
+  may be very small where dozens of roads crowd together.
+- Across a 5 metre river, the gatehouses at the two ends of a bridge may touch.
 - A long stretch of wall with no road gets a gate to the fields, if a street can reach it. Its track
   stops short of any road.
 - Churches and market stalls aren't houses, and aren't in the totals.

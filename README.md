@@ -37,6 +37,9 @@ failed its checks.
 At most 16 eras can build houses, since each has its own roof colours, and more is a mistake in the
 options. An era that builds nothing doesn't count, and there may be any number of those.
 
+A road may leave the map off its direction, where it gives way to the river or to other roads. Only
+your roads and the river leave the map, and the field tracks end inside it.
+
 Towns of about 1,000 to 40,000 people look best. A million people take about 6 seconds, and make a
 55 MB file. With `--household 1`, they take about a minute and make 275 MB.
 
@@ -81,8 +84,7 @@ tested, on towns that were broken on purpose.
 - Adding a later era moves no older house, and leaves a ring road where each outgrown wall stood.
 - Each road leaves the map on its own (in villages of 60 houses).
 - Where a village has just become a town of 2,000 to 4,000 houses, a road that's 30 degrees from the
-  river and the other roads leaves within 30 degrees of its direction. Other roads can be further off
-  (see NOTES.md).
+  river and the other roads leaves within 30 degrees of its direction. Other roads can be further off.
 - The names of the roads and the river are on the map, and clear of each other and of the town. Where
   many roads share a gate, their names can be too small to read without zooming in.
 - The title and the eras' names fit the panel, if they're in ASCII and the font is Liberation Serif.
