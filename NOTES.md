@@ -14,6 +14,11 @@
 10. No two eras have the same roof colours, so the roofs of one colour add up to the total beside it.
     A request in which more than 16 eras would build houses is refused, and nothing is printed or saved.
 11. The key shows an old wall exactly when the map does, on either bank, and has no hole without one.
+12. Each number is once in the directory and once on the map, in type of at least 12 pixels, with a line
+    to the thing that it names. No marker covers another, a name or a place's roof.
+13. No two places share a house, and a dated place has a house of its own era.
+14. Places and the directory move no house, street or wall, and change no total.
+15. Adding a later era never moves a dated place, or renames a bridge or a church.
 
 ## Other rules that a user would notice
 - When the population falls, nothing is pulled down. The era builds no houses, and later eras fill the
@@ -39,4 +44,16 @@
 - A long stretch of wall with no road gets a gate to the fields, if a street can reach it. Its track
   stops short of any road.
 - Churches and market stalls aren't houses, and aren't in the totals.
-- Eras are taken in the order given. Their names are only labels.
+- Eras are taken in the order given. Their names are only labels, and two may be alike unless a place
+  is dated by that name.
+- An era that first walls the far bank, and also builds a new wall round the market, "Outgrew its wall,
+  and crossed the river". The first era is always "Founded by the bridge, and walled".
+- In a town of up to 10,000 houses, an old wall's name that would be under 11 pixels is set at that size,
+  over the roofs and with a pale edge. If it would then meet another name or run off the map, it moves
+  along its ring road, and it stays small only if no stretch has room.
+- A place's ERA has to match exactly, in case too. An era with a colon in its name can't date a place.
+- A `church` place is refused if the market's bank has no church.
+- Of two doors that are equally near, a place takes the older house.
+- Within an era, the churches on the market's bank are listed first.
+- A gate's name drops "the" in either case. Two gates, or two places, may have the same name, and a
+  bridge or a church keeps its name even if a place has it too.
