@@ -4,9 +4,13 @@ import ./town { Town }
 pub data Entry { label: Text, people: Int, built: Int, standing: Int, event: Text }
 
 fn event(town: Town, era: Size, standing: Int) -> Text {
-  far = town.boroughs[1].walls
+  (near, far) = (town.boroughs[0].walls[..], town.boroughs[1].walls[..])
   if era == 0 { return "Founded by the bridge, and walled" }
-  if far.first()?.era == era { return "Spread across the river" }
+  if far.first()?.era == era {
+    if near.any(wall => wall.era == era) { return "Outgrew its wall, and crossed the river" }
+    return "Spread across the river"
+  }
+
   if town.boroughs.any(home => home.walls.any(wall => wall.era == era)) {
     return "Outgrew its wall, and built another"
   }

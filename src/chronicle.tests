@@ -5,10 +5,16 @@ test "each era has its own story" {
   expect told.map(entry => entry.event) == [
     "Founded by the bridge, and walled",
     "Filled the gardens within its walls",
-    "Spread across the river",
+    "Outgrew its wall, and crossed the river",
     "Had houses enough",
     "200 houses stood empty",
     "Outgrew its wall, and built another",
   ]
   expect told[5].totals() == "1,000 houses built, 1,800 standing"
+}
+
+test "an era that crosses the river and keeps the market's wall has only spread" {
+  grown = town.grow(samples.request([1000, 1400]))
+  expect grown.boroughs.map(home => home.walls.map(wall => wall.era)) == [[0], [1]]
+  expect entries(grown)[1].event == "Spread across the river"
 }
