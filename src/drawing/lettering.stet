@@ -41,7 +41,14 @@ pub fn size_to_fit(text: Str, room: F64, largest: F64) -> F64 {
 pub data Caption { text: Text, size: F64, rise: F64 = 0.0, offset: F64 = 0.0, colour: Text = ink }
 
 // A caption in its place. It's turned by `angle` about `middle`, and then moved down to `baseline`.
-pub type Label { text: Text, size: F64, colour: Text, middle: Point, angle: F64, baseline: F64 }
+pub type Label {
+  text: Text,
+  pub readonly size: F64,
+  colour: Text,
+  middle: Point,
+  angle: F64,
+  baseline: F64,
+}
 
 // Sets the caption along the middle of the line, running whichever way keeps it upright. The text
 // is straight, since some viewers can't draw it on a curve.
@@ -70,6 +77,11 @@ pub fn Label.new(line: [Point], caption: Caption) -> Label {
   }
 }
 
+// The label stays in its place, and may overhang the ends of its line.
+pub fn Label.at_least(self, size: F64) -> Label {
+  if @size >= size { self } else { Label { ..self, size, baseline: @baseline * size / @size } }
+}
+
 // Returns the box that the letters fill, running clockwise. It allows for rounding.
 pub fn Label.box(self) -> List<Point> {
   half = width_of(@text, @size) / 2.0 + 0.2
@@ -85,5 +97,3 @@ pub fn Label.draw(self) -> Html {
 
     """
 }
-
-pub fn along(line: [Point], caption: Caption) -> Html { Label(line, caption).draw() }

@@ -1,5 +1,7 @@
 import ../geometry { point }
 
+fn along(line: [Point], caption: Caption) -> Html { Label(line, caption).draw() }
+
 test "a caption reads from left to right, and shrinks to fit its line" {
   westward = [point(28.0, 0.0), point(0.0, 0.0)]
   drawn = along(westward, Caption { text: "Tom & Sons", size: 20.0 }).text()

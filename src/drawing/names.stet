@@ -87,14 +87,21 @@ fn make_room(town: Town, take names: List<Name>) -> List<Label> {
   names.map(name => name.label())
 }
 
-pub fn draw(town: Town) -> Html {
+// `size` is that of a road's name which has all the room it needs.
+pub type Names { pub readonly labels: List<Label>, roads: Size, size: F64 }
+
+pub fn Names.new(town: Town) -> Names {
   size = town.frame().size().x / 66.0
   var names = road_names(town, size)
   roads = names.size
   if river_name(town, 1.2 * size) is some(river) { names.push(river) }
-  drawn = make_room(town, names).map(label => label.draw())
+  Names { labels: make_room(town, names), roads, size }
+}
+
+pub fn Names.draw(self) -> Html {
+  drawn = @labels.map(label => label.draw())
   """
-    <g stroke="#efe9cb" stroke-width="{number(size / 5.0)}" stroke-linejoin="round" paint-order="stroke">{drawn[..roads]}</g>
-    {drawn[roads..]}
+    <g stroke="#efe9cb" stroke-width="{number(@size / 5.0)}" stroke-linejoin="round" paint-order="stroke">{drawn[..@roads]}</g>
+    {drawn[@roads..]}
     """
 }

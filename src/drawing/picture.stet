@@ -8,9 +8,9 @@ import ./countryside
 import ./gardens
 import ./landmarks
 import ./legend
-import ./lettering
+import ./lettering { Label }
 import ./masonry
-import ./names
+import ./names { Names }
 import ./paving
 import ./pen { number }
 import ./ring_roads
@@ -29,17 +29,20 @@ pub fn draw(surveyed: Surveyed) -> Text {
   width = number(side + legend.width + 3.0 * margin)
   height = number(side + 2.0 * margin)
   border = Bounds { low: point(margin, margin), high: point(margin + side, margin + side) }
+  pixels_per_metre = side / frame.size().x
+  outer_names = Names(town)
+  wall_names = ring_roads.names(town, pixels_per_metre, outer_names.labels)
   page: Html = """
     <svg xmlns="http://www.w3.org/2000/svg" width="{width}" height="{height}" viewBox="0 0 {width} {height}" font-family="Georgia, 'Liberation Serif', serif">
     <title>{town.request.name}</title>
     <defs>{gardens.tree_definitions}{landmarks.definitions}</defs>
     <rect width="{width}" height="{height}" fill="#f1e7cb"/>
     <svg x="{number(margin)}" y="{number(margin)}" width="{number(side)}" height="{number(side)}" viewBox="{pen.pair(frame.low)} {pen.pair(frame.size())}">
-    {map(town)}
+    {map(town, outer_names, wall_names)}
     </svg>
     <g fill="none" stroke="{lettering.ink}"><path d="{pen.shape(border.corners())}" stroke-width="1.2"/><path d="{pen.shape(border.grown(7.0).corners())}" stroke-width="3.5"/></g>
     <g transform="translate({number(side + 2.0 * margin)} {number(margin)})">
-    {legend.draw(town, side, side / frame.size().x)}
+    {legend.draw(town, side, pixels_per_metre)}
     </g>
     </svg>
 
@@ -48,7 +51,7 @@ pub fn draw(surveyed: Surveyed) -> Text {
 }
 
 // The layers run from the ground up.
-fn map(town: Town) -> Html {
+fn map(town: Town, outer_names: Names, wall_names: [Label]) -> Html {
   """
     {countryside.draw(town)}
     {water(town.river)}
@@ -61,7 +64,7 @@ fn map(town: Town) -> Html {
     {gardens.trees(town)}
     {houses(town)}
     {masonry.standing_walls(town)}
-    {names.draw(town)}
+    {ring_roads.names_over_roofs(town, wall_names)}{outer_names.draw()}
     """
 }
 

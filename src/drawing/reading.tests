@@ -1,10 +1,11 @@
 // Reads a finished picture, for the tests to share. It knows only as much SVG as the plan uses.
 import ../geometry { Point, point }
+import ./typeface
 
 // `attributes` includes those that the element inherits. `ancestors` has the outermost first.
 pub data Element { name: Text, attributes: Map<Text, Text>, ancestors: List<Text>, text: Text }
 
-const inherited: List<Text> = ["fill", "stroke", "stroke-width"]
+const inherited: List<Text> = ["fill", "stroke", "stroke-width", "paint-order"]
 
 fn Element.new(tag: Str, text: Str, open: [Element]) -> Element {
   (name, rest) = tag.cut(' ')
@@ -45,7 +46,7 @@ pub fn elements(svg: Str) -> List<Element> {
 }
 
 // What's painted on the map, which is an svg element inside the page's.
-pub data Plan { view: geometry.Bounds, marks: List<Element> }
+pub data Plan { view: geometry.Bounds, pixels_per_metre: F64, marks: List<Element> }
 
 pub fn Plan.new(svg: Str) -> Plan {
   all = elements(svg)
@@ -57,7 +58,11 @@ pub fn Plan.new(svg: Str) -> Plan {
 
   // Only a repeated shape or a name may be moved, so a path is where its numbers say.
   expect marks.all(each => each.name is "use" | "text" or not each.attributes.has("transform"))
-  Plan { view: geometry.Bounds { low: point(x, y), high: point(x + width, y + height) }, marks }
+  Plan {
+    view: geometry.Bounds { low: point(x, y), high: point(x + width, y + height) },
+    pixels_per_metre: map.number("width") / width,
+    marks,
+  }
 }
 
 pub fn Plan.having(self, key: Str, value: Str) -> List<Element> {
@@ -95,6 +100,31 @@ pub fn Element.roof_corners(self) -> List<Point> {
   m = @transform("matrix")
   corners: List<(F64, F64)> = [(-3.0, 0.0), (3.0, 0.0), (3.0, 10.0), (-3.0, 10.0)]
   corners.map(((x, y)) => point(m[0] * x + m[2] * y + m[4], m[1] * x + m[3] * y + m[5]))
+}
+
+// Returns roughly the box that a name's letters fill, running clockwise.
+pub fn box_round(name: Element) -> List<Point> {
+  size = name.number("font-size")
+  half = typeface.width(name.text, size) / 2.0
+  (top, bottom) = (name.number("y") - 0.7 * size, name.number("y") + 0.1 * size)
+  ahead = geometry.heading(name.transform("rotate")[0].to_radians())
+  corners: List<(F64, F64)> = [(-half, top), (half, top), (half, bottom), (-half, bottom)]
+  corners.map(((x, y)) => name.place() + ahead.scale(x) + ahead.perpendicular().scale(y))
+}
+
+pub fn Plan.wall_names(self) -> List<Element> {
+  @marks.filter(mark => mark.text.starts_with("Wall of "))
+}
+
+// Each is at least 11 pixels, has a pale edge and is painted after every roof.
+pub fn Plan.expect_legible_wall_names(self) {
+  last_roof = @marks.find_last_where(mark => mark.get("href").starts_with("#roof-"))
+    else panic("there's a house")
+  for name in @wall_names() {
+    expect name.number("font-size") * @pixels_per_metre >= 11.0
+    expect name.get("stroke") == "#f6eed8" and name.get("paint-order") == "stroke"
+    expect @marks[last_roof..].has(name)
+  }
 }
 
 pub fn Plan.roofs(self) -> List<Element> {

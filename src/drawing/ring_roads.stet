@@ -1,29 +1,85 @@
 // Draws what's left of each old wall: an avenue, with the wall's footings along its outer edge.
 import markup
 import ../borough { Borough }
-import ../geometry { Point, Segment }
+import ../geometry { Point, Segment, gap_between }
 import ../town { Town }
 import ../walls { Wall }
 import ./gardens
-import ./lettering { Caption }
+import ./lettering { Caption, Label }
+import ./paving
 import ./pen { number }
 
 pub const footings = "#7d6a50"
 
-// Returns the positions on the ring of the ends of a long, straight stretch with no gate.
-fn name_stretch(wall: Wall, street: [Point]) -> (Int, Int) {
+// In a town of up to this many houses, a wall's name is set over the roofs, at this size or more.
+const most_houses_for_large_names = 10_000
+const least_name_pixels = 11.0
+
+fn has_large_names(town: Town) -> Bool {
+  town.houses.sum(built => built.size) <= most_houses_for_large_names
+}
+
+// Returns the positions on the ring of the ends of each stretch with no gate. The long, straight
+// ones come first.
+fn name_stretches(wall: Wall, street: [Point]) -> List<(Int, Int)> {
   stops = (wall.gates + wall.towers).filter_map(node => wall.ring.find(node)).sorted()
   stretches = List.filled_by(stops.size - 1, at => (stops[at], stops[at + 1]))
-  stretches.max_by(((from, to)) => {
+  stretches.sorted_by(((from, to)) => {
     chord = Segment { from: street[from], to: street[to] }
-    chord.length() - 10.0 * street[from..=to].sum(at => chord.distance_to(at))
-  }) else panic("a ring has a gate and a tower")
+    10.0 * street[from..=to].sum(at => chord.distance_to(at)) - chord.length()
+  })
+}
+
+// Returns the wall's name as it would fit on the paving of each stretch, with the best first.
+fn small_names(town: Town, wall: Wall) -> List<Label> {
+  street = town.network.points(wall.ring)
+  caption = Caption {
+    text: "Wall of {town.request.eras[wall.era].label}",
+    size: 7.0,
+    colour: "#5c4a35",
+  }
+
+  name_stretches(wall, street).map(((first, last)) => Label(street[first..=last], caption))
+}
+
+// Returns each old wall's name. It's enlarged on the best stretch where it's then on the map and
+// clear of every other name, and stays small if there's none.
+pub fn names(town: Town, pixels_per_metre: F64, others: [Label]) -> List<Label> {
+  choices = town.boroughs.flat_map(home => home.old_walls().map(wall => small_names(town, wall)))
+  var labels = choices.map(each => each[0])
+  if not has_large_names(town) { return labels }
+
+  // This allows for the rounding of the size and of the map's scale.
+  size = least_name_pixels / pixels_per_metre + 0.01
+  frame = town.frame()
+  for at, small in choices {
+    taken = (others + labels[..at] + labels[at + 1..]).map(label => label.box())
+    large = small.map(label => label.at_least(size))
+    labels[at] = large.first_where(label => {
+      box = label.box()
+      box.all(corner => frame.has(corner)) and taken.all(other => gap_between(box, other) > 0.0)
+    }) else continue
+  }
+
+  labels
+}
+
+// Bold type and a pale edge keep these legible. A larger town's are drawn with its ring roads.
+pub fn names_over_roofs(town: Town, labels: [Label]) -> List<Html> {
+  if not has_large_names(town) { return [] }
+  labels.map(label => with_pale_edge(label))
+}
+
+fn with_pale_edge(label: Label) -> Html {
+  """
+    <g font-weight="bold" stroke="{paving.colour}" stroke-width="{number(0.4 * label.size)}" stroke-linejoin="round" paint-order="stroke">{label.draw()}</g>
+    """
 }
 
 fn ring_road(town: Town, home: Borough, wall: Wall) -> Html {
   street = town.network.points(wall.ring)
   stones = home.rampart(town.network, wall).line
-  (first, last) = name_stretch(wall, street)
+  (first, last) = name_stretches(wall, street)[0]
   var line = "", ornaments = List<Html>()
   for at in 1..street.size - 1 {
     edge = street[at].mix(stones[at], 0.8)
@@ -40,15 +96,10 @@ fn ring_road(town: Town, home: Borough, wall: Wall) -> Html {
     }
   }
 
-  caption = Caption {
-    text: "Wall of {town.request.eras[wall.era].label}",
-    size: 7.0,
-    colour: "#5c4a35",
-  }
-
+  name: Html = if has_large_names(town) { "" } else { small_names(town, wall)[0].draw() }
   """
     <path class="old-wall" d="{line}" fill="none" stroke="{footings}" stroke-width="1.1" stroke-dasharray="3 1.6"/>
-    {ornaments}{lettering.along(street[first..=last], caption)}
+    {ornaments}{name}
     """
 }
 

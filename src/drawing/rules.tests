@@ -6,8 +6,7 @@ import ../samples { AnyRiver }
 import ../survey
 import ../town
 import ./picture
-import ./reading { Element, Plan }
-import ./typeface
+import ./reading { Element, Plan, box_round }
 
 fn plan_of(request: Brief) -> Plan { Plan(picture.draw(survey.inspect(town.grow(request)))) }
 
@@ -96,16 +95,6 @@ test "any picture keeps the rules" (asked: samples.AnyRequest) {
 test "a picture with ring roads and several bridges keeps the rules" {
   set_time_limit(120s)
   expect_rules_to_hold(samples.request([1500, 5000, 9000]))
-}
-
-// Returns roughly the box that a name's letters fill, running clockwise.
-fn box_round(name: Element) -> List<Point> {
-  size = name.number("font-size")
-  half = typeface.width(name.text, size) / 2.0
-  (top, bottom) = (name.number("y") - 0.7 * size, name.number("y") + 0.1 * size)
-  ahead = geometry.heading(name.transform("rotate")[0].to_radians())
-  corners: List<(F64, F64)> = [(-half, top), (half, top), (half, bottom), (-half, bottom)]
-  corners.map(((x, y)) => name.place() + ahead.scale(x) + ahead.perpendicular().scale(y))
 }
 
 // Each name has to be on the map once, and clear of its edge, of the town and of the other names.

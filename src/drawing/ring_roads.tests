@@ -1,0 +1,61 @@
+import ../brief { Brief, Era }
+import ../geometry { distance }
+import ../samples
+import ../survey
+import ./picture
+import ./reading { Plan, box_round }
+
+fn plan_of(request: Brief) -> Plan { Plan(picture.draw(survey.inspect(town.grow(request)))) }
+
+fn expect_wall_names_to_be_clear(plan: Plan) {
+  written = plan.marks.filter(mark => mark.name == "text")
+  for name in plan.wall_names() {
+    box = box_round(name)
+    expect box.all(corner => plan.view.has(corner))
+    expect written.all(other => other == name or gap_between(box, box_round(other)) > 0.0)
+  }
+}
+
+test "any small town's old walls have names that can be read" (asked: samples.AnyRequest) {
+  set_time_limit(120s)
+  plan = plan_of(asked.brief())
+  plan.expect_legible_wall_names()
+  expect_wall_names_to_be_clear(plan)
+}
+
+test "the names are enlarged in a town of 10,000 houses, but not in a larger one" {
+  set_time_limit(120s)
+  (people, is_enlarged) = each((50_000, true), (50_001, false))
+  grown = town.grow(samples.request([3000, people]))
+  pixels_per_metre = 1400.0 / grown.frame().size().x
+  [name] = names(grown, pixels_per_metre, []) else panic("it has one old wall")
+  expect (name.size * pixels_per_metre >= 11.0) == is_enlarged
+
+  // Either way, it's written once.
+  expect names_over_roofs(grown, [name]).size == if is_enlarged { 1 } else { 0 }
+  expect draw(grown)[0].text().contains("Wall of 0") != is_enlarged
+}
+
+test "a long name moves along its own wall, and stays small if it still has no room" {
+  set_time_limit(120s)
+  (repeats, large) = each((3, 6), (40, 0))
+  base = samples.request([300, 1200, 3000, 5500, 9000])
+  eras =
+    base.eras.map(era => Era { ..era, label: "{"the Good Queen ".repeat(repeats)}{era.label}" })
+  plan = plan_of(Brief { ..base, eras })
+  expect_wall_names_to_be_clear(plan)
+
+  set = plan.wall_names()
+  expect set.size == 6
+  expect set.count(name => name.number("font-size") * plan.pixels_per_metre >= 11.0) == large
+  for at, wall in plan.having("class", "old-wall") {
+    expect wall.lines()[0].any(stone => distance(stone, set[at].place()) < 15.0)
+  }
+}
+
+test "a name gives way to another that's in its place" {
+  grown = town.grow(samples.request([300, 3000]))
+  [usual] = names(grown, 1.0, []) else panic("it has one old wall")
+  [moved] = names(grown, 1.0, [usual]) else panic("it has one old wall")
+  expect moved.size >= 11.0 and gap_between(moved.box(), usual.box()) > 0.0
+}
