@@ -9,7 +9,7 @@ import ./churches { Church }
 import ./dice { Wave, between }
 import ./geometry { Bounds, Point, Segment, angle_of, direction, distance, heading, mix }
 import ./streets { Kind, Network, NodeId, link_length, waypoints }
-import ./walls { Rampart, Wall }
+import ./walls { Gate, Rampart, RoadGate, Wall }
 
 // How far the street from the first bridge runs inland.
 const approach_length = 32.0
@@ -49,6 +49,10 @@ pub fn fork_of(bank: Bank) -> Point { bank.origin() + bank.inland.scale(approach
 
 pub fn Borough.fork(self) -> NodeId { @approach[@approach.size - 1] }
 
+pub fn Borough.well(self, network: Network) -> Point {
+  Bounds.around(network.points(@square)).middle()
+}
+
 // Returns the stones of one of the borough's walls, as they stood in its day.
 pub fn Borough.rampart(self, network: Network, wall: Wall) -> Rampart {
   first = @quays[0].find(wall.ring[0]) else panic("a ring starts on a quay")
@@ -56,7 +60,17 @@ pub fn Borough.rampart(self, network: Network, wall: Wall) -> Rampart {
   wall.rampart(network, @quays[1][1..last].reversed() + @quays[0][..first], @landings)
 }
 
+pub fn Borough.gate_at(self, network: Network, wall: Wall, node: NodeId) -> Gate {
+  gates = @rampart(network, wall).gates
+  gates.first_where(gate => gate.node == node) else panic("the wall has a gate there")
+}
+
 pub fn Borough.old_walls(self) -> [Wall] { @walls[..max(@walls.size - 1, 0)] }
+
+// Returns the wall that was standing at the end of an era.
+pub fn Borough.wall_in_era(self, era: Size) -> read Wall? {
+  @walls.last_where(wall => wall.era <= era)
+}
 
 pub fn Borough.standing_wall(self, network: Network) -> Rampart? {
   @rampart(network, try @walls.last())

@@ -1,5 +1,6 @@
 // Adds bridges wherever both banks have come to have a quay.
 import ./borough { Borough }
+import ./geometry { Point }
 import ./streets { Network, NodeId }
 
 // These are counted in stations along the river.
@@ -9,9 +10,22 @@ const furthest_bridges = 30
 // A bridge keeps clear of the tower where a wall meets the river.
 const tower_clearance = 3
 
-pub fn add(edit network: Network, edit near: Borough, edit far: Borough) {
+pub data Bridge { era: Size, near: NodeId, far: NodeId }
+
+pub fn Bridge.middle(self, network: Network) -> Point {
+  network.at(@near).mix(network.at(@far), 0.5)
+}
+
+// Returns the new bridges.
+pub fn add(
+  edit network: Network,
+  edit near: Borough,
+  edit far: Borough,
+  era: Size,
+) -> List<Bridge> {
   claim network.keeps(old network)
 
+  var built = List<Bridge>()
   for hand in 0..2 {
     // The banks face each other, so one's first quay is across from the other's last.
     here = copy near.quays[hand]
@@ -33,8 +47,11 @@ pub fn add(edit network: Network, edit near: Borough, edit far: Borough) {
       network.join(here[last], there[last], :bridge)
       near.landings.push(here[last])
       far.landings.push(there[last])
+      built.push(Bridge { era, near: here[last], far: there[last] })
     }
   }
+
+  built
 }
 
 // Measures the streets that come down to the quay here. A ring road counts for the most.

@@ -13,10 +13,10 @@ const largest_church = 21.0
 const street_margin = 6.0
 
 // The whole building lies within `radius` of `at`.
-pub data Church { at: Point, radius: F64, yard: List<Point> }
+pub data Church { era: Size, at: Point, radius: F64, yard: List<Point> }
 
 // Returns the largest church that fits in the block.
-fn fit(network: Network, block: Block) -> Church? {
+fn fit(network: Network, block: Block, era: Size) -> Church? {
   yard = network.points(block.nodes)
   bounds = Bounds.around(yard)
   var at = yard[0], room = 0.0
@@ -34,7 +34,7 @@ fn fit(network: Network, block: Block) -> Church? {
   }
 
   radius = min(room - street_margin, largest_church)
-  if radius < smallest_church { none } else { Church { at, radius, yard } }
+  if radius < smallest_church { none } else { Church { era, at, radius, yard } }
 }
 
 // A church that could be built, and how far it would be from the nearest that has been.
@@ -55,9 +55,14 @@ pub fn found(
   edit blocks: List<Block>,
   houses: Int,
   square: Point,
+  era: Size,
 ) {
-  var sites =
-    blocks.filter_map(block => Site { block, church: try fit(network, block), loneliness: 220.0 })
+  var sites = blocks.filter_map(block => Site {
+    block,
+    church: try fit(network, block, era),
+    loneliness: 220.0,
+  })
+
   for older in churches {
     for edit site in sites { site.note(older) }
   }

@@ -3,11 +3,11 @@ import ./town
 
 test "a church fits inside its block, clear of the streets" {
   (network, block) = blocks.rectangle(60.0, 40.0)
-  church = fit(network, block) else panic("there's room")
+  church = fit(network, block, 0) else panic("there's room")
   expect church.radius.is_near(14.0, 1e-6) and church.at.y.is_near(20.0, 1e-6)
 
   (thin_network, thin) = blocks.rectangle(90.0, 30.0)
-  expect fit(thin_network, thin) is none
+  expect fit(thin_network, thin, 0) is none
 }
 
 test "the first church is by the market, and no house is in a churchyard" {

@@ -300,6 +300,7 @@ pub fn Borough.expand(
   gates = network.points(wall.gates)
   wall.towers.retain(tower => gates.all(gate => distance(gate, network.at(tower)) > 22.0))
   @ways = exits.map(each => Way { ..each.way, head: wall.ring[each.gate] })
+  wall.road_gates = @ways.filter_map(way => RoadGate { road: try way.road, node: way.head })
   @rim = wall.ring
   @outlets = wall.ring[3..wall.ring.size - 3]
   @walls.push(wall)

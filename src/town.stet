@@ -2,7 +2,7 @@
 import random { Rng }
 import ./bank { Bank, side_of }
 import ./borough { Borough, CountryRoad, Way, fork_of }
-import ./bridges
+import ./bridges { Bridge }
 import ./brief { Brief }
 import ./census
 import ./churches { Church }
@@ -12,7 +12,7 @@ import ./lanes
 import ./plots { Plot }
 import ./river { River, Side }
 import ./streets { Network, waypoints }
-import ./walls { Rampart }
+import ./walls { Gate, Rampart }
 
 // In square metres, with a share of the streets and gardens.
 const land_per_house = 135.0
@@ -22,6 +22,7 @@ pub data Town {
   river: River,
   network: Network,
   boroughs: List<Borough>,        // The first has the market.
+  bridges: List<Bridge>,          // oldest first
   houses: List<List<Plot>> = [],  // for each era, the plots that it built on
   vacant: List<Plot> = [],        // inside the walls, with the best first
   country_roads: List<CountryRoad> = [],
@@ -115,7 +116,8 @@ fn found(request: Brief, houses: Int) -> Town {
     }
   }
 
-  Town { request, river, network, boroughs }
+  first_bridge = Bridge { era: 0, near: down[down.size - 1], far: far_foot }
+  Town { request, river, network, boroughs, bridges: [first_bridge] }
 }
 
 // Returns how many of these houses go across the river from the market. A bank isn't given so few
@@ -162,7 +164,7 @@ fn Town.settle(edit self, count: Size, era: Size, edit rng: Rng) -> List<Plot> {
     @vacant.append(plots)
   }
 
-  bridges.add(edit @network, edit @boroughs[0], edit @boroughs[1])
+  @bridges.append(bridges.add(edit @network, edit @boroughs[0], edit @boroughs[1], era))
   taken
 }
 
@@ -201,7 +203,7 @@ fn Town.wall_in(edit self, index: Size, houses: Int, era: Size, edit rng: Rng) -
     var blocks =
       lanes.subdivide(edit network, belt, if era == 0 { 3300.0 } else { 4300.0 }, edit rng)
     square = network.at(trial.fork())
-    churches.found(edit trial.churches, network, edit blocks, houses, square)
+    churches.found(edit trial.churches, network, edit blocks, houses, square, era)
     var ranked = List<(F64, Plot)>()
     for block in blocks {
       for plot in plots.stake_out(network, block, edit rng) {
@@ -238,6 +240,21 @@ pub fn Town.standing_walls(self) -> List<Rampart> {
 }
 
 pub fn Town.churches(self) -> List<Church> { @boroughs.flat_map(each => each.churches) }
+
+// Returns the gate that a road entered by at the end of an era. A road on a bank with no wall
+// crosses the first bridge, and enters by the gate there.
+pub fn Town.gate_of(self, road: Size, era: Size) -> Gate {
+  for home in @boroughs {
+    wall = home.wall_in_era(era) else continue
+    entrance = wall.road_gates.first_where(each => each.road == road) else continue
+    return home.gate_at(@network, wall, entrance.node)
+  }
+
+  wall = @boroughs[0].wall_in_era(era) else panic("the first era walls the market")
+  @boroughs[0].gate_at(@network, wall, @bridges[0].near)
+}
+
+pub fn Town.last_era(self) -> Size { @request.eras.size - 1 }
 
 // Returns the square of land that the plan shows.
 pub fn Town.frame(self) -> Bounds {

@@ -240,3 +240,36 @@ test "the node that every street leads to is a corner of the market square" {
   town = grow(samples.request([300]))
   expect town.boroughs[0].square.has(streets.market)
 }
+
+// A town that stops at an era shows what that era had, without any dates being trusted.
+fn expect_true_dates(request: Brief) {
+  grown = grow(request)
+  for era in 0..request.eras.size {
+    early = grow(Brief { ..request, eras: request.eras[..=era] })
+    spans = early.network.links.filter(link => link.kind == :bridge)
+    expect grown.bridges.filter(each => each.era <= era).map(each => (each.near, each.far))
+      == spans.map(link => (link.from, link.to))
+    expect grown.churches().filter(each => each.era <= era) == early.churches()
+    for road in 0..request.roads.size {
+      expect grown.gate_of(road, era) == early.gate_of(road, era)
+      expect early.gate_of(road, era) == first_gate_on_the_way_in(early, road)
+    }
+  }
+}
+
+fn first_gate_on_the_way_in(grown: Town, road: Size) -> Gate {
+  laid = grown.country_roads.first_where(each => each.road == road) else panic("it was laid")
+  gates = grown.standing_walls().flat_map(wall => wall.gates)
+  walk = grown.network.walk_to_market(laid.nodes[laid.nodes.size - 1])
+  walk.flat_map(node => gates.filter(gate => gate.node == node))[0]
+}
+
+test "any town knows each era's bridges, churches and gates" (asked: samples.AnyRequest) {
+  set_time_limit(120s)
+  expect_true_dates(asked.brief())
+}
+
+test "so does one that has outgrown its walls on both banks" {
+  set_time_limit(120s)
+  expect_true_dates(samples.request([1500, 5000, 4000, 12_000]))
+}

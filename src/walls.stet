@@ -5,10 +5,20 @@ import ./streets { Network, NodeId }
 // From the middle of the street to the middle of the wall.
 const wall_offset = 4.5
 
-// `ring` runs clockwise from one quay to the other. The towers and gates are some of its nodes.
-pub data Wall { era: Size, ring: List<NodeId>, towers: List<NodeId>, gates: List<NodeId> }
+// `road` is a position among the request's roads.
+pub data RoadGate { road: Size, node: NodeId }
 
-pub data Gate { at: Point, outward: Point }
+// `ring` runs clockwise from one quay to the other. The towers and gates are some of its nodes.
+pub data Wall {
+  era: Size,
+  ring: List<NodeId>,
+  towers: List<NodeId>,
+  gates: List<NodeId>,
+  road_gates: List<RoadGate> = [],
+}
+
+// `node` is on the street just inside the gate.
+pub data Gate { era: Size, node: NodeId, at: Point, outward: Point }
 
 // Where a wall's stones are. `line` is closed: its first `land_points` points face the land, and
 // the rest face the river.
@@ -27,7 +37,9 @@ pub fn Wall.rampart(self, network: Network, quay: [NodeId], landings: [NodeId]) 
     stones = street[at] + outward.scale(wall_offset / outward.dot(after))
     rampart.line.push(stones)
     if @towers.has(node) { rampart.towers.push(stones) }
-    if @gates.has(node) or landings.has(node) { rampart.gates.push(Gate { at: stones, outward }) }
+    if @gates.has(node) or landings.has(node) {
+      rampart.gates.push(Gate { era: @era, node, at: stones, outward })
+    }
   }
 
   rampart

@@ -2,7 +2,7 @@
 import markup
 import math { tau }
 import ../churches { Church }
-import ../geometry { Bounds, Point, contains, distance, heading, side }
+import ../geometry { Point, contains, distance, heading, side }
 import ../town { Town }
 import ./gardens
 import ./paving
@@ -48,8 +48,7 @@ fn church_with_yews(church: Church) -> Html {
 const awnings: List<Text> = ["#b8432f", "#3f6d93", "#5d8a4c", "#c9912f"]
 
 // Each square has a well, and the market has a ring of stalls too.
-fn square(corners: [Point], is_market: Bool) -> Html {
-  middle = Bounds.around(corners).middle()
+fn square(corners: [Point], middle: Point, is_market: Bool) -> Html {
   radius = corners.map(corner => distance(middle, corner)).min() else panic("a square has corners")
   var stalls = List<Html>()
   for step in 0..if is_market { 12 } else { 0 } {
@@ -73,7 +72,7 @@ pub fn all(town: Town) -> List<Html> {
   var drawn = town.churches().map(church => church_with_yews(church))
   for index, home in town.boroughs {
     if not home.square.is_empty() {
-      drawn.push(square(town.network.points(home.square), index == 0))
+      drawn.push(square(town.network.points(home.square), home.well(town.network), index == 0))
     }
   }
 
