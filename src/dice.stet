@@ -4,7 +4,15 @@ import random { Rng }
 import ./geometry { mix }
 
 // Each job has its own numbers, so that more work on one doesn't change another.
-pub type Job = river | founding | growth | countryside | planting | fields
+pub type Job =
+  | river
+  | founding
+  | growth
+  | countryside
+  | planting
+  | fields
+  | naming_bridges
+  | naming_churches
 
 pub fn for_job(seed: Int, job: Job) -> Rng { random.stream(seed, Int(job)) }
 

@@ -4,6 +4,7 @@ import system
 import ./brief { Brief, Eras, Flow, Household, RiverWidth, Roads }
 import ./census
 import ./chronicle
+import ./directory { Entry }
 import ./drawing/picture
 import ./survey
 import ./town { Town }
@@ -19,6 +20,7 @@ data Options {
   river_width: RiverWidth = 36,  // in metres
   household: Household = 5,      // people to a house
   seed: Int = 1,                 // another seed gives another town
+  directory: Bool,               // number and list the market, gates, bridges and churches
   out: cli.File?,                // where to save the SVG, in place of printing it
 }
   where census.building_eras(eras, household) <= brief.most_building_eras,
@@ -44,9 +46,10 @@ fn Options.brief(self) -> Brief {
   }
 }
 
-// Has a line for each era.
-fn summary(grown: Town) -> Text {
-  chronicle.entries(grown).map(entry => "{entry.label}: {entry.totals()}").join("\n")
+// Has a line for each era, and then one for each entry of the directory.
+fn summary(grown: Town, listed: [Entry]) -> Text {
+  totals = chronicle.entries(grown).map(entry => "{entry.label}: {entry.totals()}")
+  (totals + listed.map(entry => entry.line)).join("\n")
 }
 
 fn main() -> u8 {
@@ -57,11 +60,12 @@ fn main() -> u8 {
     return io.report(1, "walled-town: because of a bug, {problem}. Try another --seed")
   }
 
+  listed: List<Entry> = if options.directory { directory.entries(grown) } else { [] }
   svg = picture.draw(surveyed)
   io.save_or_print(options.out?.path(), add => add(svg)) catch e {
     return io.report(1, "walled-town: {e}")
   }
 
-  io.print_error(summary(grown))
+  io.print_error(summary(grown, listed))
   0
 }

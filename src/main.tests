@@ -187,3 +187,30 @@ test "the key has an old wall only for a town that outgrew one" with scenarios {
     expect reading.key_lines(svg).any(line => line.text == "Old wall, now a ring road") == is_listed
   })
 }
+
+// Returns the lines that follow the totals.
+fn directory_of(arguments: Str) -> List<Text> {
+  run = run_command("{arguments} -o town.svg")
+  expect run.exit_code == 0 and run.stdout == ""
+  run.stderr.lines()[arguments.count("--era ")..].map(line => "{line}")
+}
+
+test "roads that share a gate list it once, and one on an open bank has the bridge's"
+    with scenarios {
+  with_tool(() => {
+    lines =
+      directory_of("--river W-E --road S:Oxley --road 190:Mere --road N --era 1100:300 --directory")
+    expect lines.size == 5
+    expect lines[..3] == ["1. Market Square (1100)", "2. Oxley Gate (1100)", "3. North Gate (1100)"]
+    expect lines[3].ends_with(" Bridge (1100)") and lines[4].ends_with(" Church (1100)")
+  })
+}
+
+test "each gate has the era of its own bank's standing wall" with scenarios {
+  with_tool(() => {
+    lines = directory_of(
+      "--river 280-80 --road 10 --road 140 --road 215 {lettered_eras([1000, 1400, 900])} --directory"
+    )
+    expect lines[1..4] == ["2. North Gate (b)", "3. South-East Gate (a)", "4. South-West Gate (a)"]
+  })
+}
