@@ -49,7 +49,7 @@ const compass_points: List<Text> = [
 ]
 
 // Reads a point of the compass, such as NE, or a whole number of degrees.
-fn read_bearing(text: Str) -> Bearing? {
+pub fn read_bearing(text: Str) -> Bearing? {
   word = text.lower_ascii()
   if compass_points.find(word) is some(point) { return Bearing.of(point * 45 / 2) }
   Bearing.of(try text.parse_digits(10))

@@ -13,6 +13,7 @@ pub type Job =
   | fields
   | naming_bridges
   | naming_churches
+  | housing_places
 
 pub fn for_job(seed: Int, job: Job) -> Rng { random.stream(seed, Int(job)) }
 

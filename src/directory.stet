@@ -3,6 +3,8 @@ import unicode
 import ./brief { Road }
 import ./dice { Job }
 import ./geometry { Point }
+import ./places { Housed }
+import ./plots { Roof }
 import ./streets { NodeId }
 import ./town { Town }
 
@@ -14,8 +16,8 @@ const well_radius = 3.0
 const gate_radius = 9.0
 const bridge_radius = 5.0
 
-// The thing that's named reaches about `radius` from `at`.
-pub data Subject { name: Text, era: Size, at: Point, radius: F64 }
+// The thing that's named reaches about `radius` from `at`. Only the host's own places have a roof.
+pub data Subject { name: Text, era: Size, at: Point, radius: F64, roof: Roof? = none }
 
 // `line` is the whole entry, as it's printed.
 pub data Entry { number: Int, line: Text, subject: Subject }
@@ -37,6 +39,17 @@ const church_names: List<Text> = [
   "St Dunstan's", "St Edmund's", "St Helen's", "St Hilda's", "St Leonard's", "St Margaret's",
   "St Martin's", "St Mary's", "St Michael's", "St Olave's", "St Peter's", "St Swithin's",
 ]
+
+fn place(town: Town, housed: Housed) -> Subject {
+  roof = housed.address.roof(town)
+  Subject {
+    name: housed.name,
+    era: housed.address.era,
+    at: roof.middle(),
+    radius: roof.radius(),
+    roof,
+  }
+}
 
 fn market(town: Town) -> Subject {
   at = town.boroughs[0].well(town.network)
@@ -100,9 +113,10 @@ fn churches(town: Town) -> List<Subject> {
   listed
 }
 
-pub fn entries(town: Town) -> List<Entry> {
+pub fn entries(town: Town, housed: [Housed]) -> List<Entry> {
+  own = housed.map(each => place(town, each))
   var all = List<Entry>()
-  for subject in [market(town)] + gates(town) + bridges(town) + churches(town) {
+  for subject in own + [market(town)] + gates(town) + bridges(town) + churches(town) {
     number = all.size + 1
     line = "{number}. {subject.name} ({town.request.eras[subject.era].label})"
     all.push(Entry { number, line, subject })

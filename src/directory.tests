@@ -19,7 +19,7 @@ test gate_for {
 }
 
 fn subjects(request: Brief) -> List<Subject> {
-  entries(town.grow(request)).map(entry => entry.subject)
+  entries(town.grow(request), []).map(entry => entry.subject)
 }
 
 fn of_kind(all: [Subject], kind: Str) -> List<Subject> {

@@ -214,3 +214,38 @@ test "each gate has the era of its own bank's standing wall" with scenarios {
     expect lines[1..4] == ["2. North Gate (b)", "3. South-East Gate (a)", "4. South-West Gate (a)"]
   })
 }
+
+const two_houses: Text = "--river W-E --road S:Oxley --era a:5 --era b:10"
+  + " --place 'market:Hob & Nob: <Ales>' --place 180@b:Smithy"
+
+fn shops(count: Size) -> Text {
+  List.filled_by(count, at => "--place 'market:Shop {at + 1}'").join(" ")
+}
+
+test "a dated place chooses first, though it's listed in its turn" with scenarios {
+  with_tool(() => {
+    expect directory_of(two_houses)[..3]
+      == ["1. Hob & Nob: <Ales> (a)", "2. Smithy (b)", "3. Market Square (a)"]
+  })
+}
+
+test "a place that can't be had is refused by name, and nothing is printed or saved"
+    with scenarios {
+  set_time_limit(120s)
+  (arguments, explanation) = each(
+    ("{two_houses} --place anywhere:Mill", `"anywhere:Mill": no free house`),
+    ("{aldermouth} --place market@1350:Pesthouse", `"market@1350:Pesthouse": no free house`),
+    ("{one_bank} --place E:Stables", `"E:Stables": no road`),
+    ("{one_bank} --place 'market: '", `"market: ": it needs a name`),
+    ("{one_bank} --place castle:Keep", `"castle:Keep": WHERE has to be`),
+    ("{one_bank} --place market@1200:Inn", `"market@1200:Inn": ERA has to be`),
+    ("{one_bank} --era 1100:400 --place market@1100:Inn", `"market@1100:Inn": ERA has to be`),
+    ("{one_bank} {shops(31)}", "--place: give at most 30"),
+  )
+  out = each("", " -o town.svg")
+  with_tool(() => {
+    run = run_command("{arguments}{out}")
+    expect run.exit_code == 2 and run.stdout == "" and run.stderr.contains(explanation)
+    expect scenarios.read_file("town.svg") is none
+  })
+}

@@ -35,7 +35,7 @@ pub fn Roof.corners(self) -> [Point; 4] {
 pub fn Roof.middle(self) -> Point { @door + @inward.scale(@depth / 2.0) }
 
 // No part of the roof is further than this from its middle.
-fn Roof.radius(self) -> F64 { (@width * @width + @depth * @depth).sqrt() / 2.0 }
+pub fn Roof.radius(self) -> F64 { (@width * @width + @depth * @depth).sqrt() / 2.0 }
 
 fn Frontage.new(network: Network, link: LinkId, line: Segment) -> Frontage {
   Frontage { link, line, half_width: network.links[link].kind.width / 2.0 }

@@ -1,5 +1,6 @@
 // Requests for the tests to share.
 import ./brief { Bearing, Brief, Era, Flow, Household, Population, RiverWidth, Road, Roads }
+import ./census
 
 pub type Bend = Int where -90 <= it <= 90
 pub type Bearings = List<Bearing> where it.size > 0
@@ -55,4 +56,23 @@ pub data AnyRequest {
 pub fn AnyRequest.brief(self) -> Brief {
   base = request(@history.map(houses => houses * @household - @absent % @household))
   on_river(Brief { ..base, roads: roads(@bearings), household: @household }, @river, @seed)
+}
+
+// Each number picks one of the choices that a request has.
+pub data AnyPlace { near: u8, era: u8? }
+pub type AnyPlaces = List<AnyPlace> where it.size <= 30
+
+// Returns the places as the host would write them. Only eras that build are used as dates, or else
+// most requests would be refused.
+pub fn written(wishes: [AnyPlace], asked: Brief) -> List<Text> {
+  var words: List<Text> = ["market", "bridge", "church", "anywhere"], dates = List<Text>()
+  words.append(asked.roads.map(road => "{road.bearing}"))
+  for era, built in census.houses_built(asked.eras, asked.household) {
+    if built > 0 { dates.push("@{asked.eras[era].label}") }
+  }
+
+  List.filled_by(wishes.size, at => {
+    date = if wishes[at].era is some(era) { dates[Int(era) % dates.size] } else { "" }
+    "{words[Int(wishes[at].near) % words.size]}{date}:Shop {at + 1}"
+  })
 }

@@ -1,0 +1,121 @@
+// Reads the game host's own places, and finds each a house. They aren't part of the request that
+// the town grows from, so they can't change it.
+import random { Rng }
+import ./brief { Brief }
+import ./dice
+import ./geometry { Point, distance }
+import ./plots { Roof }
+import ./town { Town }
+
+pub const most_places = 30
+
+// A gate is given by its road's position in the request.
+pub type Whereabouts = market | bridge | church | gate(Size) | anywhere
+
+// `written` is the whole option, for a refusal to quote.
+pub data Place { written: Text, name: Text, near: Whereabouts, era: Size? }
+
+// A position among the houses that one era built.
+pub data Address { era: Size, house: Size }
+
+pub data Housed { name: Text, address: Address }
+
+pub table Mistake | message: Str {
+  no_name         | "it needs a name, as in WHERE:NAME"
+  unknown_where   | "WHERE has to be market, bridge, church, anywhere or a road's direction"
+  no_such_road    | "no road has that direction"
+  unclear_era     | "ERA has to be the name of exactly one era"
+  no_church       | "the market's bank has no church"
+  no_free_house   | "no free house is left for it"
+}
+
+pub data Refusal { written: Text, mistake: Mistake }
+
+fn read_whereabouts(word: Str, request: Brief) -> Whereabouts {
+  match word.lower_ascii() {
+    "market" => :market
+    "bridge" => :bridge
+    "church" => :church
+    "anywhere" => :anywhere
+    else => {
+      bearing = brief.read_bearing(word) else fail Mistake.unknown_where
+      :gate(
+        request.roads.find_where(road => road.bearing == bearing) else fail Mistake.no_such_road
+      )
+    }
+  }
+}
+
+fn read_era(label: Str, request: Brief) -> Size {
+  first = request.eras.find_where(era => era.label == label) else fail Mistake.unclear_era
+  if request.eras[first + 1..].any(era => era.label == label) { fail Mistake.unclear_era }
+  first
+}
+
+fn read_place(written: Str, request: Brief) -> Place {
+  (location, some(name)) = written.cut(':') else fail Mistake.no_name
+  if name.is_blank() { fail Mistake.no_name }
+  (word, date) = location.cut('@')
+  near = read_whereabouts(word, request)
+  Place { written, name, near, era: date.map(label => read_era(label, request)) }
+}
+
+// Each is WHERE:NAME or WHERE@ERA:NAME.
+pub fn read(options: [Text], request: Brief) -> List<Place> {
+  options.map(written => read_place(written, request) catch mistake {
+    fail Refusal { written, mistake }
+  })
+}
+
+pub fn Address.roof(self, town: Town) -> Roof { town.houses[@era][@house].roof }
+
+// Returns the point that the place wants to be near, or none if anywhere will do.
+fn Place.landmark(self, town: Town) -> Point? {
+  match @near {
+    :market => town.boroughs[0].well(town.network)
+    :bridge => town.bridges[0].middle(town.network)
+    :church => town.boroughs[0].churches.first()?.at
+      else fail Refusal { written: @written, mistake: :no_church }
+    :gate(road) => town.gate_of(road, @era else town.last_era()).at
+    :anywhere => none
+  }
+}
+
+// Returns the houses that the place could take, oldest first.
+fn Place.free_houses(self, town: Town, taken: [Address]) -> List<Address> {
+  var free = List<Address>()
+  for era, built in town.houses {
+    if @era is some(wanted) and era != wanted { continue }
+    for house in 0..built.size {
+      address = Address { era, house }
+      if not taken.has(address) { free.push(address) }
+    }
+  }
+
+  free
+}
+
+fn Place.choose(self, town: Town, taken: [Address], edit rng: Rng) -> Address {
+  free = @free_houses(town, taken)
+  if free.is_empty() { fail Refusal { written: @written, mistake: :no_free_house } }
+  landmark = @landmark(town) else return free[rng.below(free.size)]
+  free.min_by(address => distance(address.roof(town).door, landmark)) else panic("one is free")
+}
+
+// Returns the places in the order given, each with its house.
+pub fn house(town: Town, wanted: [Place]) -> List<Housed> {
+  var rng = dice.for_job(town.request.seed, :housing_places), homes = Map<Size, Address>()
+
+  // Dated places go first, so that what they get depends on nothing from a later era.
+  for is_dated in [true, false] {
+    for index, place in wanted {
+      if (place.era is not none) == is_dated {
+        homes[index] = place.choose(town, homes.values(), edit rng)
+      }
+    }
+  }
+
+  List.filled_by(wanted.size, index => {
+    Housed { name: wanted[index].name, address: homes.get(index) else panic("each had a turn") }
+  })
+}

@@ -1,0 +1,145 @@
+import ./brief { Era }
+import ./samples
+
+fn read_one(written: Str) -> Place {
+  base = samples.request([10], [202, 90])
+  labels: List<Text> = ["1100", "Twice", "Twice", "Kings@War"]
+  read_place(written, Brief { ..base, eras: labels.map(label => Era { label, people: 10 }) })
+}
+
+test "a place is where it is, perhaps an era, and everything after the first colon" {
+  (written, near, era, name): (Str, Whereabouts, Size?, Str) = each(
+    ("MARKET:Hob & Nob: <Ales>", :market, none, "Hob & Nob: <Ales>"),
+    ("Bridge@1100:Toll", :bridge, 0, "Toll"),
+    ("church:Tom@1100", :church, none, "Tom@1100"),
+    ("anywhere@Kings@War:Den", :anywhere, 3, "Den"),
+    ("ssw:Inn", :gate(0), none, "Inn"),
+    ("202:Inn", :gate(0), none, "Inn"),
+    ("090:Inn", :gate(1), none, "Inn"),
+  )
+  expect read_one(written) == Place { written, name, near, era }
+}
+
+test "each mistake in a place is told apart" {
+  expect read_one(each("market", "market:", "market: \t", "")) fails :no_name
+  expect read_one(each("castle:Keep", ":Inn", "360:Inn", "@1100:Inn")) fails :unknown_where
+  expect read_one(each("N:Inn", "203:Inn")) fails :no_such_road
+  expect read_one(each("E@:Inn", "E@110:Inn", "E@Twice:Inn", "E@kings@war:Inn")) fails :unclear_era
+}
+
+test "a place by the church is refused if the market's bank has none" {
+  var grown = town.grow(samples.request([50]))
+  grown.boroughs[0].churches.clear()
+  expect house(grown, read(["church:Inn"], grown.request)) fails Refusal { mistake: :no_church, .. }
+}
+
+// This works from the ticket's words, and finds an old gate by growing the town only that far.
+fn plain_landmark(grown: Town, place: Place) -> Point? {
+  match place.near {
+    :anywhere => none
+    :market => geometry.Bounds.around(grown.network.points(grown.boroughs[0].square)).middle()
+    :church => grown.churches()[0].at
+    :bridge => {
+      first = grown.network.links.find_where(link => link.kind == :bridge) else panic("it has one")
+      span = grown.network.segment(first)
+      span.from.mix(span.to, 0.5)
+    }
+    :gate(road) => {
+      era = place.era else return grown.gate_of(road, grown.houses.size - 1).at
+      town.grow(Brief { ..grown.request, eras: grown.request.eras[..=era] }).gate_of(road, era).at
+    }
+  }
+}
+
+fn expect_fair_turns(request: Brief, options: [Text]) {
+  grown = town.grow(request)
+  wanted = read(options, request)
+  turns = List.filled_by(wanted.size, at => at).sorted_by(at => wanted[at].era is none)
+  var free = List<Address>()
+  for era, built in grown.houses {
+    free.append(List.filled_by(built.size, at => Address { era, house: at }))
+  }
+
+  // Whether the houses run out is only a matter of counting.
+  for turn, at in turns {
+    era = wanted[at].era
+    rivals = turns[..turn].count(other => era is none or wanted[other].era == era)
+    if rivals < free.count(address => era is none or address.era == era) { continue }
+    _ = house(grown, wanted) catch refusal {
+      expect refusal == Refusal { written: options[at], mistake: :no_free_house }
+      return
+    }
+
+    panic("it should have been refused")
+  }
+
+  housed = house(grown, wanted)
+  expect housed.map(each => each.name) == wanted.map(place => place.name)
+  for at in turns {
+    (place, home) = (wanted[at], housed[at].address)
+    allowed = free.filter(address => place.era is none or address.era == place.era)
+    expect allowed.has(home)
+    if plain_landmark(grown, place) is some(landmark) {
+      walk = distance(home.roof(grown).door, landmark)
+      expect allowed.all(other => walk <= distance(other.roof(grown).door, landmark))
+    }
+
+    free.retain(address => address != home)
+  }
+}
+
+test "each place in its turn takes the nearest free house, or is refused for want of one" (
+  asked: samples.AnyRequest,
+  wishes: samples.AnyPlaces,
+) {
+  set_time_limit(120s)
+  expect_fair_turns(asked.brief(), samples.written(wishes, asked.brief()))
+}
+
+const dated: List<Text> = [
+  "anywhere:A", "10:B", "market:C", "anywhere@0:D", "anywhere@1:E", "10@0:F", "10@1:G", "140@0:H",
+  "215@1:I", "market@0:J", "market@1:K", "church@1:L", "bridge@1:M", "anywhere@1:N",
+]
+
+test "that holds where every road has had several gates" {
+  set_time_limit(120s)
+  expect_fair_turns(samples.request([1200, 3600, 8500]), dated)
+}
+
+fn expect_dated_places_to_stay(request: Brief, options: [Text], later: Era) {
+  wanted = read(options, request)
+  before = house(town.grow(request), wanted) catch Refusal { mistake: :no_free_house, .. } {
+    return
+  }
+
+  after = house(town.grow(Brief { ..request, eras: request.eras + [later] }), wanted)
+  for at, place in wanted { expect place.era is none or before[at] == after[at] }
+}
+
+type LaterHouses = Int where 1 <= it <= 1500
+
+test "a later era moves no dated place in any town" (
+  asked: samples.AnyRequest,
+  wishes: samples.AnyPlaces,
+  houses: LaterHouses,
+) {
+  set_time_limit(120s)
+  later = Era { label: "later", people: houses * asked.household }
+  expect_dated_places_to_stay(asked.brief(), samples.written(wishes, asked.brief()), later)
+}
+
+test "a later era that moves every gate moves no dated place" {
+  expect_dated_places_to_stay(samples.request([1200, 3600]), dated, Era {
+    label: "later",
+    people: 8500,
+  })
+}
+
+test "the seed picks a house for a place that can be anywhere" {
+  picks = List.filled_by(8, seed => {
+    request = Brief { ..samples.request([300]), seed }
+    house(town.grow(request), read(["anywhere:Den"], request))[0].address
+  })
+
+  expect Set.of(picks).size >= 4
+}
