@@ -77,7 +77,7 @@ fn main() -> u8 {
 
   has_directory = options.directory or not housed.is_empty()
   listed: List<Entry> = if has_directory { directory.entries(grown, housed) } else { [] }
-  svg = picture.draw(surveyed)
+  svg = picture.draw(surveyed, listed)
   io.save_or_print(options.out?.path(), add => add(svg)) catch e {
     return io.report(1, "walled-town: {e}")
   }

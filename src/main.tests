@@ -188,11 +188,14 @@ test "the key has an old wall only for a town that outgrew one" with scenarios {
   })
 }
 
-// Returns the lines that follow the totals.
+// Returns the lines that follow the totals. The picture has to have the same ones.
 fn directory_of(arguments: Str) -> List<Text> {
   run = run_command("{arguments} -o town.svg")
   expect run.exit_code == 0 and run.stdout == ""
-  run.stderr.lines()[arguments.count("--era ")..].map(line => "{line}")
+  lines = run.stderr.lines()[arguments.count("--era ")..].map(line => "{line}")
+  svg = scenarios.read_file("town.svg") else panic("the picture was saved")
+  expect reading.directory_lines(svg) == lines
+  lines
 }
 
 test "roads that share a gate list it once, and one on an open bank has the bridge's"

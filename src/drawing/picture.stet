@@ -1,5 +1,6 @@
 // Puts the layers of the plan together.
 import markup
+import ../directory { Entry }
 import ../geometry { Bounds, point }
 import ../river { River }
 import ../survey { Surveyed }
@@ -9,6 +10,7 @@ import ./gardens
 import ./landmarks
 import ./legend
 import ./lettering { Label }
+import ./listing
 import ./masonry
 import ./names { Names }
 import ./paving
@@ -20,14 +22,15 @@ import ./roofs
 const map_pixels = 1400.0
 const margin = 36.0
 
-pub fn draw(surveyed: Surveyed) -> Text {
+pub fn draw(surveyed: Surveyed, listed: [Entry] = []) -> Text {
   town = surveyed.town
   frame = town.frame()
 
   // A long chronicle makes the page taller, and the map grows to match.
   side = max(map_pixels, legend.least_height(town))
   width = number(side + legend.width + 3.0 * margin)
-  height = number(side + 2.0 * margin)
+  below = if listed.is_empty() { 0.0 } else { listing.height(listed) + margin }
+  height = number(side + 2.0 * margin + below)
   border = Bounds { low: point(margin, margin), high: point(margin + side, margin + side) }
   pixels_per_metre = side / frame.size().x
   outer_names = Names(town)
@@ -40,7 +43,7 @@ pub fn draw(surveyed: Surveyed) -> Text {
     <svg x="{number(margin)}" y="{number(margin)}" width="{number(side)}" height="{number(side)}" viewBox="{pen.pair(frame.low)} {pen.pair(frame.size())}">
     {map(town, outer_names, wall_names)}
     </svg>
-    <g fill="none" stroke="{lettering.ink}"><path d="{pen.shape(border.corners())}" stroke-width="1.2"/><path d="{pen.shape(border.grown(7.0).corners())}" stroke-width="3.5"/></g>
+    {double_rule(border)}{directory_panel(listed, side)}
     <g transform="translate({number(side + 2.0 * margin)} {number(margin)})">
     {legend.draw(town, side, pixels_per_metre)}
     </g>
@@ -48,6 +51,25 @@ pub fn draw(surveyed: Surveyed) -> Text {
 
     """
   page.xml()
+}
+
+fn double_rule(border: Bounds) -> Html {
+  """
+    <g fill="none" stroke="{lettering.ink}"><path d="{pen.shape(border.corners())}" stroke-width="1.2"/><path d="{pen.shape(border.grown(7.0).corners())}" stroke-width="3.5"/></g>
+    """
+}
+
+// It runs under both the map and the legend.
+fn directory_panel(listed: [Entry], side: F64) -> Html {
+  if listed.is_empty() { return "" }
+  size = point(side + margin + legend.width, listing.height(listed))
+  """
+
+    <g id="directory" transform="translate({number(margin)} {number(side + 2.0 * margin)})">
+    {double_rule(Bounds { low: point(0.0, 0.0), high: size })}
+    {listing.draw(listed, size.x)}
+    </g>
+    """
 }
 
 // The layers run from the ground up.

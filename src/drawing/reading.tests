@@ -185,3 +185,16 @@ pub fn key_lines(svg: Str) -> List<Element> {
   north = texts.find_last_where(each => each.text == "N") else panic("there's a compass")
   copy texts[total + 1..north]
 }
+
+// Returns the directory's entries, which have to be below the map and on the page.
+pub fn directory_lines(svg: Str) -> List<Text> {
+  all = elements(svg)
+  [page, map] = all.filter(each => each.name == "svg") else panic("a page has one map")
+  [panel] = all.filter(each => each.get("id") == "directory") else return []
+  expect panel.place().y > map.number("y") + map.number("height")
+  entries = all.filter(each => each.get("class") == "entry")
+  expect entries.all(entry => panel.place().y + entry.number("y") + 20.0 < page.number("height"))
+  entries.map(entry => {
+    entry.text.replace("&lt;", "<").replace("&gt;", ">").replace("&#39;", "'").replace("&amp;", "&")
+  })
+}

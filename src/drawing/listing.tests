@@ -1,0 +1,32 @@
+import ../directory { Subject }
+import ../geometry { point }
+import ./reading
+import ./typeface
+
+type Printable = u8 where 32 <= it <= 126
+type Repeats = Int where 1 <= it <= 20
+
+// There can be 30 places, the market, 36 gates, 12 bridges and 12 churches.
+type Count = Int where 1 <= it <= 91
+
+test "any directory's lines fit inside it, clear of each other" (
+  letters: List<Printable>,
+  repeats: Repeats,
+  count: Count,
+) {
+  name = letters.map(letter => "{Char(letter)}").join("").repeat(repeats)
+  subject = Subject { name, era: 0, at: point(0.0, 0.0), radius: 1.0 }
+  listed = List.filled_by(count, at => Entry { number: at + 1, line: "{at + 1}. {name}", subject })
+  set = reading.elements(draw(listed, 1836.0).text()).filter(each => each.get("class") == "entry")
+  expect set.size == count
+  for at, each in set {
+    size = each.number("font-size")
+    end = each.number("x") + typeface.width(listed[at].line, size)
+    expect size > 0.0 and end < 1836.0 and each.number("y") + 0.3 * size < height(listed)
+    expect name.size > 12 or size == 20.0
+    for later in set[at + 1..] {
+      is_below = later.get("x") == each.get("x") and later.number("y") > each.number("y") + 20.0
+      expect is_below or later.number("x") > end
+    }
+  }
+}
