@@ -28,11 +28,12 @@ pub fn width_of(text: Str, size: F64) -> F64 {
   size * text.char_list().sum(letter => letter_width(letter))
 }
 
-// Returns a font size, up to `largest`, at which the text is no longer than `room`. A size is
-// printed to two places, so it's rounded down to those.
-pub fn size_to_fit(text: Str, room: F64, largest: F64) -> F64 {
+// Returns a font size, up to `largest`, at which the text is no longer than `room`. It's rounded
+// down to the places that it will be printed to.
+pub fn size_to_fit(text: Str, room: F64, largest: F64, places: Int = 2) -> F64 {
   if width_of(text, largest) <= room { return largest }
-  (100.0 * room / width_of(text, 1.0)).floor() / 100.0
+  steps = F64(10.pow(places))
+  (steps * room / width_of(text, 1.0)).floor() / steps
 }
 
 // The text is moved off its line by `offset` metres, and by `rise` as a share of its size. That's

@@ -9,6 +9,9 @@ const heading_height = 84.0
 const row_height = 30.0
 const padding = 30.0
 
+// With the usual two, the size of a very long name would be rounded down to nothing.
+const size_places = 6
+
 fn rows(listed: [Entry]) -> Int { listed.size.ceil_div(columns) }
 
 pub fn height(listed: [Entry]) -> F64 { heading_height + row_height * F64(rows(listed)) + padding }
@@ -16,8 +19,9 @@ pub fn height(listed: [Entry]) -> F64 { heading_height + row_height * F64(rows(l
 // The host's own places are in bold, as their roofs are.
 fn line(entry: Entry, x: F64, y: F64, room: F64) -> Html {
   weight = if entry.subject.roof is none { "normal" } else { "bold" }
+  size = size_to_fit(entry.line, room, 20.0, size_places)
   """
-    <text class="entry" x="{number(x)}" y="{number(y)}" font-size="{number(size_to_fit(entry.line, room, 20.0), 2)}" font-weight="{weight}">{entry.line}</text>
+    <text class="entry" x="{number(x)}" y="{number(y)}" font-size="{number(size, size_places)}" font-weight="{weight}">{entry.line}</text>
 
     """
 }

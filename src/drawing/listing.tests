@@ -9,12 +9,7 @@ type Repeats = Int where 1 <= it <= 20
 // There can be 30 places, the market, 36 gates, 12 bridges and 12 churches.
 type Count = Int where 1 <= it <= 91
 
-test "any directory's lines fit inside it, clear of each other" (
-  letters: List<Printable>,
-  repeats: Repeats,
-  count: Count,
-) {
-  name = letters.map(letter => "{Char(letter)}").join("").repeat(repeats)
+fn expect_lines_to_fit(name: Str, count: Count) {
   subject = Subject { name, era: 0, at: point(0.0, 0.0), radius: 1.0 }
   listed = List.filled_by(count, at => Entry { number: at + 1, line: "{at + 1}. {name}", subject })
   set = reading.elements(draw(listed, 1836.0).text()).filter(each => each.get("class") == "entry")
@@ -29,4 +24,17 @@ test "any directory's lines fit inside it, clear of each other" (
       expect is_below or later.number("x") > end
     }
   }
+}
+
+test "any directory's lines fit inside it, clear of each other" (
+  letters: List<Printable>,
+  repeats: Repeats,
+  count: Count,
+) {
+  expect_lines_to_fit(letters.map(letter => "{Char(letter)}").join("").repeat(repeats), count)
+}
+
+// These were once set at size 0. The second is about the longest option that Linux passes on.
+test "a name of any length is set smaller, and never at no size" {
+  expect_lines_to_fit(each(" ".repeat(5377 * 14), "W".repeat(131_000)), 1)
 }
