@@ -41,7 +41,7 @@ pub fn draw(surveyed: Surveyed, listed: [Entry] = []) -> Text {
     <defs>{gardens.tree_definitions}{landmarks.definitions}</defs>
     <rect width="{width}" height="{height}" fill="#f1e7cb"/>
     <svg x="{number(margin)}" y="{number(margin)}" width="{number(side)}" height="{number(side)}" viewBox="{pen.pair(frame.low)} {pen.pair(frame.size())}">
-    {map(town, outer_names, wall_names)}
+    {map(town, listed, outer_names, wall_names)}
     </svg>
     {double_rule(border)}{directory_panel(listed, side)}
     <g transform="translate({number(side + 2.0 * margin)} {number(margin)})">
@@ -73,7 +73,7 @@ fn directory_panel(listed: [Entry], side: F64) -> Html {
 }
 
 // The layers run from the ground up.
-fn map(town: Town, outer_names: Names, wall_names: [Label]) -> Html {
+fn map(town: Town, listed: [Entry], outer_names: Names, wall_names: [Label]) -> Html {
   """
     {countryside.draw(town)}
     {water(town.river)}
@@ -84,7 +84,7 @@ fn map(town: Town, outer_names: Names, wall_names: [Label]) -> Html {
     {ring_roads.draw(town)}
     {landmarks.all(town)}
     {gardens.trees(town)}
-    {houses(town)}
+    {houses(town)}{roofs.outlines(listed.filter_map(entry => entry.subject.roof))}
     {masonry.standing_walls(town)}
     {ring_roads.names_over_roofs(town, wall_names)}{outer_names.draw()}
     """

@@ -1,6 +1,7 @@
 // These tests read the finished picture, since a sound town could still be drawn wrongly.
 import ../brief { Household, Population }
 import ../geometry { Point, distance }
+import ../places
 import ../samples
 import ../streets
 import ./reading { Plan }
@@ -216,4 +217,30 @@ test "the same request draws the same picture, and another seed draws another" {
   request = samples.request([200, 900])
   expect drawn(town.grow(request)) == drawn(town.grow(request))
   expect drawn(town.grow(request)) != drawn(town.grow(brief.Brief { ..request, seed: 2 }))
+}
+
+test "places and the directory add an outline to each place's roof, and change nothing else" (
+  asked: samples.AnyRequest,
+  wishes: samples.AnyPlaces,
+) {
+  set_time_limit(120s)
+  grown = town.grow(asked.brief())
+  wanted = places.read(samples.written(wishes, grown.request), grown.request)
+  housed = places.house(grown, wanted) catch places.Refusal { mistake: :no_free_house, .. } { [] }
+  (plain, marked) = (drawn(grown), draw(survey.inspect(grown), directory.entries(grown, housed)))
+  (before, after) = (Plan(plain), Plan(marked))
+  expect after.view == before.view and after.pixels_per_metre == before.pixels_per_metre
+  expect after.marks.filter(mark => mark.get("class") != "outline") == before.marks
+  expect reading.roofs_by_colour(marked) == reading.roofs_by_colour(plain)
+
+  outlines = after.having("class", "outline")
+  expect outlines.size == housed.size
+  for at, outline in outlines {
+    expect is_same_line(outline.lines()[0], housed[at].address.roof(grown).corners())
+    expect outline.get("fill") == "none" and outline.number("stroke-width") >= 1.0
+  }
+
+  // No roof is painted over an outline.
+  first = after.marks.find_where(mark => mark.get("class") == "outline") else return
+  expect not after.marks[first..].any(mark => mark.get("href").starts_with("#roof-"))
 }

@@ -96,3 +96,14 @@ pub fn of_era(era: Size, houses: [Plot]) -> List<Html> {
 
   houses.map(plot => roof(era, plot))
 }
+
+// In metres. It's about four times as wide as any other roof's.
+pub const outline_width = 1.2
+
+// Draws a bold line round each of the host's own places, and leaves its colours showing.
+pub fn outlines(places: [Roof]) -> List<Html> {
+  places.map(place => """
+    <path class="outline" d="{pen.shape(place.corners())}" fill="none" stroke="#1f1813" stroke-width="{number(outline_width)}" stroke-linejoin="round"/>
+
+    """)
+}
