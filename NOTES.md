@@ -57,3 +57,6 @@
 - Within an era, the churches on the market's bank are listed first.
 - A gate's name drops "the" in either case. Two gates, or two places, may have the same name, and a
   bridge or a church keeps its name even if a place has it too.
+- The markers of my own places are pale on red, and the rest are red on pale. A marker may cover roofs
+  that aren't places. In a crowd, two markers' lines may cross, and in a huge city they may end too close
+  together to tell apart without zooming in.

@@ -11,10 +11,10 @@ import ./town { Town }
 const most_bridges = 12
 const most_churches = 12
 
-// In metres, from the middle of each to its edge.
-const well_radius = 3.0
-const gate_radius = 9.0
-const bridge_radius = 5.0
+// In metres, from the middle of each to about its edge.
+const market_radius = 10.0
+pub const gate_radius = 9.0
+const bridge_radius = 12.0
 
 // The thing that's named reaches about `radius` from `at`. Only the host's own places have a roof.
 pub data Subject { name: Text, era: Size, at: Point, radius: F64, roof: Roof? = none }
@@ -53,7 +53,7 @@ fn place(town: Town, housed: Housed) -> Subject {
 
 fn market(town: Town) -> Subject {
   at = town.boroughs[0].well(town.network)
-  Subject { name: "Market Square", era: 0, at, radius: well_radius }
+  Subject { name: "Market Square", era: 0, at, radius: market_radius }
 }
 
 fn gate_name(road: Road) -> Text {

@@ -11,6 +11,7 @@ import ./landmarks
 import ./legend
 import ./lettering { Label }
 import ./listing
+import ./markers { View }
 import ./masonry
 import ./names { Names }
 import ./paving
@@ -32,9 +33,9 @@ pub fn draw(surveyed: Surveyed, listed: [Entry] = []) -> Text {
   below = if listed.is_empty() { 0.0 } else { listing.height(listed) + margin }
   height = number(side + 2.0 * margin + below)
   border = Bounds { low: point(margin, margin), high: point(margin + side, margin + side) }
-  pixels_per_metre = side / frame.size().x
+  view = View { land: frame, border }
   outer_names = Names(town)
-  wall_names = ring_roads.names(town, pixels_per_metre, outer_names.labels)
+  wall_names = ring_roads.names(town, view.pixels_per_metre(), outer_names.labels)
   page: Html = """
     <svg xmlns="http://www.w3.org/2000/svg" width="{width}" height="{height}" viewBox="0 0 {width} {height}" font-family="Georgia, 'Liberation Serif', serif">
     <title>{town.request.name}</title>
@@ -42,10 +43,10 @@ pub fn draw(surveyed: Surveyed, listed: [Entry] = []) -> Text {
     <rect width="{width}" height="{height}" fill="#f1e7cb"/>
     <svg x="{number(margin)}" y="{number(margin)}" width="{number(side)}" height="{number(side)}" viewBox="{pen.pair(frame.low)} {pen.pair(frame.size())}">
     {map(town, listed, outer_names, wall_names)}
-    </svg>
+    </svg>{markers.draw(listed, outer_names.labels + wall_names, town.standing_walls(), view)}
     {double_rule(border)}{directory_panel(listed, side)}
     <g transform="translate({number(side + 2.0 * margin)} {number(margin)})">
-    {legend.draw(town, side, pixels_per_metre)}
+    {legend.draw(town, side, view.pixels_per_metre())}
     </g>
     </svg>
 

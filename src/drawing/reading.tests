@@ -1,5 +1,5 @@
 // Reads a finished picture, for the tests to share. It knows only as much SVG as the plan uses.
-import ../geometry { Point, point }
+import ../geometry { Point, Segment, distance, point }
 import ./typeface
 
 // `attributes` includes those that the element inherits. `ancestors` has the outermost first.
@@ -197,4 +197,74 @@ pub fn directory_lines(svg: Str) -> List<Text> {
   entries.map(entry => {
     entry.text.replace("&lt;", "<").replace("&gt;", ">").replace("&#39;", "'").replace("&amp;", "&")
   })
+}
+
+// All of this is in the map's metres. `end` is the far end of the marker's line.
+pub data Marker { text: Text, centre: Point, radius: F64, end: Point }
+
+pub fn Marker.line(self) -> Segment { Segment { from: @centre, to: @end } }
+
+// Each has to have one line, and a number of at least 12 pixels that fits on it.
+pub fn markers(svg: Str) -> List<Marker> {
+  (all, plan) = (elements(svg), Plan(svg))
+  [_, map] = all.filter(each => each.name == "svg") else panic("a page has one map")
+  (corner, scale) = (point(map.number("x"), map.number("y")), 1.0 / plan.pixels_per_metre)
+  leaders = all.filter(each => each.get("class") == "leader").flat_map(each => each.lines())
+  var found = List<Marker>()
+  for at, disc in all {
+    if disc.get("class") != "marker" { continue }
+    (figures, size) = (all[at + 1], all[at + 1].number("font-size"))
+    expect size >= 12.0 and figures.get("fill") != disc.get("fill")
+    expect typeface.width(figures.text, size) < 1.5 * disc.number("r")
+    expect distance(point(figures.number("x"), figures.number("y") - size / 3.0), disc.centre())
+      < 1.0
+    [[_, end]] = leaders.filter(line => line[0] == disc.centre()) else panic("it has one line")
+    found.push(Marker {
+      text: figures.text,
+      centre: plan.view.low + (disc.centre() - corner).scale(scale),
+      radius: scale * (disc.number("r") + disc.number("stroke-width") / 2.0),
+      end: plan.view.low + (end - corner).scale(scale),
+    })
+  }
+
+  expect found.size == leaders.size
+  found
+}
+
+// Returns how far a marker is from a shape, which is negative if it covers any of it.
+fn Marker.gap_to(self, shape: [Point]) -> F64 {
+  if geometry.contains(shape, @centre) { return -@radius }
+  gaps = List.filled_by(shape.size, at => geometry.side(shape, at).distance_to(@centre))
+  (gaps.min() else panic("a shape has sides")) - @radius
+}
+
+fn Plan.name_boxes(self) -> List<List<Point>> {
+  @marks.filter(mark => mark.name == "text").map(name => box_round(name))
+}
+
+// Each entry has one marker. It's on the map, and covers no other, no name and no place's roof.
+pub fn expect_clear_markers(svg: Str) {
+  (plan, all) = (Plan(svg), markers(svg))
+  expect all.map(each => each.text) == directory_lines(svg).map(line => "{line.cut('.').0}")
+  (names, outlines) = (plan.name_boxes(), plan.having("class", "outline"))
+  for at, each in all {
+    expect each.text == "{at + 1}" and plan.view.grown(-each.radius).has(each.centre)
+    expect all[..at].all(other => distance(other.centre, each.centre) > other.radius + each.radius)
+    expect names.all(name => each.gap_to(name) > 0.0)
+    expect outlines.all(roof => each.gap_to(roof.lines()[0]) > roof.number("stroke-width") / 2.0)
+  }
+}
+
+// No line crosses another or a name, runs under another marker or passes through another's end.
+pub fn expect_lines_that_can_be_followed(svg: Str) {
+  (plan, all) = (Plan(svg), markers(svg))
+  names = plan.name_boxes()
+  for each in all {
+    expect names.all(name => geometry.gap_between(name, [each.centre, each.end]) > 0.0)
+    for other in all.filter(other => other != each) {
+      expect each.line().crossing(other.line()) is none
+      expect each.line().distance_to(other.centre) > other.radius
+      expect each.line().distance_to(other.end) * plan.pixels_per_metre > 1.0
+    }
+  }
 }
