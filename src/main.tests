@@ -1,6 +1,7 @@
 // These tests run the real main on a simulated machine.
 import server/scenarios { CommandResult, run_command }
 import ./drawing/reading { Plan }
+import ./geometry { Point, distance }
 
 fn with_tool(scene: fn()) { scenarios.run(main, autostart: false, scene) }
 
@@ -63,7 +64,7 @@ test "the plan names its river, its roads and its old walls" with scenarios {
 fn saved_picture(arguments: Str) -> Text {
   run = run_command("{arguments} -o town.svg")
   expect run.exit_code == 0 and run.stdout == ""
-  svg = scenarios.read_file("town.svg") else panic("the picture was saved")
+  svg = last_picture()
   Plan(svg).expect_tracks_to_end_inside()
   svg
 }
@@ -188,15 +189,24 @@ test "the key has an old wall only for a town that outgrew one" with scenarios {
   })
 }
 
-// Returns the lines that follow the totals. The picture has to have the same ones.
+fn last_picture() -> Text {
+  scenarios.read_file("town.svg") else panic("the picture was saved")
+}
+
+// Returns the lines that follow the totals. The picture has to have the same ones, and a marker for
+// each that can be followed.
 fn directory_of(arguments: Str) -> List<Text> {
   run = run_command("{arguments} -o town.svg")
   expect run.exit_code == 0 and run.stdout == ""
   lines = run.stderr.lines()[arguments.count("--era ")..].map(line => "{line}")
-  svg = scenarios.read_file("town.svg") else panic("the picture was saved")
+  svg = last_picture()
   expect reading.directory_lines(svg) == lines
+  reading.expect_clear_markers(svg)
+  reading.expect_lines_that_can_be_followed(svg)
   lines
 }
+
+fn marked_points() -> List<Point> { reading.markers(last_picture()).map(marker => marker.end) }
 
 test "roads that share a gate list it once, and one on an open bank has the bridge's"
     with scenarios {
@@ -206,6 +216,10 @@ test "roads that share a gate list it once, and one on an open bank has the brid
     expect lines.size == 5
     expect lines[..3] == ["1. Market Square (1100)", "2. Oxley Gate (1100)", "3. North Gate (1100)"]
     expect lines[3].ends_with(" Bridge (1100)") and lines[4].ends_with(" Church (1100)")
+
+    // The river is 36 metres wide, and the wall is just behind its shore.
+    ends = marked_points()
+    expect distance(ends[2], ends[3]) < 25.0
   })
 }
 
@@ -229,6 +243,8 @@ test "a dated place chooses first, though it's listed in its turn" with scenario
   with_tool(() => {
     expect directory_of(two_houses)[..3]
       == ["1. Hob & Nob: <Ales> (a)", "2. Smithy (b)", "3. Market Square (a)"]
+    ends = marked_points()
+    expect distance(ends[1], ends[2]) < distance(ends[0], ends[2])
   })
 }
 
@@ -250,5 +266,93 @@ test "a place that can't be had is refused by name, and nothing is printed or sa
     run = run_command("{arguments}{out}")
     expect run.exit_code == 2 and run.stdout == "" and run.stderr.contains(explanation)
     expect scenarios.read_file("town.svg") is none
+  })
+}
+
+const six_places: Text = "--place 'market:The Gilded Eel' --place 'SSW@1120:The Old Ferry Inn'"
+  + " --place 'ssw:The Last Lantern' --place 'bridge@1230:Toll House'"
+  + ` --place "church:The Sexton's" --place "anywhere@1230:Thieves' Den"`
+
+// Returns the names of the bridges or the churches with their eras, but not their numbers.
+fn named(lines: [Text], kind: Str) -> List<Text> {
+  lines.filter(line => line.contains(" {kind} (")).map(line => "{line.cut(' ').1 else ""}")
+}
+
+test "Aldermouth has 18 entries, and its places are where they were asked for" with scenarios {
+  set_time_limit(120s)
+  with_tool(() => {
+    lines = directory_of("{aldermouth} {six_places}")
+    expect lines[..11] == [
+      "1. The Gilded Eel (1120)",
+      "2. The Old Ferry Inn (1120)",
+      "3. The Last Lantern (1480)",
+      "4. Toll House (1230)",
+      "5. The Sexton's (1120)",
+      "6. Thieves' Den (1230)",
+      "7. Market Square (1120)",
+      "8. Highcombe Gate (1480)",
+      "9. Coast Gate (1480)",
+      "10. Kingsferry Gate (1480)",
+      "11. Ashby Gate (1480)",
+    ]
+    expect lines.size == 18
+    expect named(lines[11..14], "Bridge").size == 3 and named(lines[14..], "Church").size == 4
+
+    (plan, ends) = (Plan(last_picture()), marked_points())
+    innermost = plan.having("class", "old-wall")[0].lines()[0]
+    expect innermost.any(stone => distance(stone, ends[1]) < 20.0)
+    expect distance(ends[2], ends[9]) < 25.0
+
+    // The way from the market to Toll House crosses both shores.
+    (way, shores) = (geometry.Segment { from: ends[6], to: ends[3] }, plan.having("id", "water"))
+    water = shores[0].lines()[0]
+    expect List
+        .filled_by(water.size, at => geometry.side(water, at))
+        .count(shore => shore.crossing(way) is not none)
+      == 2
+
+    expect last_picture().count(">Outgrew its wall, and crossed the river<") == 1
+  })
+}
+
+fn outlines() -> List<Text> {
+  Plan(last_picture()).having("class", "outline").map(outline => "{outline.get("d")}")
+}
+
+test "in 1230 it has the same dated places, bridges and churches, and that era's gates"
+    with scenarios {
+  set_time_limit(120s)
+  with_tool(() => {
+    late = directory_of("{aldermouth} {six_places}")
+    late_houses = outlines()
+    early = directory_of("{aldermouth.cut_text(" --era 1350").0} {six_places}")
+    for at in [1, 3, 5] { expect outlines()[at] == late_houses[at] }
+    expect early[7..11] == [
+      "8. Highcombe Gate (1230)",
+      "9. Coast Gate (1230)",
+      "10. Kingsferry Gate (1230)",
+      "11. Ashby Gate (1230)",
+    ]
+    expect named(early, "Bridge") == named(late, "Bridge")[..1]
+    expect named(early, "Church") == named(late, "Church")[..3]
+  })
+}
+
+const highgard: Text = "--name Highgard --river W-SE --road N:Alby --road E:Coast --road S:Mere"
+  + " --road SW:Tor --era 1000:3000 --era 1100:9000 --era 1200:22000 --era 1300:40000"
+  + " --era 1350:21000"
+
+test "thirty places round a city's market can all be followed, and its walls' names read"
+    with scenarios {
+  set_time_limit(120s)
+  with_tool(() => {
+    lines = directory_of("{highgard} {shops(30)}")
+    expect lines.size == 54 and lines[34] == "35. Tor Gate (1300)"
+    expect ["Gate", "Bridge", "Church"].map(kind => named(lines, kind).size) == [4, 7, 12]
+    expect Set.of(outlines()).size == 30
+
+    plan = Plan(last_picture())
+    expect plan.wall_names().size == 5
+    plan.expect_legible_wall_names()
   })
 }
