@@ -114,6 +114,9 @@ fn churches(town: Town) -> List<Subject> {
 }
 
 pub fn entries(town: Town, housed: [Housed]) -> List<Entry> {
+  // The numbers run from 1, so none is used twice.
+  claim every at in 0..result.size { result[at].number == at + 1 }
+
   own = housed.map(each => place(town, each))
   var all = List<Entry>()
   for subject in own + [market(town)] + gates(town) + bridges(town) + churches(town) {

@@ -81,8 +81,17 @@ fn Place.landmark(self, town: Town) -> Point? {
   }
 }
 
+// The address is one of the town's houses, and is of the place's era if it has one.
+spec fn Place.suits(self, town: Town, address: Address) -> Bool {
+  address.era < town.houses.size
+    and address.house < town.houses[address.era].size
+    and (@era is none or @era == address.era)
+}
+
 // Returns the houses that the place could take, oldest first.
 fn Place.free_houses(self, town: Town, taken: [Address]) -> List<Address> {
+  claim every address in result { @suits(town, address) and not taken.has(address) }
+
   var free = List<Address>()
   for era, built in town.houses {
     if @era is some(wanted) and era != wanted { continue }
@@ -96,19 +105,47 @@ fn Place.free_houses(self, town: Town, taken: [Address]) -> List<Address> {
 }
 
 fn Place.choose(self, town: Town, taken: [Address], edit rng: Rng) -> Address {
+  claim if succeeds { @suits(town, result) and not taken.has(result) }
+
   free = @free_houses(town, taken)
   if free.is_empty() { fail Refusal { written: @written, mistake: :no_free_house } }
   landmark = @landmark(town) else return free[rng.below(free.size)]
   free.min_by(address => distance(address.roof(town).door, landmark)) else panic("one is free")
 }
 
+// Each place that has had its turn has a house that suits it, and has it to itself.
+spec fn are_fair(homes: Map<Size, Address>, town: Town, wanted: [Place]) -> Bool {
+  every index, home in homes {
+    index < wanted.size
+      and wanted[index].suits(town, home)
+      and every other, its_home in homes { other == index or its_home != home }
+  }
+}
+
 // Returns the places in the order given, each with its house.
 pub fn house(town: Town, wanted: [Place]) -> List<Housed> {
+  claim if succeeds {
+    result.size == wanted.size and every at in 0..result.size {
+      result[at].name == wanted[at].name and wanted[at].suits(town, result[at].address)
+    }
+  }
+
+  // No two places share a house.
+  claim if succeeds {
+    every late in 0..result.size {
+      every early in 0..late { result[early].address != result[late].address }
+    }
+  }
+
   var rng = dice.for_job(town.request.seed, :housing_places), homes = Map<Size, Address>()
 
   // Dated places go first, so that what they get depends on nothing from a later era.
   for is_dated in [true, false] {
+    invariant are_fair(homes, town, wanted)
+
     for index, place in wanted {
+      invariant are_fair(homes, town, wanted)
+
       if (place.era is not none) == is_dated {
         homes[index] = place.choose(town, homes.values(), edit rng)
       }
