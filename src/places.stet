@@ -144,8 +144,6 @@ pub fn house(town: Town, wanted: [Place]) -> List<Housed> {
     invariant are_fair(homes, town, wanted)
 
     for index, place in wanted {
-      invariant are_fair(homes, town, wanted)
-
       if (place.era is not none) == is_dated {
         homes[index] = place.choose(town, homes.values(), edit rng)
       }
