@@ -48,9 +48,9 @@
   is dated by that name.
 - An era that first walls the far bank, and also builds a new wall round the market, "Outgrew its wall,
   and crossed the river". The first era is always "Founded by the bridge, and walled".
-- In a town of up to 10,000 houses, an old wall's name that would be under 11 pixels is set at that size,
-  over the roofs and with a pale edge. If it would then meet another name or run off the map, it moves
-  along its ring road, and it stays small only if no stretch has room.
+- In a town of up to 10,000 houses, an old wall's name is set in bold, over the roofs and with a pale
+  edge, and at 11 pixels if it would be smaller. If it would then meet another name or run off the map,
+  it moves along its ring road, and it stays small only if no stretch has room.
 - A place's ERA has to match exactly, in case too. An era with a colon in its name can't date a place.
 - A `church` place is refused if the market's bank has no church.
 - Of two doors that are equally near, a place takes the older house.

@@ -3,7 +3,8 @@
 Invents the plan of a walled town with a believable past, and draws it as an SVG. You give a river,
 some roads and the population in each era. It extends streets from the gates, snaps near misses into
 junctions, cuts the blocks into narrow plots, and builds a new wall when the town outgrows the old.
-Each era's roofs have their own colour, and the old walls survive as ring roads.
+Each era's roofs have their own colour, and the old walls survive as ring roads. You can name houses
+of your own, and have them numbered on the map with the market, gates, bridges and churches.
 
 ## Running it
 
@@ -28,6 +29,8 @@ Open the file in a browser. The house totals are beside the map, and on standard
 | `--river-width N` | From 5 to 200 metres (36) |
 | `--household N` | From 1 to 100 people to a house (5) |
 | `--seed N` | Another seed gives another town (1) |
+| `--place WHERE[@ERA]:NAME` | Names a house, and adds the directory. Repeat it, up to 30 times |
+| `--directory` | Adds the directory, even with no places |
 | `-o FILE` | Where to save the SVG, which is otherwise printed |
 
 The first three are required. A direction is one of the 16 points of the compass, or degrees clockwise
@@ -43,6 +46,40 @@ your roads and the river leave the map, and the field tracks end inside it.
 Towns of about 1,000 to 40,000 people look best. A million people take about 6 seconds, and make a
 55 MB file. With `--household 1`, they take about a minute and make 275 MB.
 
+## Places and the directory
+
+Add these to the command above:
+
+    --place "market:The Gilded Eel" --place "SSW@1120:The Old Ferry Inn"
+
+A place takes the free house whose door is nearest to WHERE, and its roof gets a bold outline. NAME is
+everything after the first colon.
+
+| WHERE, in either case | What it's near |
+|-|-|
+| `market` | The market square's well |
+| `bridge` | The middle of the first bridge |
+| `church` | The middle of the first church on the market's bank |
+| A road's direction | That road's gate, which is at the first bridge if its bank has no wall |
+| `anywhere` | Nothing. The seed picks a house |
+
+With `@ERA`, it takes only a house that the era built, and a road's gate is where it stood at that
+era's end. Dated places choose first, then the rest, each in the order given.
+
+The directory is below the map, and follows the totals on standard error. It lists your places, the
+market, the roads' gates, and the oldest twelve bridges and twelve churches, each with its era:
+
+    1. The Gilded Eel (1120)
+    2. The Old Ferry Inn (1120)
+    3. Market Square (1120)
+    4. Highcombe Gate (1480)
+
+Each has a numbered marker on the map, with a thin line to what it names. A gate is named for its first
+road's destination, or else its direction. The seed chooses the names of the bridges and churches.
+
+These are mistakes in the options: over 30 places, a blank name, an unknown WHERE, a direction that no
+road has, an ERA that isn't the name of exactly one era, and a place with no free house left.
+
 ## How sure it is
 
 **Proved,** for every town that the program finishes. The proofs are about what's joined to what, and
@@ -57,6 +94,11 @@ how many there are. They stop at geometry, and at the text of the SVG.
   tested.
 - If at most 16 eras built houses, no two of them are given the same colour for either slope of their
   roofs. Refusing more, and painting the roofs in those colours, is only tested.
+- When the places are given houses, each gets one of the town's, no two get the same one, and a dated
+  place gets one of its own era. Reading the options, choosing the nearest house, refusing a place only
+  when none is free, and marking that house in the SVG are only tested.
+- The directory's entries are numbered from 1, with no gap or repeat. What it lists, and writing the
+  numbers into the SVG, are only tested.
 
 **Checked on every run,** before anything is drawn (src/survey.stet). The checks themselves are only
 tested, on towns that were broken on purpose.
@@ -89,6 +131,13 @@ tested, on towns that were broken on purpose.
   many roads share a gate, their names can be too small to read without zooming in.
 - The title and the eras' names fit the panel, if they're in ASCII and the font is Liberation Serif.
   The widths of other letters and fonts are estimated.
+- Each place in its turn takes the nearest free house, and a later era moves no dated place.
+- Apart from the outlines and the markers, places and the directory change nothing on the map, nor its
+  scale or any total.
+- Each number is once in the directory and once on the map, at 12 pixels or more, with a line to its
+  thing. No marker covers another, a name or a place's roof.
+- The directory's lines fit their columns, with the same proviso about letters and fonts.
+- The old walls' names are at least 11 pixels, and clear of other names (where eras have short names).
 
 Scripts also draw 24 random towns of 4,000 to 24,000 houses, and a few larger ones. They rely on the
 checks above, and count the roofs of all but three. After a change to the layout, run
@@ -97,5 +146,9 @@ checks above, and count the roofs of all but three. After a change to the layout
 **Only tested on a few examples:**
 - The same request draws the same picture.
 - Lanes snap to junctions.
+- A later era renames no bridge or church, their names all differ, and they vary with the seed.
+- No marker's line crosses another or a name, or runs under another marker, even with thirty places
+  round the market of a town of 8,000 houses. The layout only tries for that, so other crowds may have
+  a crossing.
 - The last eight roof colours are further from every other, by Oklab's measure, than the closest two of
   the first eight are.
