@@ -1,5 +1,13 @@
 # Notes
 
+## Open question
+**What should become of a dated place whose house a later era empties?** The ticket on empty houses gives
+every place a lived-in house, but rule 15 says that a later era never moves a dated place, and the ticket
+doesn't name that rule. So rule 15 wins. A dated place takes the house that it would have had in its own
+era, when all were lived in. If that house is empty now, the place is drawn derelict, and isn't refused.
+For example, `--place E@1280:Inn` stays by Fenwick's Ely Gate after the plague. Leave out `@1280` to get
+a house that's lived in. Should such a place move instead, or be refused?
+
 ## Rules that must always hold
 1. Every house fronts a street, and I can walk from that street to the market square.
 2. Streets cross water only on bridges.
@@ -19,10 +27,17 @@
 13. No two places share a house, and a dated place has a house of its own era.
 14. Places and the directory move no house, street or wall, and change no total.
 15. Adding a later era never moves a dated place, or renames a bridge or a church.
+16. The map has exactly as many derelict houses as the chronicle says stood empty in the last era. The
+    last era's people need as many houses as they fill, rounding up, and keep those whose doors are
+    nearest to the market's well, in a straight line. Of two equally far, the newer empties first.
+17. An empty house is drawn where it stands, in its era's colours, with dark holes in its roof. The key
+    has "Empty house" exactly when the map has one, and a town with none shows no sign of desertion.
+18. A place with no date has a house that's lived in, or is refused.
 
 ## Other rules that a user would notice
 - When the population falls, nothing is pulled down. The era builds no houses, and later eras fill the
   empty ones before they build more.
+- Of two houses of one era, the newer is the one whose plot was taken later.
 - An era gets a wall only when it outgrows the standing one.
 - An era's total is the houses that it built. The number standing is given beside it.
 - The market is on the bank with more roads. In a tie, it's on the outside of the river's bend.
