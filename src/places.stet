@@ -4,7 +4,7 @@ import random { Rng }
 import ./brief { Brief }
 import ./dice
 import ./geometry { Point, distance }
-import ./plots { Roof }
+import ./occupancy { Address }
 import ./town { Town }
 
 pub const most_places = 30
@@ -14,9 +14,6 @@ pub type Whereabouts = market | bridge | church | gate(Size) | anywhere
 
 // `written` is the whole option, for a refusal to quote.
 pub data Place { written: Text, name: Text, near: Whereabouts, era: Size? }
-
-// A position among the houses that one era built.
-pub data Address { era: Size, house: Size }
 
 pub data Housed { name: Text, address: Address }
 
@@ -66,8 +63,6 @@ pub fn read(options: [Text], request: Brief) -> List<Place> {
     fail Refusal { written, mistake }
   })
 }
-
-pub fn Address.roof(self, town: Town) -> Roof { town.houses[@era][@house].roof }
 
 // Returns the point that the place wants to be near, or none if anywhere will do.
 fn Place.landmark(self, town: Town) -> Point? {

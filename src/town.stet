@@ -9,6 +9,7 @@ import ./churches { Church }
 import ./dice
 import ./geometry { Bounds, bearing_angle, distance }
 import ./lanes
+import ./occupancy { Address }
 import ./plots { Plot }
 import ./river { River, Side }
 import ./streets { Network, waypoints }
@@ -24,6 +25,7 @@ pub data Town {
   boroughs: List<Borough>,        // The first has the market.
   bridges: List<Bridge>,          // oldest first
   houses: List<List<Plot>> = [],  // for each era, the plots that it built on
+  empty: Set<Address> = Set(),    // the houses that nobody lives in, in the last era
   vacant: List<Plot> = [],        // inside the walls, with the best first
   country_roads: List<CountryRoad> = [],
 }
@@ -71,7 +73,9 @@ pub fn grow(request: Brief) -> Town {
   }
 
   town.lay_country_roads()
-  Town { ..town, houses }
+  town.houses = houses
+  town.empty = occupancy.empty_houses(town)
+  town
 }
 
 // The market goes on the bank that has more roads, or else on the outside of the river's bend.
