@@ -2,6 +2,7 @@
 import markup
 import ../dice
 import ../geometry { Point, contains }
+import ../occupancy { Address }
 import ../plots { Plot }
 import ../town { Town }
 import ./pen { number }
@@ -20,6 +21,9 @@ pub fn tree(at: Point, radius: F64) -> Html {
 
 const garden_colours: List<Text> = ["#cfd0a0", "#c0c78f", "#dbd3a6"]
 
+// An empty house's garden has gone to weeds. In a city, that shows from further off than its roof.
+pub const weeds: Text = "#979482"
+
 fn fenced(plot: Plot, colour: Str) -> Html {
   """
     <path d="{pen.shape(plot.land)}" fill="{colour}"/>
@@ -30,9 +34,12 @@ fn fenced(plot: Plot, colour: Str) -> Html {
 pub fn ground(town: Town) -> Html {
   var rng = dice.for_job(town.request.seed, :planting)
   var gardens = town.vacant.map(plot => fenced(plot, "#b9c68b"))
-  for era in town.houses {
-    for plot in era {
-      gardens.push(fenced(plot, garden_colours[rng.below(garden_colours.size)]))
+  for era, built in town.houses {
+    for house, plot in built {
+      tended = garden_colours[rng.below(garden_colours.size)]
+      gardens.push(
+        fenced(plot, if town.empty.has(Address { era, house }) { weeds } else { tended })
+      )
     }
   }
 

@@ -94,12 +94,12 @@ fn map(town: Town, listed: [Entry], outer_names: Names, wall_names: [Label]) -> 
 // Returns a group of roofs for each era.
 fn houses(town: Town) -> List<Html> {
   var groups = List<Html>()
-  for era, built in town.houses {
+  for era in 0..town.houses.size {
     colours = roofs.tiles(town, era) else continue
     groups.push("""
-      <defs>{roofs.definitions(era + 1, colours)}</defs>
+      <defs>{roofs.definitions(town, era, colours)}</defs>
       <g id="era-{era + 1}">
-      {roofs.of_era(era + 1, built)}</g>
+      {roofs.of_era(town, era)}</g>
 
       """)
   }

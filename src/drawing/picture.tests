@@ -244,3 +244,45 @@ test "places and the directory add an outline to each place's roof, and change n
   first = after.marks.find_where(mark => mark.get("class") == "outline") else return
   expect not after.marks[first..].any(mark => mark.get("href").starts_with("#roof-"))
 }
+
+// Returns how many houses the chronicle says stood empty in the last era.
+fn said_to_be_empty(svg: Str) -> Int {
+  all = reading.elements(svg)
+  totals =
+    all.find_last_where(each => each.get("id").starts_with("totals-")) else panic("there's an era")
+  event = all[totals - 1].text
+  if not event.ends_with(" stood empty") { return 0 }
+  event.cut(' ').0.replace(",", "").to_int() else panic("it starts with a number")
+}
+
+test "the map has as many derelict houses as the chronicle says, and they're the empty ones" (
+  asked: samples.AnyRequest,
+) {
+  set_time_limit(120s)
+  grown = town.grow(asked.brief())
+  svg = drawn(grown)
+  derelict = reading.derelict_roofs(svg)
+  overgrown = Plan(svg).having("fill", gardens.weeds)
+  expect derelict.size == said_to_be_empty(svg) and derelict.size == grown.empty.size
+  expect overgrown.size == derelict.size
+  for at, address in grown.empty.keys().sorted_by(each => (each.era, each.house)) {
+    plot = grown.houses[address.era][address.house]
+    expect distance(derelict[at].door(), plot.roof.door) < 0.01
+    expect is_same_line(overgrown[at].lines()[0], plot.land)
+  }
+
+  // They're still counted with their eras, by colour.
+  expect reading.roofs_by_colour(svg)
+    == grown.houses.map(built => built.size).filter(count => count > 0)
+}
+
+test "a fall in the population changes only the empty houses' roofs and gardens" {
+  (full, emptied) = (
+    drawn(town.grow(samples.request([300, 900]))),
+    drawn(town.grow(samples.request([300, 900, 200]))),
+  )
+  (before, after) = (Plan(full).marks, Plan(emptied).marks)
+  expect before.size == after.size and not full.contains("empty") and not full.contains("holes")
+  expect List.filled_by(before.size, at => before[at] != after[at]).count(differs => differs)
+    == 2 * 140
+}

@@ -102,6 +102,11 @@ pub fn Element.roof_corners(self) -> List<Point> {
   corners.map(((x, y)) => point(m[0] * x + m[2] * y + m[4], m[1] * x + m[3] * y + m[5]))
 }
 
+pub fn Element.door(self) -> Point {
+  corners = @roof_corners()
+  corners[0].mix(corners[1], 0.5)
+}
+
 // Returns roughly the box that a name's letters fill, running clockwise.
 pub fn box_round(name: Element) -> List<Point> {
   size = name.number("font-size")
@@ -175,6 +180,19 @@ pub fn roofs_by_colour(svg: Str) -> List<Int> {
 
   expect counts.sum() == roofs.size
   counts
+}
+
+// Returns the roofs on the map that have holes, which are painted after the slopes and the ridges.
+pub fn derelict_roofs(svg: Str) -> List<Element> {
+  all = elements(svg)
+  var holed = Set<Text>()
+  for at, each in all {
+    if each.get("id").starts_with("roof-") and all[at + 4].get("class") == "holes" {
+      _ = holed.add("#{each.get("id")}")
+    }
+  }
+
+  Plan(svg).roofs().filter(roof => holed.has(roof.get("href")))
 }
 
 // Returns the lines of text in the key, which come between the last total and the compass.

@@ -2,6 +2,7 @@
 import markup
 import ../brief
 import ../geometry { point }
+import ../occupancy { Address }
 import ../plots { Plot, Roof }
 import ../town { Town }
 import ./pen { number }
@@ -55,13 +56,21 @@ pub table Style | lit: Str                 | ridges: Str {
   winged        | "M-3 0H3V2.2H0V10H-3Z"   | "M-3 2.2H3M0 2.2V10M-3 4.6L0 2.2 3 4.6"
 }
 
-pub fn definitions(era: Size, colours: Tiles) -> List<Html> {
-  Style.all.map(style => definition(era, style, colours))
+fn id_ending(is_empty: Bool) -> Literal {
+  if is_empty { "-empty" } else { "" }
 }
 
-fn definition(era: Size, style: Style, colours: Tiles) -> Html {
+// An era has derelict roofs only if one of its houses is empty.
+pub fn definitions(town: Town, era: Size, colours: Tiles) -> List<Html> {
+  whole = Style.all.map(style => definition(era, style, colours, is_empty: false))
+  if not town.empty.any(address => address.era == era) { return whole }
+  whole + Style.all.map(style => definition(era, style, colours, is_empty: true))
+}
+
+fn definition(era: Size, style: Style, colours: Tiles, is_empty: Bool) -> Html {
+  shape = if is_empty { derelict(style, colours) } else { drawing(style, colours) }
   """
-    <g id="roof-{era}-{Int(style)}">{drawing(style, colours)}</g>
+    <g id="roof-{era + 1}-{Int(style)}{id_ending(is_empty)}">{shape}</g>
 
     """
 }
@@ -69,6 +78,17 @@ fn definition(era: Size, style: Style, colours: Tiles) -> Html {
 pub fn drawing(style: Style, colours: Tiles) -> Html {
   """
     <path d="M-3 0H3V10H-3Z" fill="{colours.shaded}"/><path d="{style.lit}" fill="{colours.lit}"/><path d="M-3 0H3V10H-3Z{style.ridges}" fill="none" stroke="#3a2a20" stroke-width="0.32" stroke-linejoin="round"/>
+    """
+}
+
+// They take about a quarter of the roof. Any more would hide its era's colours from a distance.
+const holes: Text =
+  "M-2.2 1.5 -1 1.8 -0.3 1.1 0.4 2.2 1.1 3.2 0.2 3.7 -0.1 4.8 -1.1 4.2 -2 4.5 -1.8 3.3 -2.4 2.6Z"
+    + "M1.1 5.6 2.3 5.4 2 6.6 2.5 7.6 1.9 8.9 0.8 8.4 -0.3 8.9 -0.8 7.8 0 7.2 0 6.2Z"
+
+pub fn derelict(style: Style, colours: Tiles) -> Html {
+  """
+    {drawing(style, colours)}<path class="holes" d="{holes}" fill="#17110d"/>
     """
 }
 
@@ -82,19 +102,23 @@ fn placement(roof: Roof) -> Text {
   "matrix({numbers.map(value => number(value, 3)).join(" ")})"
 }
 
-fn roof(era: Size, plot: Plot) -> Html {
+fn roof(era: Size, plot: Plot, is_empty: Bool) -> Html {
   // A roof's width is random, so its last digits serve to pick a style.
   style = plot.roof.width.bits() % 7 % 4
   """
-    <use href="#roof-{era}-{Int(style)}" transform="{placement(plot.roof)}"/>
+    <use href="#roof-{era + 1}-{Int(style)}{id_ending(is_empty)}" transform="{placement(plot.roof)}"/>
 
     """
 }
 
-pub fn of_era(era: Size, houses: [Plot]) -> List<Html> {
-  claim result.size == houses.size
+pub fn of_era(town: Town, era: Size) -> List<Html> {
+  claim result.size == town.houses[era].size
 
-  houses.map(plot => roof(era, plot))
+  built = town.houses[era]
+  List.filled_by(built.size, house => roof(era, built[house], town.empty.has(Address {
+    era,
+    house,
+  })))
 }
 
 // In metres. It's about four times as wide as any other roof's.

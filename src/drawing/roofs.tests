@@ -1,4 +1,5 @@
 import colors
+import ./reading
 
 // Measures in Oklab, where equal distances look about equal.
 fn contrast(first: Str, second: Str) -> F64 {
@@ -30,4 +31,16 @@ test "the first eight roofs keep the colours that older plans have" {
     "#e3bd62#b58a38", "#d9734e#a4472f", "#8c9fb3#5b6d84", "#b98a9c#875a70",
     "#7fae9b#4f7d6e", "#eba76c#c27838", "#9a8671#675443", "#d8d2c0#a09a88",
   ]
+}
+
+test "a derelict roof's holes are darker than any tiles, and leave most of them showing" {
+  drawn = reading.elements(derelict(:gabled, palette[0]).text())
+  [gaps] = drawn.filter(each => each.get("class") == "holes") else panic("it has holes")
+  for tiles in palette {
+    expect [tiles.lit, tiles.shaded].all(slope => contrast(gaps.get("fill"), slope) > 0.15)
+  }
+
+  expect contrast(gaps.get("fill"), "#000000") < 0.2
+  expect gaps.lines().all(hole => hole.all(at => at.x.abs() < 3.0 and 0.0 < at.y < 10.0))
+  expect 0.2 < gaps.lines().sum(hole => geometry.area(hole)) / 60.0 < 0.3
 }
