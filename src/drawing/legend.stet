@@ -3,6 +3,7 @@
 import markup
 import ../chronicle { Entry }
 import ../town { Town }
+import ./gardens { weeds }
 import ./lettering { ink, size_to_fit }
 import ./masonry { dark_stone, stone }
 import ./paving
@@ -14,10 +15,14 @@ pub const width = 400.0
 
 const title_height = 190.0
 const entry_height = 112.0
-const key_height = 470.0
+
+// This includes the compass and the scale. A line for empty houses makes it taller.
+fn key_height(town: Town) -> F64 {
+  if town.empty.is_empty() { 470.0 } else { 510.0 }
+}
 
 pub fn least_height(town: Town) -> F64 {
-  title_height + entry_height * F64(town.houses.size) + key_height
+  title_height + entry_height * F64(town.houses.size) + key_height(town)
 }
 
 fn title(name: Str) -> Html {
@@ -60,8 +65,18 @@ fn old_wall_line() -> Html {
     """
 }
 
+// The house could be of any era, so it has no era's colours.
+fn empty_house_line() -> Html {
+  plain = roofs.Tiles { lit: "#f4ecd6", shaded: "#d6c9a8" }
+  """
+    <path d="M24 180H66V216H24Z" fill="{weeds}"/><g transform="translate(45 183)scale(3)">{roofs.derelict(:gabled, plain)}</g><text x="94" y="204">Empty house</text>
+
+    """
+}
+
 // With no old wall, what's above that line moves down to close the gap.
-fn key(has_old_wall: Bool) -> Html {
+fn key(has_old_wall: Bool, has_empty_house: Bool) -> Html {
+  empty_house: Html = if has_empty_house { empty_house_line() } else { "" }
   (top, old_wall): (Int, Html) = if has_old_wall { (0, old_wall_line()) } else { (38, "") }
   """
     <path d="M40 {top}H360" stroke="{ink}"/>
@@ -70,7 +85,7 @@ fn key(has_old_wall: Bool) -> Html {
     <text x="94" y="{top + 44}">Standing wall and tower</text>
     {old_wall}<use href="#church" transform="translate(45 118)scale(1.3)"/><text x="94" y="124">Church</text>
     <use href="#stall" fill="#b8432f" transform="translate(45 158)scale(6)"/><text x="94" y="164">Market square</text>
-    </g>
+    {empty_house}</g>
     """
 }
 
@@ -119,13 +134,14 @@ pub fn draw(town: Town, height: F64, pixels_per_metre: F64) -> Html {
     entries.push(entry(era, told, roofs.tiles(town, era)))
   }
 
+  bottom = key_height(town)
   """
     <g fill="{ink}">
     {title(town.request.name)}
-    {entries}<g transform="translate(0 {number(height - key_height)})">
-    {key(town.boroughs.any(home => not home.old_walls().is_empty()))}
-    <g transform="translate(200 310)">{compass()}</g>
-    <g transform="translate(200 420)">{scale_bar(pixels_per_metre)}</g>
+    {entries}<g transform="translate(0 {number(height - bottom)})">
+    {key(town.boroughs.any(home => not home.old_walls().is_empty()), not town.empty.is_empty())}
+    <g transform="translate(200 {number(bottom - 160.0)})">{compass()}</g>
+    <g transform="translate(200 {number(bottom - 50.0)})">{scale_bar(pixels_per_metre)}</g>
     </g>
     </g>
     """

@@ -1,4 +1,5 @@
 import ../brief { Population }
+import ../samples
 import ./reading
 import ./typeface
 
@@ -31,4 +32,17 @@ test "any name fits its place" (letters: List<Printable>, repeats: Repeats, peop
   name = letters.map(letter => "{Char(letter)}").join("").repeat(repeats)
   expect_title_to_fit(name)
   expect_era_to_fit(name, people)
+}
+
+test "a key with an empty house is clear of the longest chronicle, and of the compass" {
+  grown = town.grow(samples.request(List.filled(9, 50) + [20]))
+  height = least_height(grown)
+  all = reading.elements(draw(grown, height, 1.0).text())
+  [.., last_era, key_top, _, rose, scale] = all.filter(
+    each => each.name == "g" and each.get("transform").starts_with("translate")
+  ) else panic("the panel has those parts")
+  [line] = all.filter(each => each.text == "Empty house") else panic("the key has it once")
+  expect key_top.place().y >= last_era.place().y + entry_height
+  expect line.number("y") + 40.0 < rose.place().y - 100.0
+  expect key_top.place().y + scale.place().y + 40.0 < height
 }

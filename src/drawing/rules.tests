@@ -172,6 +172,7 @@ fn expect_true_key(request: Brief) {
     ("Old wall, now a ring road", plan.having("class", "old-wall")),
     ("Church", plan.having("href", "#church")),
     ("Market square", plan.having("class", "market")),
+    ("Empty house", reading.derelict_roofs(svg)),
   ]
   lines = reading.key_lines(svg)
   expect lines.map(line => line.text)
@@ -192,4 +193,10 @@ test "the key has an old wall that's on only one bank, whichever that is" {
     each((samples.request([300, 3000]), [1, 0]), (samples.request([1000, 1400, 1800]), [0, 1]))
   expect town.grow(request).boroughs.map(home => home.old_walls().size) == old_walls[..]
   expect_true_key(request)
+}
+
+test "the key has an empty house only if the last era does, with an old wall or without" {
+  set_time_limit(120s)
+  (first, last) = (each(300, 3000), each(295, 3000))
+  expect_true_key(samples.request([first, 100, 3000, last]))
 }
