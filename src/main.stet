@@ -16,6 +16,7 @@ type Places = List<Text> where it.size <= places.most_places, "give at most 30"
 // Invents the plan of a walled town that grew over several eras, and draws it as an SVG.
 // A direction is a point of the compass, such as NE, or degrees clockwise from north.
 // A place's WHERE is market, bridge, church, anywhere, or a road's direction for its gate.
+// A place with no ERA takes only a house that's lived in.
 data Options {
   river: Flow,                   // the directions that the river comes from and goes to
   roads: Roads,                  // a road's direction, and perhaps where it leads

@@ -76,14 +76,15 @@ fn Place.landmark(self, town: Town) -> Point? {
   }
 }
 
-// The address is one of the town's houses, and is of the place's era if it has one.
+// The address is one of the town's houses. It's of the place's era if it has one, or else lived in.
 spec fn Place.suits(self, town: Town, address: Address) -> Bool {
   address.era < town.houses.size
     and address.house < town.houses[address.era].size
-    and (@era is none or @era == address.era)
+    and if @era is none { not town.empty.has(address) } else { @era == address.era }
 }
 
-// Returns the houses that the place could take, oldest first.
+// Returns the houses that the place could take, oldest first. A dated place chooses as in its own
+// era, when every house was lived in, since a later era that empties some mustn't move it.
 fn Place.free_houses(self, town: Town, taken: [Address]) -> List<Address> {
   claim every address in result { @suits(town, address) and not taken.has(address) }
 
@@ -92,6 +93,7 @@ fn Place.free_houses(self, town: Town, taken: [Address]) -> List<Address> {
     if @era is some(wanted) and era != wanted { continue }
     for house in 0..built.size {
       address = Address { era, house }
+      if @era is none and town.empty.has(address) { continue }
       if not taken.has(address) { free.push(address) }
     }
   }

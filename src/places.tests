@@ -51,6 +51,10 @@ fn plain_landmark(grown: Town, place: Place) -> Point? {
   }
 }
 
+fn may_take(grown: Town, place: Place, address: Address) -> Bool {
+  if place.era is some(era) { address.era == era } else { not grown.empty.has(address) }
+}
+
 fn expect_fair_turns(request: Brief, options: [Text]) {
   grown = town.grow(request)
   wanted = read(options, request)
@@ -60,11 +64,11 @@ fn expect_fair_turns(request: Brief, options: [Text]) {
     free.append(List.filled_by(built.size, at => Address { era, house: at }))
   }
 
-  // Whether the houses run out is only a matter of counting.
+  // Whether the houses run out is only a matter of counting, once the earlier turns are known.
   for turn, at in turns {
-    era = wanted[at].era
-    rivals = turns[..turn].count(other => era is none or wanted[other].era == era)
-    if rivals < free.count(address => era is none or address.era == era) { continue }
+    earlier = house(grown, turns[..turn].map(other => wanted[other]))
+    rivals = earlier.count(other => may_take(grown, wanted[at], other.address))
+    if rivals < free.count(address => may_take(grown, wanted[at], address)) { continue }
     _ = house(grown, wanted) catch refusal {
       expect refusal == Refusal { written: options[at], mistake: :no_free_house }
       return
@@ -77,7 +81,7 @@ fn expect_fair_turns(request: Brief, options: [Text]) {
   expect housed.map(each => each.name) == wanted.map(place => place.name)
   for at in turns {
     (place, home) = (wanted[at], housed[at].address)
-    allowed = free.filter(address => place.era is none or address.era == place.era)
+    allowed = free.filter(address => may_take(grown, place, address))
     expect allowed.has(home)
     if plain_landmark(grown, place) is some(landmark) {
       walk = distance(home.roof(grown).door, landmark)
@@ -106,14 +110,26 @@ test "that holds where every road has had several gates" {
   expect_fair_turns(samples.request([1200, 3600, 8500]), dated)
 }
 
+test "that holds after a plague, and where too few houses are lived in" {
+  set_time_limit(120s)
+  expect_fair_turns(samples.request([1200, 3600, each(1500, 100, 10)]), dated)
+}
+
 fn expect_dated_places_to_stay(request: Brief, options: [Text], later: Era) {
   wanted = read(options, request)
   before = house(town.grow(request), wanted) catch Refusal { mistake: :no_free_house, .. } {
     return
   }
 
-  after = house(town.grow(Brief { ..request, eras: request.eras + [later] }), wanted)
-  for at, place in wanted { expect place.era is none or before[at] == after[at] }
+  grown = town.grow(Brief { ..request, eras: request.eras + [later] })
+  after = house(grown, wanted) catch refusal {
+    // The era may leave too few houses lived in for the places with no date. The rest still stay.
+    expect later.people.ceil_div(request.household) < wanted.size
+    expect wanted.any(place => place.written == refusal.written and place.era is none)
+    house(grown, wanted.filter(place => place.era is not none))
+  }
+
+  for at, place in wanted { expect place.era is none or after.has(before[at]) }
 }
 
 type LaterHouses = Int where 1 <= it <= 1500
@@ -133,6 +149,22 @@ test "a later era that moves every gate moves no dated place" {
     label: "later",
     people: 8500,
   })
+}
+
+test "a later era that empties a dated place's house doesn't move it, or refuse it" {
+  plague = Era { label: "later", people: each(1500, 100, 1) }
+  expect_dated_places_to_stay(samples.request([1200, 3600]), dated, plague)
+
+  grown = town.grow(samples.request([1200, 3600, plague.people]))
+  [inn] = house(grown, read(["10@1:Inn"], grown.request)) else panic("it has a house")
+  expect grown.empty.has(inn.address)
+}
+
+test "a place that can be anywhere picks among the houses that are lived in" {
+  request = Brief { ..samples.request([300, 15]), seed: each(0..8) }
+  grown = town.grow(request)
+  housed = house(grown, read(["anywhere:A", "anywhere:B", "anywhere:C"], request))
+  expect grown.empty.size == 57 and housed.all(place => not grown.empty.has(place.address))
 }
 
 test "the seed picks a house for a place that can be anywhere" {
