@@ -1,6 +1,7 @@
 // These tests run the real main on a simulated machine.
 import server/scenarios { CommandResult, run_command }
-import ./drawing/reading { Plan }
+import ./drawing/gardens
+import ./drawing/reading { Element, Plan }
 import ./geometry { Point, distance }
 
 fn with_tool(scene: fn()) { scenarios.run(main, autostart: false, scene) }
@@ -235,6 +236,8 @@ test "each gate has the era of its own bank's standing wall" with scenarios {
 const two_houses: Text = "--river W-E --road S:Oxley --era a:5 --era b:10"
   + " --place 'market:Hob & Nob: <Ales>' --place 180@b:Smithy"
 
+const one_lived_in: Text = "--river W-E --road S:Oxley --era a:5 --era b:10 --era c:5"
+
 fn shops(count: Size) -> Text {
   List.filled_by(count, at => "--place 'market:Shop {at + 1}'").join(" ")
 }
@@ -253,6 +256,10 @@ test "a place that can't be had is refused by name, and nothing is printed or sa
   set_time_limit(120s)
   (arguments, explanation) = each(
     ("{two_houses} --place anywhere:Mill", `"anywhere:Mill": no free house`),
+    (
+      "{one_lived_in} --place market:Smithy --place anywhere:Mill",
+      `"anywhere:Mill": no free house`,
+    ),
     ("{aldermouth} --place market@1350:Pesthouse", `"market@1350:Pesthouse": no free house`),
     ("{one_bank} --place E:Stables", `"E:Stables": no road`),
     ("{one_bank} --place 'market: '", `"market: ": it needs a name`),
@@ -354,5 +361,123 @@ test "thirty places round a city's market can all be followed, and its walls' na
     plan = Plan(last_picture())
     expect plan.wall_names().size == 5
     plan.expect_legible_wall_names()
+  })
+}
+
+const fenwick: Text = "--name Fenwick --river N-SW --road E:Ely --road NW:Wolds --road S:Cambray"
+  + " --era 1150:900 --era 1280:4200"
+
+// Returns the derelict roofs in the saved picture. The key has to have them if there are any.
+fn derelict_after(arguments: Str, report: Str) -> List<Element> {
+  run = run_command("{arguments} -o town.svg")
+  expect run.exit_code == 0 and run.stdout == "" and run.stderr.contains(report)
+  svg = last_picture()
+  derelict = reading.derelict_roofs(svg)
+  expect reading.key_lines(svg).any(line => line.text == "Empty house") != derelict.is_empty()
+  derelict
+}
+
+fn count_of_era(roofs: [Element], era: Int) -> Int {
+  roofs.count(roof => roof.get("href").starts_with("#roof-{era}-"))
+}
+
+fn market_well(plan: Plan) -> Point {
+  geometry.Bounds.around(plan.having("class", "market")[0].lines()[0]).middle()
+}
+
+fn count_across_the_river(roofs: [Element]) -> Int {
+  plan = Plan(last_picture())
+  [_, _, river_side, land_side] = plan.having("class", "wall") else panic("both banks are walled")
+  far_bank = river_side.lines()[0] + land_side.lines()[0]
+  roofs.count(roof => geometry.contains(far_bank, roof.door()))
+}
+
+fn count_derelict_places(derelict: [Element]) -> Int {
+  Plan(last_picture()).having("class", "outline").count(outline => {
+    derelict.any(
+      roof => geometry.contains(
+        outline.lines()[0],
+        geometry.Bounds.around(roof.roof_corners()).middle(),
+      )
+    )
+  })
+}
+
+test "after the plague, 320 of Fenwick's houses are derelict" with scenarios {
+  with_tool(() => {
+    derelict = derelict_after("{fenwick} --era 1349:2600", "1349: 0 houses built, 840 standing")
+    expect derelict.size == 320 and count_of_era(derelict, 2) == 320
+    expect count_across_the_river(derelict) == 112
+    expect last_picture().contains(">320 houses stood empty<")
+    expect reading.roofs_by_colour(last_picture()) == [180, 660]
+  })
+}
+
+test "after a worse plague, its places are lived in, well inside the gate" with scenarios {
+  with_tool(() => {
+    wanted = "--place 'market:The Woolpack' --place 'E:The Last Lantern' --place anywhere:Alchemist"
+    derelict = derelict_after("{fenwick} --era 1349:800 {wanted}", "2. The Last Lantern (1150)")
+    expect count_of_era(derelict, 1) == 29 and count_of_era(derelict, 2) == 651
+    plan = Plan(last_picture())
+    expect count_across_the_river(derelict) == 165 and count_across_the_river(plan.roofs()) == 165
+    expect outlines().size == 3 and count_derelict_places(derelict) == 0
+
+    [front, back, ..] = plan.having("class", "outline")[1].lines()[0] else panic("it has a front")
+    expect reading.directory_lines(last_picture())[4] == "5. Ely Gate (1280)"
+    expect (distance(front.mix(back, 0.5), marked_points()[4]) - 119.0).abs() < 1.0
+  })
+}
+
+test "a dated place stays by its gate after the plague, though its house is derelict"
+    with scenarios {
+  with_tool(() => {
+    _ = derelict_after("{fenwick} --place E@1280:Inn", "1. Inn (1280)")
+    before = outlines()
+    derelict = derelict_after("{fenwick} --era 1349:800 --place E@1280:Inn", "1. Inn (1280)")
+    expect outlines() == before and derelict.size == 680 and count_derelict_places(derelict) == 1
+  })
+}
+
+test "when Fenwick has partly recovered, 240 houses are derelict" with scenarios {
+  with_tool(() => {
+    derelict = derelict_after(
+      "{fenwick} --era 1349:800 --era 1450:3000",
+      "1450: 0 houses built, 840 standing",
+    )
+    expect derelict.size == 240 and count_of_era(derelict, 2) == 240
+  })
+}
+
+test "when it has fully recovered, its map is as it was before the plague" with scenarios {
+  with_tool(() => {
+    (inn, listed) = ("--place 'E:The Last Lantern'", "1. The Last Lantern (1280)")
+    before = Plan(saved_picture("{fenwick} {inn}"))
+    expect derelict_after("{fenwick} --era 1349:800 --era 1450:4200 {inn}", listed).is_empty()
+    expect Plan(last_picture()) == before
+    ends = marked_points()
+    expect distance(ends[0], ends[2]) < 25.0
+  })
+}
+
+test "296 people need all 60 houses, and 295 leave the farthest from the well" with scenarios {
+  with_tool(() => {
+    (before, report) = (Plan(saved_picture(one_bank)), "1200: 0 houses built, 60 standing")
+    expect derelict_after("{one_bank} --era 1200:296", report).is_empty()
+    expect Plan(last_picture()) == before
+
+    [derelict] = derelict_after("{one_bank} --era 1200:295", report) else panic("one is empty")
+    well = market_well(before)
+    expect before.roofs().max_by(roof => distance(roof.door(), well))?.door() == derelict.door()
+  })
+}
+
+test "3,800 of Highgard's houses are derelict, and its inn isn't" with scenarios {
+  set_time_limit(120s)
+  with_tool(() => {
+    derelict =
+      derelict_after("{highgard} --place 'N:The Last Lantern'", "1. The Last Lantern (1200)")
+    expect derelict.size == 3800 and count_derelict_places(derelict) == 0
+    expect reading.roofs_by_colour(last_picture()) == [600, 1200, 2600, 3600]
+    expect Plan(last_picture()).having("fill", gardens.weeds).size == 3800
   })
 }
