@@ -78,8 +78,7 @@ fn Place.landmark(self, town: Town) -> Point? {
 
 // The address is one of the town's houses. It's of the place's era if it has one, or else lived in.
 spec fn Place.suits(self, town: Town, address: Address) -> Bool {
-  address.era < town.houses.size
-    and address.house < town.houses[address.era].size
+  address.is_in(town)
     and if @era is none { not town.empty.has(address) } else { @era == address.era }
 }
 

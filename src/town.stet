@@ -44,10 +44,11 @@ spec fn Town.has_ring_roads(self) -> Bool {
   }
 }
 
-// The earlier town's streets and walls are all still in this one, though a wall may not be
+// The earlier town's request, streets and walls are all still in this one, though a wall may not be
 // standing.
 spec fn Town.keeps(self, earlier: Town) -> Bool {
-  @network.keeps(earlier.network)
+  identical(@request, earlier.request)
+    and @network.keeps(earlier.network)
     and @boroughs.size == earlier.boroughs.size
     and every bank in 0..@boroughs.size {
       @boroughs[bank].walls.starts_with(earlier.boroughs[bank].walls)
@@ -62,6 +63,10 @@ pub fn grow(request: Brief) -> Town {
 
   // Every wall that was ever built has a ring road in the finished town.
   claim result.has_ring_roads()
+
+  // The last era's people have as many houses as they fill, and the rest are empty.
+  claim result.empty.size == result.houses.sum(era => era.size) - occupancy.needed(request)
+  claim every address in result.empty { address.is_in(result) }
 
   built = census.houses_built(request.eras, request.household)
   var town = found(request, built.sum()), rng = dice.for_job(request.seed, :growth)
@@ -88,6 +93,7 @@ fn market_side(request: Brief) -> Side {
 // Every town starts as a bridge, with a fork in the road at each end.
 fn found(request: Brief, houses: Int) -> Town {
   claim result.is_centred() and result.has_ring_roads() and result.vacant.is_empty()
+  claim identical(result.request, request)
 
   // This is several times as far as the town and its roads can reach.
   river = River(request, 3000.0 + 120.0 * F64(houses).sqrt())
