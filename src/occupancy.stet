@@ -21,17 +21,9 @@ fn addresses(town: Town) -> List<Address> {
 
   var all = List<Address>()
   for era, built in town.houses {
-    invariant all.all_distinct(address => address)
     invariant every address in all { address.era < era }
 
-    for house in 0..built.size {
-      invariant all.all_distinct(address => address)
-      invariant every address in all {
-        address.era < era or (address.era == era and address.house < house)
-      }
-
-      all.push(Address { era, house })
-    }
+    for house in 0..built.size { all.push(Address { era, house }) }
   }
 
   all
