@@ -37,6 +37,8 @@ a house that's lived in. Should such a place move instead, or be refused?
 ## Other rules that a user would notice
 - When the population falls, nothing is pulled down. The era builds no houses, and later eras fill the
   empty ones before they build more.
+- An empty house's garden is grey, so that a deserted street shows from afar. Streets, churches and
+  vacant plots look the same there as anywhere. The key's empty house has no era's colours.
 - Of two houses of one era, the newer is the one whose plot was taken later.
 - An era gets a wall only when it outgrows the standing one.
 - An era's total is the houses that it built. The number standing is given beside it.

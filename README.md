@@ -4,7 +4,8 @@ Invents the plan of a walled town with a believable past, and draws it as an SVG
 some roads and the population in each era. It extends streets from the gates, snaps near misses into
 junctions, cuts the blocks into narrow plots, and builds a new wall when the town outgrows the old.
 Each era's roofs have their own colour, and the old walls survive as ring roads. You can name houses
-of your own, and have them numbered on the map with the market, gates, bridges and churches.
+of your own, and have them numbered on the map with the market, gates, bridges and churches. If the
+town has shrunk, its empty houses are drawn derelict.
 
 ## Running it
 
@@ -46,14 +47,21 @@ your roads and the river leave the map, and the field tracks end inside it.
 Towns of about 1,000 to 40,000 people look best. A million people take about 6 seconds, and make a
 55 MB file. With `--household 1`, they take about a minute and make 275 MB.
 
+## Empty houses
+
+The last era's people need as many houses as they fill, rounding up. The rest stand empty, and are those
+whose doors are farthest from the market square's well, in a straight line. Each keeps its era's colours,
+but has dark holes in its roof and a grey garden, and the key gains "Empty house". To see them, leave
+`--era 1480:8500` out of the command above. Empty houses still count in the totals.
+
 ## Places and the directory
 
-Add these to the command above:
+Add these to the first command:
 
     --place "market:The Gilded Eel" --place "SSW@1120:The Old Ferry Inn"
 
-A place takes the free house whose door is nearest to WHERE, and its roof gets a bold outline. NAME is
-everything after the first colon.
+A place takes the free, lived-in house whose door is nearest to WHERE, even if that's well inside its
+gate, and its roof gets a bold outline. NAME is everything after the first colon.
 
 | WHERE, in either case | What it's near |
 |-|-|
@@ -61,10 +69,11 @@ everything after the first colon.
 | `bridge` | The middle of the first bridge |
 | `church` | The middle of the first church on the market's bank |
 | A road's direction | That road's gate, which is at the first bridge if its bank has no wall |
-| `anywhere` | Nothing. The seed picks a house |
+| `anywhere` | Nothing. The seed picks a house that's lived in |
 
 With `@ERA`, it takes only a house that the era built, and a road's gate is where it stood at that
-era's end. Dated places choose first, then the rest, each in the order given.
+era's end. Dated places choose first, then the rest, each in the order given. A later era never moves a
+dated place, so it keeps its house even if that now stands empty, and is then drawn derelict.
 
 The directory is below the map, and follows the totals on standard error. It lists your places, the
 market, the roads' gates, and the oldest twelve bridges and twelve churches, each with its era:
@@ -78,7 +87,8 @@ Each has a numbered marker on the map, with a thin line to what it names. A gate
 road's destination, or else its direction. The seed chooses the names of the bridges and churches.
 
 These are mistakes in the options: over 30 places, a blank name, an unknown WHERE, a direction that no
-road has, an ERA that isn't the name of exactly one era, and a place with no free house left.
+road has, an ERA that isn't the name of exactly one era, and a place with no free house left
+that it could take.
 
 ## How sure it is
 
@@ -94,9 +104,12 @@ how many there are. They stop at geometry, and at the text of the SVG.
   tested.
 - If at most 16 eras built houses, no two of them are given the same colour for either slope of their
   roofs. Refusing more, and painting the roofs in those colours, is only tested.
-- When the places are given houses, each gets one of the town's, no two get the same one, and a dated
-  place gets one of its own era. Reading the options, choosing the nearest house, refusing a place only
-  when none is free, and marking that house in the SVG are only tested.
+- The houses that aren't empty are enough for the last era's people, and none of them could be spared.
+  Which houses are empty, drawing them derelict, and the chronicle's count of them are only tested.
+- When the places are given houses, each gets one of the town's, no two get the same one, a dated place
+  gets one of its own era, and any other gets one that isn't empty. Reading the options, choosing the
+  nearest house, refusing a place only when none is free, and marking that house in the SVG are only
+  tested.
 - The directory's entries are numbered from 1, with no gap or repeat. What it lists, and writing the
   numbers into the SVG, are only tested.
 
@@ -121,7 +134,10 @@ tested, on towns that were broken on purpose.
 - In the SVG itself, houses front streets that reach the market, and streets cross water only on
   bridges and walls only at gates. As many ways leave the map as you gave roads, and each track ends
   at least 20 metres inside it.
-- The key lists an old wall exactly when the map has one, and nothing that the map lacks.
+- The empty houses are the farthest from the well. The SVG shows just those as derelict, and has as many
+  as its chronicle says stood empty in the last era.
+- The key lists an old wall or an empty house exactly when the map has one, and nothing that the map
+  lacks.
 - A track runs at least 25 metres into the fields, unless it stops short of a road or another track.
 - Adding a later era moves no older house, and leaves a ring road where each outgrown wall stood.
 - Each road leaves the map on its own (in villages of 60 houses).
@@ -131,7 +147,7 @@ tested, on towns that were broken on purpose.
   many roads share a gate, their names can be too small to read without zooming in.
 - The title and the eras' names fit the panel, if they're in ASCII and the font is Liberation Serif.
   The widths of other letters and fonts are estimated.
-- Each place in its turn takes the nearest free house, and a later era moves no dated place.
+- Each place in its turn takes the nearest free house that it may, and a later era moves no dated place.
 - Apart from the outlines and the markers, places and the directory change nothing on the map, nor its
   scale or any total.
 - Each number is once in the directory and once on the map, at 12 pixels or more, with a line to its
@@ -146,6 +162,9 @@ checks above, and count the roofs of all but three. After a change to the layout
 **Only tested on a few examples:**
 - The same request draws the same picture.
 - Lanes snap to junctions.
+- Of two houses that are equally far from the well, the newer empties first.
+- A fall in the population changes nothing on the map but the empty houses' roofs and gardens, if there
+  are no places and the chronicle still fits the page. That deserted streets stand out was judged by eye.
 - A later era renames no bridge or church, their names all differ, and they vary with the seed.
 - No marker's line crosses another or a name, or runs under another marker, even with thirty places
   round the market of a town of 8,000 houses. The layout only tries for that, so other crowds may have
