@@ -93,25 +93,23 @@ that it could take.
 ## How sure it is
 
 **Proved,** for every town that the program finishes. The proofs are about what's joined to what, and
-how many there are. They stop at geometry, and at the text of the SVG.
+how many there are. They don't say where anything lies, which is checked on every run (below). Reading
+the options, drawing the SVG and printing the totals and the directory are only tested.
 - From any point where streets meet or bend, a walk along the streets reaches a corner of the market
   square.
-- No era removes a street, moves one or forgets a wall, and every wall that was built has an unbroken
-  ring road from quay to quay in the finished town. Where that road lies is checked on every run.
-- Each era builds just enough houses for its people, and the town and its chronicle have exactly that
-  many from that era. The chronicle's count of standing houses is their running total. The list of an
-  era's roofs has one for each of its houses. Writing the roofs and the totals into the SVG is only
-  tested.
+- As the town grows, no era removes a street, moves one or forgets a wall.
+- Each wall is built with an unbroken ring road from quay to quay. That the road still reaches both
+  quays in the finished town is checked on every run.
+- Each era builds just the houses that its people lack. The chronicle gives that number, and the running
+  total of houses standing. Each house has one roof in its era's list of roofs to draw.
 - If at most 16 eras built houses, no two of them are given the same colour for either slope of their
-  roofs. Refusing more, and painting the roofs in those colours, is only tested.
-- The houses that aren't empty are enough for the last era's people, and none of them could be spared.
-  Which houses are empty, drawing them derelict, and the chronicle's count of them are only tested.
-- When the places are given houses, each gets one of the town's, no two get the same one, a dated place
-  gets one of its own era, and any other gets one that isn't empty. Reading the options, choosing the
-  nearest house, refusing a place only when none is free, and marking that house in the SVG are only
-  tested.
-- The directory's entries are numbered from 1, with no gap or repeat. What it lists, and writing the
-  numbers into the SVG, are only tested.
+  roofs. Refusing more than 16 is only tested.
+- The houses that aren't empty are enough for the last era's people, with none to spare. Which houses
+  are empty, and the chronicle's count of them, are only tested.
+- Unless a place is refused, each has a house to itself. A dated place's house is of its own era, but
+  may be empty. Any other place's house is lived in. Choosing the nearest house, and refusing a place
+  only when it has to be refused, are only tested.
+- The directory's entries are numbered from 1, with no gap or repeat. What it lists is only tested.
 
 **Checked on every run,** before anything is drawn (src/survey.stet). The checks themselves are only
 tested, on towns that were broken on purpose.
