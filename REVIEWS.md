@@ -37,3 +37,40 @@
 5. **A place that's dated by an era with a colon may get another era, and isn't refused.** NOTES.md says
    that such an era can't date a place. `--river W-E --road S --era Age:400 --era "Age: Iron:900"
    --place "market@Age: Iron:Inn"` lists "Iron:Inn (Age)". Without the era `Age`, it's refused.
+
+## 2027-01-07, a second look, at 908c0bc
+**I found one bug,** and one more thing for the owner to decide. I didn't go over the five above again.
+
+### The bug: a road's name can be printed on another road
+    --seed 11 --river W-E --road W:Northampton --road NW:Alby --road S:Canterbury \
+      --road ESE:Winchester --era 1100:500
+
+- **The right answer:** "to Alby" is by the road to Alby, and can't be taken for another road's name. It's
+  all that tells a player which way to turn at the fork north of the bridge.
+- **What it did:** it exits with 0, and prints the whole of "to Alby" along the paving of the road to
+  Northampton, after the fork. That road then has two names, and the road to Alby seems to have none.
+- **Another,** with the default seed: `--river SSW-ESE --road WSW:Wolds --road SSE:Highcombe --road SE:Ely
+  --road SW:York --road ESE:Northampton --era 1100:500` prints "to Wolds" on the road to York.
+- **How often:** of 4,972 towns with two to five roads at points of the compass, 24 had over half of a
+  name on another road, and 374 had some of one. The name is on its own road's left, as NOTES.md says. But
+  the owner has allowed only for small names, where dozens of roads crowd, and these are at full size.
+
+### For the owner to decide
+**In a village, the river can meet the map's edge 50 degrees off its direction.** In `--seed 1575 --river
+WNW-S --river-width 200 --road WSW --era 1000:600`, it comes in at the top of the map, north-north-west of
+the middle, and runs almost straight. It was over 45 degrees off, as seen from the middle, in 42 of 11,000
+towns, and up to 48 at the default width. README.md warns of this for roads, but not for the river.
+
+### What I tried
+- 18,000 random requests, read back from their SVGs. 1,272 were at the limits: right-angled rivers of 5 or
+  200 metres, roads along the river or 10 degrees apart, and up to 16 eras. None failed or panicked.
+- In 13,000 of them, as many roads left the map as were given, each had its name, and no name of a road
+  was on the water. In towns of up to 10,000 houses, the old walls' names were at least 11 pixels, even
+  with long era names, and none hid most of a place's roof.
+- In the other 4,972, each gate in the directory was the one that its road leaves by, each place had the
+  nearest free house that's lived in, the derelict houses were the farthest, and no road met a tower.
+- 40,000 cramped villages, for a key that lists a church when the map has none. Each had a church.
+- Negative years, extreme seeds, Unicode blanks, and names in Cyrillic, Greek, Hebrew and Arabic.
+- Four runs that save to one file at once, which left one whole picture, and a save that's cut short,
+  which kept the old file. A closed or full standard output exits with 1.
+- I looked at nine pictures in Chromium, one of them of a million people after a plague.
