@@ -481,3 +481,37 @@ test "3,800 of Highgard's houses are derelict, and its inn isn't" with scenarios
     expect Plan(last_picture()).having("fill", gardens.weeds).size == 3800
   })
 }
+
+// Returns where each place's road leaves the map, going by the names, which have to be legible.
+fn exits_to(plan: Plan, destinations: [Str]) -> List<Point> {
+  expect destinations.all(place => plan.pixels(plan.name("to {place}")) >= 11.0)
+  exits = destinations.map(place => plan.exit_named("to {place}"))
+  for at, exit in exits { expect not exits[..at].has(exit) }
+  exits
+}
+
+test "the road that leaves the top of the map is named for Alby" with scenarios {
+  with_tool(() => {
+    plan = Plan(
+      saved_picture(
+        "--seed 11 --river W-E --road W:Northampton --road NW:Alby --road S:Canterbury"
+          + " --road ESE:Winchester --era 1100:500"
+      )
+    )
+    exits = exits_to(plan, ["Alby", "Northampton", "Canterbury", "Winchester"])
+    expect exits[0].y < plan.view.low.y and exits[1].x < plan.view.low.x
+  })
+}
+
+test "the outer of two roads across the river is named for Wolds" with scenarios {
+  with_tool(() => {
+    plan = Plan(
+      saved_picture(
+        "--river SSW-ESE --road WSW:Wolds --road SSE:Highcombe --road SE:Ely --road SW:York"
+          + " --road ESE:Northampton --era 1100:500"
+      )
+    )
+    exits = exits_to(plan, ["Wolds", "York", "Highcombe", "Ely", "Northampton"])
+    expect exits[..2].all(exit => exit.x < plan.view.low.x) and exits[0].y < exits[1].y
+  })
+}

@@ -117,6 +117,38 @@ pub fn box_round(name: Element) -> List<Point> {
   corners.map(((x, y)) => name.place() + ahead.scale(x) + ahead.perpendicular().scale(y))
 }
 
+pub fn middle_of(box: [Point]) -> Point { box[0].mix(box[2], 0.5) }
+
+// Returns about how far a name's box is from a line, which is negative if they overlap.
+pub fn gap_to(box: [Point], line: [Point]) -> F64 {
+  List.filled_by(line.size - 1, at => geometry.gap_between(box, line[at..at + 2])).min()
+    else F64.infinity()
+}
+
+pub fn distance_to(target: Point, line: [Point]) -> F64 {
+  List.filled_by(line.size - 1, at => geometry.side(line, at).distance_to(target)).min()
+    else F64.infinity()
+}
+
+// From the middle of a road to the outside of its dark edge.
+pub const half_a_road = 3.4
+
+pub fn Plan.name(self, text: Str) -> Element {
+  [name] = @marks.filter(mark => mark.text == text) else panic("a name is written once")
+  name
+}
+
+pub fn Plan.pixels(self, name: Element) -> F64 { name.number("font-size") * @pixels_per_metre }
+
+// Returns where the road that's nearest to a name leaves the map. The name has to be off the rest.
+pub fn Plan.exit_named(self, text: Str) -> Point {
+  box = box_round(@name(text))
+  roads = @having("class", "road").flat_map(path => path.lines())
+  nearest = roads.min_by(road => distance_to(middle_of(box), road)) else panic("there's a road")
+  expect roads.all(road => road == nearest or gap_to(box, road) > half_a_road)
+  nearest.first_where(at => not @view.has(at)) else panic("a road leaves the map")
+}
+
 pub fn Plan.wall_names(self) -> List<Element> {
   @marks.filter(mark => mark.text.starts_with("Wall of "))
 }
