@@ -119,10 +119,15 @@ pub fn box_round(name: Element) -> List<Point> {
 
 pub fn middle_of(box: [Point]) -> Point { box[0].mix(box[2], 0.5) }
 
-// Returns about how far a name's box is from a line, which is negative if they overlap.
+// Returns how far a name's box is from a line, which is 0 if they touch.
 pub fn gap_to(box: [Point], line: [Point]) -> F64 {
-  List.filled_by(line.size - 1, at => geometry.gap_between(box, line[at..at + 2])).min()
-    else F64.infinity()
+  gaps = List.filled_by(line.size - 1, at => {
+    piece = line[at..at + 2]
+    if geometry.gap_between(box, piece) <= 0.0 { return 0.0 }
+    geometry.shortest_line(box, piece).length()
+  })
+
+  gaps.min() else F64.infinity()
 }
 
 pub fn distance_to(target: Point, line: [Point]) -> F64 {
