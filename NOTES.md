@@ -33,6 +33,8 @@ a house that's lived in. Should such a place move instead, or be refused?
 17. An empty house is drawn where it stands, in its era's colours, with dark holes in its roof. The key
     has "Empty house" exactly when the map has one, and a town with none shows no sign of desertion.
 18. A place with no date has a house that's lived in, or is refused.
+19. A road's name is off every other road's paving, and its middle is nearer to its own road than to any
+    other.
 
 ## Other rules that a user would notice
 - When the population falls, nothing is pulled down. The era builds no houses, and later eras fill the
@@ -54,9 +56,12 @@ a house that's lived in. Should such a place move instead, or be refused?
 - Roads that are close together share a gate, and fork outside it. A road that would run into the river
   follows its bank instead. Roads that would meet both give way, so each leaves the map on its own, but
   perhaps some way off its direction. No gate is added for that, and the map isn't widened.
-- A road's name is near the edge of the map, and on its left as seen by someone who leaves the town. A
-  narrow river's name is beside it, beyond the walls. A name with too little room is set smaller, and
-  may be very small where dozens of roads crowd together.
+- A road's name is near the edge of the map, and on its left as seen by someone who leaves the town. If
+  it has no room there, it goes as far out as it can on either side, or else on its own paving, but not
+  onto the river. Only if none of those has room is it set smaller, in steps of 7%. It may be very small
+  where dozens of roads crowd together, and one of thousands of letters may be left out.
+- For rule 19, a field track counts as another road, and so does a stretch that two roads share.
+- A narrow river's name is beside it, beyond the walls. With too little room, it's set smaller.
 - Across a 5 metre river, the gatehouses at the two ends of a bridge may touch.
 - A long stretch of wall with no road gets a gate to the fields, if a street can reach it. Its track
   stops short of any road.

@@ -143,6 +143,8 @@ tested, on towns that were broken on purpose.
   river and the other roads leaves within 30 degrees of its direction. Other roads can be further off.
 - The names of the roads and the river are on the map, and clear of each other and of the town. Where
   many roads share a gate, their names can be too small to read without zooming in.
+- A road's name is off every other road, and nearest to its own. It's set smaller only if its road has
+  no straight stretch with plenty of room.
 - The title and the eras' names fit the panel, if they're in ASCII and the font is Liberation Serif.
   The widths of other letters and fonts are estimated.
 - Each place in its turn takes the nearest free house that it may, and a later era moves no dated place.

@@ -49,6 +49,22 @@ pub fn side(polygon: [Point], corner: Int) -> Segment {
   Segment { from: polygon[corner], to: polygon[(corner + 1) % polygon.size] }
 }
 
+// Returns a point at each `step` along the line, starting with its first.
+pub fn paced(line: [Point], step: F64) -> List<Point> {
+  var points = List<Point>(), ahead = 0.0
+  for at in 0..line.size - 1 {
+    piece = side(line, at)
+    while ahead < piece.length() {
+      points.push(piece.from.mix(piece.to, ahead / piece.length()))
+      ahead += step
+    }
+
+    ahead -= piece.length()
+  }
+
+  points
+}
+
 // This is positive if the polygon runs clockwise. Its inside is then on each side's right, where
 // `perpendicular` points.
 pub fn area(polygon: [Point]) -> F64 {
@@ -92,6 +108,13 @@ pub fn Bounds.grown(self, margin: F64) -> Bounds {
 
 pub fn Bounds.has(self, target: Point) -> Bool {
   @low.x <= target.x <= @high.x and @low.y <= target.y <= @high.y
+}
+
+pub fn Bounds.meets(self, other: Bounds) -> Bool {
+  @low.x <= other.high.x
+    and other.low.x <= @high.x
+    and @low.y <= other.high.y
+    and other.low.y <= @high.y
 }
 
 pub fn Bounds.corners(self) -> List<Point> {

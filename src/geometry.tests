@@ -48,3 +48,9 @@ test "the shortest line between two shapes may end on a side of either" {
   expect shortest_line(square(0.0, 0.0, 4.0), diamond) == segment(4.0, 2.0, 6.0, 2.0)
   expect shortest_line(diamond, square(0.0, 0.0, 4.0)) == segment(6.0, 2.0, 4.0, 2.0)
 }
+
+test "a line is paced out evenly, round its corners" {
+  line = [point(0.0, 0.0), point(4.0, 0.0), point(4.0, 1.0), point(4.0, 8.0)]
+  expect paced(line, 4.0) == [point(0.0, 0.0), point(4.0, 0.0), point(4.0, 4.0)]
+  expect paced(line, 2.5).size == 5 and paced(line[..1], 2.5).is_empty()
+}

@@ -37,9 +37,15 @@ pub fn size_to_fit(text: Str, room: F64, largest: F64, places: Int = 2) -> F64 {
 }
 
 // The text is moved off its line by `offset` metres, and by `rise` as a share of its size. That's
-// always to the line's left, so the names of two roads that run side by side don't share the gap
-// between them.
+// to the line's left, or to its right if they're negative.
 pub data Caption { text: Text, size: F64, rise: F64 = 0.0, offset: F64 = 0.0, colour: Text = ink }
+
+pub fn Caption.on_the_other_side(self) -> Caption {
+  Caption { ..self, rise: -@rise, offset: -@offset }
+}
+
+// A straight label follows a bend best if it's aimed along this share of its own length.
+const aimed_share = 0.7
 
 // A caption in its place. It's turned by `angle` about `middle`, and then moved down to `baseline`.
 pub type Label {
@@ -51,18 +57,40 @@ pub type Label {
   baseline: F64,
 }
 
-// Sets the caption along the middle of the line, running whichever way keeps it upright. The text
-// is straight, since some viewers can't draw it on a curve.
+// Sets the caption along the middle of the line, and smaller if it would be longer than that.
 pub fn Label.new(line: [Point], caption: Caption) -> Label {
   require line.size >= 2
 
   size = size_to_fit(caption.text, distance(line[0], line[line.size - 1]), caption.size)
+  span = aimed_share * width_of(caption.text, size)
   var under = line
-  while under.size > 3
-      and distance(under[1], under[under.size - 2]) > 0.7 * width_of(caption.text, size) {
+  while under.size > 3 and distance(under[1], under[under.size - 2]) > span {
     under = under[1..under.size - 1]
   }
 
+  Label.over(under, Caption { ..caption, size })
+}
+
+// Sets the captions at each `step` along the line, from its last point back to its first. They
+// differ only in how far they're moved off it.
+pub fn all_along(line: [Point], step: F64, captions: [Caption]) -> List<Label> {
+  points = geometry.paced(line, step)
+  span = aimed_share * width_of(captions[0].text, captions[0].size)
+  count = 1 + ((span / step).to_int() else panic("a width is finite"))
+  var labels = List<Label>()
+  for last in reverse count..points.size {
+    for caption in captions {
+      labels.push(Label.over(points[last - count..=last], caption))
+    }
+  }
+
+  labels
+}
+
+// The text runs whichever way keeps it upright. It's straight, since some viewers can't draw it on
+// a curve.
+fn Label.over(under: [Point], caption: Caption) -> Label {
+  size = caption.size
   ahead = under[under.size - 1] - under[0]
   reading = if ahead.x < 0.0 { -1.0 } else { 1.0 }
   middle = under[0]

@@ -1,25 +1,41 @@
 // Writes names along the river and the roads, clear of each other and of the town.
 import markup
-import ../geometry { Bounds, Point, Segment, distance, gap_between, side }
+import ../geometry { Point, distance }
 import ../town { Town }
-import ./lettering { Caption, Label, width_of }
+import ./lettering { Caption, Label, all_along, width_of }
 import ./pen { number }
+import ./surroundings { Surroundings }
 
-// From the middle of a wall to the outside of its towers.
-const wall_clearance = 5.0
+// A name with no room is tried again at this share of its size, down to the least that's printed.
+const shrinkage = 0.93
+const least_size = 0.01
 
-// `line` is the part of the road or the river where the name may go, running away from the town.
+fn sizes_from(largest: F64) -> List<F64> {
+  var sizes = List<F64>(), size = largest
+  while size >= least_size {
+    sizes.push(size)
+    size *= shrinkage
+  }
+
+  sizes
+}
+
+// A name that has to move is tried at places this far apart, which is a few pixels.
+fn step_of(town: Town) -> F64 { town.frame().size().x / 400.0 }
+
+// `line` is the part of the road or the river where the name usually goes, running away from the
+// town.
 data Name { line: List<Point>, caption: Caption }
 
-// A name goes at the outer end of its line, where it's furthest from the others.
-fn Name.label(self) -> Label {
-  room = width_of(@caption.text, @caption.size)
+// A name's usual place is at the outer end of its line, where it's furthest from the others.
+fn Name.label(self, size: F64) -> Label {
+  room = width_of(@caption.text, size)
   var stretch = @line.last_items(2)
   while stretch.size < @line.size and distance(stretch[0], stretch[stretch.size - 1]) < room {
     stretch = @line.last_items(stretch.size + 1)
   }
 
-  Label(stretch, @caption)
+  Label(stretch, Caption { ..@caption, size })
 }
 
 // The name goes on the longer of the two stretches beyond the outermost bridges. A narrow river has
@@ -50,41 +66,75 @@ fn river_name(town: Town, size: F64) -> Name? {
   Name { line: longest, caption: if is_narrow { beside_it } else { on_the_water } }
 }
 
-fn road_names(town: Town, size: F64) -> List<Name> {
+// `road` is a position among the town's country roads, and `whole` is all of that road.
+data RoadName { road: Size, whole: List<Point>, name: Name }
+
+// Each is on its road's left, so that two roads that run side by side don't share the gap between
+// them.
+fn road_names(town: Town, size: F64) -> List<RoadName> {
   // A road may run along the edge of the map, with its name on the outside.
   inside = town.frame().grown(-(1.1 * size + 3.5))
-  town.country_roads.filter_map(laid => {
-    destination = town.request.roads[try laid.road].destination
-    if destination.is_blank() { return none }
-    Name {
+  var names = List<RoadName>()
+  for road, laid in town.country_roads {
+    destination = town.request.roads[laid.road else continue].destination
+    if destination.is_blank() { continue }
+    name = Name {
       line: town.network.points(laid.nodes).filter(at => inside.has(at)),
       caption: Caption { text: "to {destination}", size, rise: 0.6, offset: 3.5 },
     }
+
+    names.push(RoadName { road, whole: surroundings.line_of(town, laid), name })
+  }
+
+  names
+}
+
+// The name may have been shrunk to fit its line, but not to the next size down.
+fn RoadName.in_its_usual_place(self, size: F64, around: Surroundings) -> Label? {
+  label = @name.label(size)
+  is_good =
+    label.size > shrinkage * size and around.has_room(label) and around.belongs_to(label, @road)
+  if is_good { label } else { none }
+}
+
+// It's as far out as it can be on either side of its road, or else on the paving.
+fn RoadName.elsewhere(self, size: F64, around: Surroundings, step: F64) -> Label? {
+  left = Caption { ..@name.caption, size: size.round_to(2) }
+  choices = all_along(@whole, step, [left, left.on_the_other_side()])
+    + all_along(@whole, step, [Caption { ..left, rise: 0.0, offset: 0.0 }])
+  copy try choices.first_where(label => {
+    around.has_room(label) and around.belongs_to(label, @road) and around.is_off_the_shores(label)
   })
 }
 
-fn is_clear(at: Size, boxes: [List<Point>], walls: [Segment], frame: Bounds) -> Bool {
-  box = boxes[at]
-  box.all(corner => frame.has(corner))
-    and (every other in 0..boxes.size { other == at or gap_between(box, boxes[other]) > 0.0 })
-    and walls.all(wall => gap_between(box, [wall.from, wall.to]) > wall_clearance)
-}
+// Sets each name at the largest size that has room. Those that can stay in their usual places go
+// before those that have to move.
+fn name_roads(town: Town, full_size: F64, edit around: Surroundings) -> List<Label> {
+  (names, step) = (road_names(town, full_size), step_of(town))
+  var labels = List<Label?>.filled(names.size, none)
+  for size in sizes_from(full_size) {
+    for may_move in [false, true] {
+      for at, name in names {
+        if labels[at] is not none { continue }
+        found = if may_move {
+          name.elsewhere(size, around, step)
+        } else {
+          name.in_its_usual_place(size, around)
+        }
 
-// Sets each name that's in the way a little smaller, until all are clear.
-fn make_room(town: Town, take names: List<Name>) -> List<Label> {
-  frame = town.frame()
-  walls = town.standing_walls()
-    .flat_map(wall => List.filled_by(wall.line.size, corner => side(wall.line, corner)))
-  for _ in 0..30 {
-    boxes = names.map(name => name.label().box())
-    crowded = List.filled_by(names.size, at => not is_clear(at, boxes, walls, frame))
-    if not crowded.has(true) { break }
-    for at, edit name in names {
-      if crowded[at] { name.caption.size *= 0.93 }
+        around.add(found else continue)
+        labels[at] = found
+      }
     }
   }
 
-  names.map(name => name.label())
+  labels.filter_map(label => label)
+}
+
+fn name_river(town: Town, full_size: F64, around: Surroundings) -> Label? {
+  name = try river_name(town, full_size)
+  usual = sizes_from(full_size).map(size => name.label(size))
+  copy try usual.first_where(label => around.has_room(label))
 }
 
 // `size` is that of a road's name which has all the room it needs.
@@ -92,10 +142,11 @@ pub type Names { pub readonly labels: List<Label>, roads: Size, size: F64 }
 
 pub fn Names.new(town: Town) -> Names {
   size = town.frame().size().x / 66.0
-  var names = road_names(town, size)
-  roads = names.size
-  if river_name(town, 1.2 * size) is some(river) { names.push(river) }
-  Names { labels: make_room(town, names), roads, size }
+  var around = Surroundings(town)
+  var labels = name_roads(town, size, edit around)
+  roads = labels.size
+  if name_river(town, 1.2 * size, around) is some(river) { labels.push(river) }
+  Names { labels, roads, size }
 }
 
 pub fn Names.draw(self) -> Html {
