@@ -515,3 +515,19 @@ test "the outer of two roads across the river is named for Wolds" with scenarios
     expect exits[..2].all(exit => exit.x < plan.view.low.x) and exits[0].y < exits[1].y
   })
 }
+
+test "a long name for a city's narrow river can be read" with scenarios {
+  set_time_limit(120s)
+  limpopo = "The Great Grey-Green Limpopo"
+  city = each(
+    "--seed 294993 --river 272-92 --river-width 22 --road 201 --road 215"
+      + " {lettered_eras([2690, 3324, 4358, 7595, 14122, 23518])}",
+    "--seed 56 --river N-ESE --river-width 12 --road SE:York --road N:Ely --road W:Highcombe"
+      + " --road SSW:Northampton --era 1100:1289 --era 1150:2013 --era 1200:3727 --era 1250:8636"
+      + " --era 1300:17694",
+  )
+  with_tool(() => {
+    plan = Plan(saved_picture("{city} --river-name '{limpopo}'"))
+    expect plan.expect_clear_river_name(limpopo) >= 11.0
+  })
+}

@@ -154,6 +154,41 @@ pub fn Plan.exit_named(self, text: Str) -> Point {
   nearest.first_where(at => not @view.has(at)) else panic("a road leaves the map")
 }
 
+// Returns the lines of the river's name.
+pub fn Plan.river_name(self) -> List<Element> { @having("fill", "#2f5560") }
+
+// The whole name is on the map, by the river, and clear of other names, roofs, walls and bridges.
+// Returns its size in pixels.
+pub fn Plan.expect_clear_river_name(self, text: Str) -> F64 {
+  lines = @river_name()
+  expect 1 <= lines.size <= 2 and lines.map(line => line.text).join(" ") == text
+  expect lines.map(line => line.number("y")).is_sorted()
+
+  water = @having("id", "water")[0].lines()[0]
+  stones = @having("stroke", "#3d342c") + @having("stroke", "#4a4036")
+  for line in lines {
+    (box, size) = (box_round(line), line.number("font-size"))
+    expect box.all(corner => @view.has(corner)) and size == lines[0].number("font-size")
+    expect geometry.contains(water, middle_of(box))
+      or distance_to(middle_of(box), water) < 10.0 + 2.0 * size + 0.1 * distance(box[0], box[1])
+    for other in @marks.filter(mark => mark.name == "text" and mark != line) {
+      expect geometry.gap_between(box, box_round(other)) > 0.0
+    }
+
+    expect @roofs().all(roof => not geometry.contains(box, roof.door()))
+    for stone in stones {
+      edge = stone.number("stroke-width") / 2.0
+      if stone.name == "circle" {
+        expect distance_to(stone.centre(), box + [box[0]]) > stone.number("r") + edge
+      } else if stone.name == "path" {
+        expect stone.lines().all(course => gap_to(box, course) > edge)
+      }
+    }
+  }
+
+  @pixels(lines[0])
+}
+
 pub fn Plan.wall_names(self) -> List<Element> {
   @marks.filter(mark => mark.text.starts_with("Wall of "))
 }
