@@ -1,10 +1,11 @@
-// These tests read the names from the picture, and ask the town only where each road runs.
+// These tests read the names from the picture, and ask the town only where the roads and the river
+// run.
 import ../brief { Bearing, Brief, Road }
 import ../geometry { direction }
 import ../samples { AnyRequest, AnyRiver }
 import ../survey
 import ./picture
-import ./reading { Plan, box_round, distance_to, gap_to, half_a_road, middle_of }
+import ./reading { Element, Plan, box_round, distance_to, gap_to, half_a_road, middle_of }
 
 fn plan_of(grown: Town) -> Plan { Plan(picture.draw(survey.inspect(grown))) }
 
@@ -12,30 +13,33 @@ fn Plan.wall_lines(self) -> List<List<Point>> {
   @having("class", "wall").flat_map(wall => wall.lines())
 }
 
-// Returns the outline of each name but this one.
-fn Plan.names_besides(self, text: Str) -> List<List<Point>> {
-  others = @marks.filter(mark => mark.name == "text" and mark.text != text)
+// Returns the outline of each name but these.
+fn Plan.names_besides(self, names: [Element]) -> List<List<Point>> {
+  others = @marks.filter(mark => mark.name == "text" and not names.has(mark))
   others.map(name => box_round(name)).map(box => box + [box[0]])
 }
 
-// Whether the line has a straight stretch on which a name of this size, moved sideways by one of
-// the offsets, would have plenty of room.
+// Whether the line has a stretch on which these rows of text would have plenty of room, either on
+// it or `aside` metres to one side.
 fn Plan.has_open_stretch(
   self,
   line: [Point],
-  text: Str,
+  rows: [Text],
   size: F64,
-  offsets: [F64],
+  aside: F64,
   obstacles: [List<Point>],
 ) -> Bool {
-  length = width_of(text, size) + size
+  length = size + (rows.map(row => width_of(row, size)).max() else panic("it has a row"))
+  half_height = 0.6 * size * F64(rows.size)
   for first, from in line {
+    if not @view.has(from) { continue }
     count = line[first..].find_where(at => distance(from, at) >= length) else break
     chord = geometry.Segment { from, to: line[first + count] }
-    if line[first..first + count].any(at => chord.distance_to(at) > 0.2 * size) { continue }
-    across = direction(chord.from, chord.to).perpendicular()
-    for offset in offsets {
-      (low, high) = (across.scale(offset - 0.8 * size), across.scale(offset + 0.8 * size))
+    bend = line[first..first + count].map(at => chord.distance_to(at)).max() else 0.0
+    (across, reach) =
+      (direction(chord.from, chord.to).perpendicular(), half_height + 0.2 * size + bend)
+    for offset in [-aside - half_height, 0.0, aside + half_height] {
+      (low, high) = (across.scale(offset - reach), across.scale(offset + reach))
       box = [chord.from + low, chord.to + low, chord.to + high, chord.from + high]
       if box.all(corner => @view.has(corner))
           and obstacles.all(obstacle => gap_to(box, obstacle) > 6.0) {
@@ -67,9 +71,8 @@ fn expect_each_name_by_its_own_road(request: Brief) {
     }
 
     if name.number("font-size") > 0.9 * full_size { continue }
-    beside = 3.5 + 0.6 * full_size
-    in_the_way = obstacles + others + plan.names_besides(name.text)
-    expect not plan.has_open_stretch(own, name.text, full_size, [-beside, 0.0, beside], in_the_way)
+    in_the_way = obstacles + others + plan.names_besides([name])
+    expect not plan.has_open_stretch(own, [name.text], full_size, 3.5, in_the_way)
   }
 }
 
@@ -105,4 +108,52 @@ test "that holds for a road every ten degrees, in a hamlet, a village and a town
       1,
     )
   )
+}
+
+// A small name can have had no open stretch, in one line or with a break at any of its spaces.
+fn expect_a_legible_river_name(request: Brief) {
+  grown = town.grow(request)
+  plan = plan_of(grown)
+  if plan.expect_clear_river_name(request.river_name) >= 11.0 { return }
+
+  words = request.river_name.words().list()
+  var ways_to_set: List<List<Text>> = [[request.river_name]]
+  for at in 1..words.size {
+    ways_to_set.push([words[..at].join(" "), words[at..].join(" ")])
+  }
+
+  // Bridges have their own dark colour. The quays keep a name from being tried inside the walls.
+  built = plan.having("stroke", "#4a4036").filter(mark => mark.name == "path")
+    + plan.having("class", "quay")
+  obstacles =
+    plan.wall_lines() + built.flat_map(mark => mark.lines()) + plan.names_besides(plan.river_name())
+  (size, aside) = (11.0 / plan.pixels_per_metre, 0.5 * F64(request.river_width))
+  for rows in ways_to_set {
+    expect not plan.has_open_stretch(grown.river.middle_line(), rows, size, aside, obstacles)
+  }
+}
+
+// A small town's river has room for a hundred letters or more, so it takes a long name to crowd it.
+type Words = Int where 1 <= it <= 40
+
+test "any river's name is clear, and is under 11 pixels only for want of room" (
+  asked: AnyRequest,
+  words: Words,
+) {
+  set_time_limit(120s)
+  river_name = List.filled_by(words, at => ["Great", "Grey-Green", "Limpopo"][at % 3]).join(" ")
+  expect_a_legible_river_name(Brief { ..asked.brief(), river_name })
+}
+
+test "that holds in a city, where a name of a few words is crowded" {
+  set_time_limit(120s)
+  (width, river_name) =
+    (each(5, 36), each("The Old Black Water of Leith", "Llanfairpwllgwyngyllgogerych"))
+  city = Brief {
+    ..samples.request([4000, 20_000]),
+    roads: samples.roads([10, 85, 215, 270]),
+    river_name,
+  }
+
+  expect_a_legible_river_name(samples.on_river(city, AnyRiver { source: 275, bend: 0, width }, 1))
 }
