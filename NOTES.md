@@ -35,6 +35,8 @@ a house that's lived in. Should such a place move instead, or be refused?
 18. A place with no date has a house that's lived in, or is refused.
 19. A road's name is off every other road's paving, and its middle is nearer to its own road than to any
     other.
+20. The river's name is on the map, clear of other names, roofs, walls and bridges. It's at least 11
+    pixels wherever there's room for that.
 
 ## Other rules that a user would notice
 - When the population falls, nothing is pulled down. The era builds no houses, and later eras fill the
@@ -61,7 +63,10 @@ a house that's lived in. Should such a place move instead, or be refused?
   onto the river. Only if none of those has room is it set smaller, in steps of 7%. It may be very small
   where dozens of roads crowd together, and one of thousands of letters may be left out.
 - For rule 19, a field track counts as another road, and so does a stretch that two roads share.
-- A narrow river's name is beside it, beyond the walls. With too little room, it's set smaller.
+- The river's name is on the water near the edge of the map, or beside a narrow river. If it would be
+  under 11 pixels there, it moves to wherever it can be largest: on the water or by either bank, in one
+  line or in two. It's broken only at a space, and lies across a road or a shore only if it would
+  otherwise be under 11 pixels. The roads' names are set first.
 - Across a 5 metre river, the gatehouses at the two ends of a bridge may touch.
 - A long stretch of wall with no road gets a gate to the fields, if a street can reach it. Its track
   stops short of any road.

@@ -44,6 +44,9 @@ options. An era that builds nothing doesn't count, and there may be any number o
 A road may leave the map off its direction, where it gives way to the river or to other roads. Only
 your roads and the river leave the map, and the field tracks end inside it.
 
+The river's name is set at 11 pixels or more, on the water or by either bank, and in two lines if need
+be. If there's no room for that, as with a very long name in a large city, it stays small.
+
 Towns of about 1,000 to 40,000 people look best. A million people take about 6 seconds, and make a
 55 MB file. With `--household 1`, they take about a minute and make 275 MB.
 
@@ -144,7 +147,9 @@ tested, on towns that were broken on purpose.
 - The names of the roads and the river are on the map, and clear of each other and of the town. Where
   many roads share a gate, their names can be too small to read without zooming in.
 - A road's name is off every other road, and nearest to its own. It's set smaller only if its road has
-  no straight stretch with plenty of room.
+  no stretch with plenty of room.
+- The river's name is clear of the bridges too. It's under 11 pixels only if the river has no stretch
+  with plenty of room for it, in one line or two.
 - The title and the eras' names fit the panel, if they're in ASCII and the font is Liberation Serif.
   The widths of other letters and fonts are estimated.
 - Each place in its turn takes the nearest free house that it may, and a later era moves no dated place.

@@ -2,7 +2,7 @@
 import math { pi }
 import ./brief { Brief }
 import ./dice { Wave }
-import ./geometry { Point, bearing_angle, heading, point, turn_between }
+import ./geometry { Bounds, Point, bearing_angle, heading, point, turn_between }
 
 pub const station_spacing = 10.0
 
@@ -56,6 +56,14 @@ pub fn River.new(request: Brief, length: F64) -> River {
 }
 
 pub fn River.station(self, number: Int) -> Station { @stations[@reach + number] }
+
+// Returns the stations from where the river first comes into the bounds to where it last leaves.
+pub fn River.stations_in(self, bounds: Bounds) -> [Station] {
+  first = @stations.find_where(station => bounds.has(station.middle)) else return []
+  last =
+    @stations.find_last_where(station => bounds.has(station.middle)) else panic("one is inside")
+  @stations[first..=last]
+}
 
 // Returns the point that's `inland` metres from the water's edge.
 pub fn Station.shore(self, side: Side, inland: F64) -> Point {

@@ -36,9 +36,43 @@ pub fn size_to_fit(text: Str, room: F64, largest: F64, places: Int = 2) -> F64 {
   (steps * room / width_of(text, 1.0)).floor() / steps
 }
 
+// Returns the size in metres that makes 11 pixels. It allows for the rounding of the size and of
+// the map's scale.
+pub fn legible_size(pixels_per_metre: F64) -> F64 { 11.0 / pixels_per_metre + 0.01 }
+
 // The text is moved off its line by `offset` metres, and by `rise` as a share of its size. That's
 // to the line's left, or to its right if they're negative.
-pub data Caption { text: Text, size: F64, rise: F64 = 0.0, offset: F64 = 0.0, colour: Text = ink }
+pub data Caption {
+  text: Text,
+  second_row: Text? = none,
+  size: F64,
+  rise: F64 = 0.0,
+  offset: F64 = 0.0,
+  colour: Text = ink,
+}
+
+// Returns the caption broken at the space that's nearest to its middle, if it has one.
+pub fn Caption.in_two_rows(self) -> Caption? {
+  words = @text.words().list()
+  if words.size < 2 { return none }
+  widths = words.map(word => width_of("{word} ", 1.0))
+  var cut = 1, excess = widths[1..].sum() - widths[0]
+  while excess > widths[cut] {
+    excess -= 2.0 * widths[cut]
+    cut += 1
+  }
+
+  Caption { ..self, text: words[..cut].join(" "), second_row: words[cut..].join(" ") }
+}
+
+fn Caption.width(self) -> F64 {
+  max(width_of(@text, @size), width_of(@second_row else "", @size))
+}
+
+// Returns how far the last row is below the first.
+pub fn Caption.drop(self) -> F64 {
+  if @second_row is none { 0.0 } else { 1.15 * @size }
+}
 
 pub fn Caption.on_the_other_side(self) -> Caption {
   Caption { ..self, rise: -@rise, offset: -@offset }
@@ -48,18 +82,13 @@ pub fn Caption.on_the_other_side(self) -> Caption {
 const aimed_share = 0.7
 
 // A caption in its place. It's turned by `angle` about `middle`, and then moved down to `baseline`.
-pub type Label {
-  text: Text,
-  pub readonly size: F64,
-  colour: Text,
-  middle: Point,
-  angle: F64,
-  baseline: F64,
-}
+pub type Label { caption: Caption, middle: Point, angle: F64, baseline: F64 }
+
+pub fn Label.size(self) -> F64 { @caption.size }
 
 // Sets the caption along the middle of the line, and smaller if it would be longer than that.
 pub fn Label.new(line: [Point], caption: Caption) -> Label {
-  require line.size >= 2
+  require line.size >= 2, caption.second_row is none
 
   size = size_to_fit(caption.text, distance(line[0], line[line.size - 1]), caption.size)
   span = aimed_share * width_of(caption.text, size)
@@ -75,7 +104,7 @@ pub fn Label.new(line: [Point], caption: Caption) -> Label {
 // differ only in how far they're moved off it.
 pub fn all_along(line: [Point], step: F64, captions: [Caption]) -> List<Label> {
   points = geometry.paced(line, step)
-  span = aimed_share * width_of(captions[0].text, captions[0].size)
+  span = aimed_share * captions[0].width()
   count = 1 + ((span / step).to_int() else panic("a width is finite"))
   var labels = List<Label>()
   for last in reverse count..points.size {
@@ -97,32 +126,38 @@ fn Label.over(under: [Point], caption: Caption) -> Label {
     .mix(under[under.size - 1], 0.5)
     .mix(under[under.size / 2].mix(under[(under.size - 1) / 2], 0.5), 0.5)
   Label {
-    text: caption.text,
-    size,
-    colour: caption.colour,
+    caption,
     middle,
     angle: angle_of(ahead.scale(reading)),
-    baseline: 0.3 * size - reading * (caption.rise * size + caption.offset),
+    baseline: 0.3 * size - caption.drop() / 2.0 - reading * (caption.rise * size + caption.offset),
   }
 }
 
 // The label stays in its place, and may overhang the ends of its line.
 pub fn Label.at_least(self, size: F64) -> Label {
-  if @size >= size { self } else { Label { ..self, size, baseline: @baseline * size / @size } }
+  if @size() >= size { return self }
+  Label { ..self, caption: Caption { ..@caption, size }, baseline: @baseline * size / @size() }
 }
 
 // Returns the box that the letters fill, running clockwise. It allows for rounding.
 pub fn Label.box(self) -> List<Point> {
-  half = width_of(@text, @size) / 2.0 + 0.2
-  (top, bottom) = (@baseline - 0.7 * @size - 0.2, @baseline + 0.2 * @size + 0.2)
+  half = @caption.width() / 2.0 + 0.2
+  top = @baseline - 0.7 * @size() - 0.2
+  bottom = @baseline + @caption.drop() + 0.2 * @size() + 0.2
   ahead = heading(@angle)
   corners: List<(F64, F64)> = [(-half, top), (half, top), (half, bottom), (-half, bottom)]
   corners.map(((x, y)) => @middle + ahead.scale(x) + ahead.perpendicular().scale(y))
 }
 
-pub fn Label.draw(self) -> Html {
+fn Label.row(self, text: Str, baseline: F64) -> Html {
   """
-    <text transform="translate({pen.pair(@middle)})rotate({number(@angle.to_degrees())})" y="{number(@baseline)}" font-size="{number(@size, 2)}" font-style="italic" fill="{@colour}" text-anchor="middle">{@text}</text>
+    <text transform="translate({pen.pair(@middle)})rotate({number(@angle.to_degrees())})" y="{number(baseline)}" font-size="{number(@size(), 2)}" font-style="italic" fill="{@caption.colour}" text-anchor="middle">{text}</text>
 
     """
+}
+
+pub fn Label.draw(self) -> Html {
+  first = @row(@caption.text, @baseline)
+  second = @caption.second_row else return first
+  "{first}{@row(second, @baseline + @caption.drop())}"
 }

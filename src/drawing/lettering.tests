@@ -21,3 +21,24 @@ test "a name in another script is given room too" {
   (name, width) = each(("ŒΩЖ", 2.79), ("éæßω", 2.453), ("東京都", 3.0))
   expect size_to_fit(name, 100.0, 100.0) * width <= 100.0
 }
+
+test "a caption is broken at the space that's nearest to its middle" {
+  (text, first, second) = each(
+    ("The Great Grey-Green Limpopo", "The Great", "Grey-Green Limpopo"),
+    (" River\n Alder ", "River", "Alder"),
+    ("a b c Limpopo", "a b c", "Limpopo"),
+    ("Limpopo a b c", "Limpopo", "a b c"),
+  )
+  expect Caption { text, size: 1.0 }.in_two_rows()
+    == Caption { text: first, second_row: second, size: 1.0 }
+  expect Caption { text: " Grey-Green ", size: 1.0 }.in_two_rows() is none
+}
+
+test "two rows straddle their line, and read downward whichever way it runs" {
+  eastward = [point(0.0, 0.0), point(80.0, 0.0)]
+  caption = Caption { text: "River", second_row: "Alder", size: 20.0 }
+  label = all_along(each(eastward[..], eastward.reversed()[..]), 1.0, [caption])[0]
+  [first, second] = label.draw().text().lines() else panic("it has two rows")
+  expect first.contains(`y="-5.5"`) and first.contains(">River<")
+  expect second.contains(`y="17.5"`) and second.contains(">Alder<")
+}

@@ -38,8 +38,8 @@ fn Name.label(self, size: F64) -> Label {
   Label(stretch, Caption { ..@caption, size })
 }
 
-// The name goes on the longer of the two stretches beyond the outermost bridges. A narrow river has
-// its name beside it, and so beyond the quays.
+// The name usually goes on the longer of the two stretches beyond the outermost bridges. A narrow
+// river has its name beside it, and so beyond the quays.
 fn river_name(town: Town, size: F64) -> Name? {
   if town.request.river_name.is_blank() { return none }
   width = F64(town.request.river_width)
@@ -93,7 +93,7 @@ fn road_names(town: Town, size: F64) -> List<RoadName> {
 fn RoadName.in_its_usual_place(self, size: F64, around: Surroundings) -> Label? {
   label = @name.label(size)
   is_good =
-    label.size > shrinkage * size and around.has_room(label) and around.belongs_to(label, @road)
+    label.size() > shrinkage * size and around.has_room(label) and around.belongs_to(label, @road)
   if is_good { label } else { none }
 }
 
@@ -131,21 +131,70 @@ fn name_roads(town: Town, full_size: F64, edit around: Surroundings) -> List<Lab
   labels.filter_map(label => label)
 }
 
-fn name_river(town: Town, full_size: F64, around: Surroundings) -> Label? {
+// Returns the caption at each place on the water, and then by each bank. A straight name needs to
+// be further inland where the river bends.
+fn along_the_river(town: Town, caption: Caption) -> List<Label> {
+  (stations, step) = (town.river.stations_in(town.frame()), step_of(town))
+  centred = Caption { ..caption, rise: 0.0, offset: 0.0 }
+  beside = [0.7, 1.4].map(rise => Caption { ..caption, rise, offset: 0.5 + caption.drop() / 2.0 })
+
+  // The land is on the left of each of these.
+  left_shore = stations.map(station => station.shore(:left, 0.0))
+  right_shore = stations.reversed().map(station => station.shore(:right, 0.0))
+  all_along(stations.map(station => station.middle), step, [centred])
+    + all_along(left_shore, step, beside)
+    + all_along(right_shore, step, beside)
+}
+
+// Returns the caption at the first of the sizes that suits some place, in one row or else in two.
+fn first_by_the_river(
+  town: Town,
+  caption: Caption,
+  sizes: [F64],
+  suits: fn(Label) -> Bool,
+) -> Label? {
+  forms = [some(caption), caption.in_two_rows()].filter_map(form => form)
+  for size in sizes {
+    for form in forms {
+      choices = along_the_river(town, Caption { ..form, size: size.round_to(2) })
+      if choices.first_where(suits) is some(label) { return label }
+    }
+  }
+
+  none
+}
+
+// The name stays in its usual place if it's legible there. It lies across a road or a shore only if
+// it couldn't otherwise be read.
+fn name_river(town: Town, full_size: F64, legible: F64, around: Surroundings) -> Label? {
   name = try river_name(town, full_size)
-  usual = sizes_from(full_size).map(size => name.label(size))
-  copy try usual.first_where(label => around.has_room(label))
+  large = sizes_from(full_size).filter(size => size > legible) + [legible]
+  for size in large {
+    label = name.label(size)
+    if label.size() >= legible and around.has_room(label) { return label }
+  }
+
+  first_by_the_river(town, name.caption, large, label => {
+    around.has_room(label) and around.is_off_the_roads(label) and around.is_off_the_shores(label)
+  })
+    else first_by_the_river(
+      town,
+      name.caption,
+      large + sizes_from(shrinkage * legible),
+      label => around.has_room(label),
+    )
 }
 
 // `size` is that of a road's name which has all the room it needs.
 pub type Names { pub readonly labels: List<Label>, roads: Size, size: F64 }
 
-pub fn Names.new(town: Town) -> Names {
+pub fn Names.new(town: Town, pixels_per_metre: F64) -> Names {
   size = town.frame().size().x / 66.0
   var around = Surroundings(town)
   var labels = name_roads(town, size, edit around)
   roads = labels.size
-  if name_river(town, 1.2 * size, around) is some(river) { labels.push(river) }
+  legible = lettering.legible_size(pixels_per_metre)
+  if name_river(town, 1.2 * size, legible, around) is some(river) { labels.push(river) }
   Names { labels, roads, size }
 }
 

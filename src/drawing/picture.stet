@@ -34,7 +34,7 @@ pub fn draw(surveyed: Surveyed, listed: [Entry] = []) -> Text {
   height = number(side + 2.0 * margin + below)
   border = Bounds { low: point(margin, margin), high: point(margin + side, margin + side) }
   view = View { land: frame, border }
-  outer_names = Names(town)
+  outer_names = Names(town, view.pixels_per_metre())
   wall_names = ring_roads.names(town, view.pixels_per_metre(), outer_names.labels)
   page: Html = """
     <svg xmlns="http://www.w3.org/2000/svg" width="{width}" height="{height}" viewBox="0 0 {width} {height}" font-family="Georgia, 'Liberation Serif', serif">

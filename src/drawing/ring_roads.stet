@@ -11,9 +11,8 @@ import ./pen { number }
 
 pub const footings = "#7d6a50"
 
-// In a town of up to this many houses, a wall's name is set over the roofs, at this size or more.
+// In a town of up to this many houses, a wall's name is set over the roofs, at a legible size.
 const most_houses_for_large_names = 10_000
-const least_name_pixels = 11.0
 
 fn has_large_names(town: Town) -> Bool {
   town.houses.sum(built => built.size) <= most_houses_for_large_names
@@ -49,8 +48,7 @@ pub fn names(town: Town, pixels_per_metre: F64, others: [Label]) -> List<Label> 
   var labels = choices.map(each => each[0])
   if not has_large_names(town) { return labels }
 
-  // This allows for the rounding of the size and of the map's scale.
-  size = least_name_pixels / pixels_per_metre + 0.01
+  size = lettering.legible_size(pixels_per_metre)
   frame = town.frame()
   for at, small in choices {
     taken = (others + labels[..at] + labels[at + 1..]).map(label => label.box())
@@ -72,7 +70,7 @@ pub fn names_over_roofs(town: Town, labels: [Label]) -> List<Html> {
 
 fn with_pale_edge(label: Label) -> Html {
   """
-    <g font-weight="bold" stroke="{paving.colour}" stroke-width="{number(0.4 * label.size)}" stroke-linejoin="round" paint-order="stroke">{label.draw()}</g>
+    <g font-weight="bold" stroke="{paving.colour}" stroke-width="{number(0.4 * label.size())}" stroke-linejoin="round" paint-order="stroke">{label.draw()}</g>
     """
 }
 

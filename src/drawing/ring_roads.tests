@@ -29,7 +29,7 @@ test "the names are enlarged in a town of 10,000 houses, but not in a larger one
   grown = town.grow(samples.request([3000, people]))
   pixels_per_metre = 1400.0 / grown.frame().size().x
   [name] = names(grown, pixels_per_metre, []) else panic("it has one old wall")
-  expect (name.size * pixels_per_metre >= 11.0) == is_enlarged
+  expect (name.size() * pixels_per_metre >= 11.0) == is_enlarged
 
   // Either way, it's written once.
   expect names_over_roofs(grown, [name]).size == if is_enlarged { 1 } else { 0 }
@@ -57,5 +57,5 @@ test "a name gives way to another that's in its place" {
   grown = town.grow(samples.request([300, 3000]))
   [usual] = names(grown, 1.0, []) else panic("it has one old wall")
   [moved] = names(grown, 1.0, [usual]) else panic("it has one old wall")
-  expect moved.size >= 11.0 and gap_between(moved.box(), usual.box()) > 0.0
+  expect moved.size() >= 11.0 and gap_between(moved.box(), usual.box()) > 0.0
 }

@@ -101,10 +101,10 @@ test "a picture with ring roads and several bridges keeps the rules" {
 fn expect_names_to_be_clear(request: Brief) {
   plan = plan_of(request)
   var names = request.roads.map(road => "to {road.destination}")
+  written = names.map(name => plan.name(name)) + plan.river_name()
+  expect plan.river_name().map(row => row.text).join(" ") == request.river_name
   if not request.river_name.is_empty() { names.push(request.river_name) }
-  boxes = names.map(name => {
-    [set] = plan.marks.filter(mark => mark.text == name) else panic("a name is written once")
-
+  boxes = written.map(set => {
     // Shrinking names to nothing would clear them too. The map is 1,400 pixels wide.
     if names.size <= 9 and names.all(each => each.size <= 13) {
       expect set.number("font-size") * 1400.0 / plan.view.size().x >= 6.0

@@ -8,6 +8,9 @@ import ./lettering { Label }
 // From the middle of a wall to the outside of its towers.
 const wall_clearance = 5.0
 
+// From the middle of a bridge to the outside of its piers and gatehouses.
+const bridge_clearance = 9.5
+
 // From the middle of a road to the outside of its dark edge.
 const road_clearance = Kind.road.width / 2.0 + 0.4
 
@@ -65,6 +68,7 @@ pub type Surroundings {
   frame: Bounds,
   enclosures: List<List<Point>>,
   walls: List<Course>,
+  bridges: List<Course>,
   roads: List<Course>,
   shores: Course,
   names: List<List<Point>> = [],
@@ -76,6 +80,7 @@ pub fn Surroundings.new(town: Town) -> Surroundings {
     frame: town.frame(),
     walls: enclosures.map(line => Course(line + [line[0]])),
     enclosures,
+    bridges: town.bridges.map(bridge => Course(town.network.points([bridge.near, bridge.far]))),
     roads: town.country_roads.map(laid => Course(line_of(town, laid))),
     shores: Course(town.river.outline()),
   }
@@ -88,6 +93,7 @@ pub fn Surroundings.has_room(self, label: Label) -> Bool {
   box = label.box()
   box.all(corner => @frame.has(corner))
     and @walls.all(wall => wall.is_clear_of(box, wall_clearance))
+    and @bridges.all(bridge => bridge.is_clear_of(box, bridge_clearance))
     and @names.all(other => gap_between(box, other) > 0.0)
     and @enclosures.all(enclosure => not contains(enclosure, box[0]))
 }
@@ -96,16 +102,21 @@ pub fn Surroundings.is_off_the_shores(self, label: Label) -> Bool {
   @shores.is_clear_of(label.box(), 0.0)
 }
 
+pub fn Surroundings.is_off_the_roads(self, label: Label) -> Bool {
+  box = label.box()
+  @roads.all(road => road.is_clear_of(box, road_clearance))
+}
+
 // The label is off every other road, and nearest to this one, with a little to spare for rounding
 // and for the viewer's font. So its middle is never by a stretch that two roads share.
 pub fn Surroundings.belongs_to(self, label: Label, road: Size) -> Bool {
   box = label.box()
-  clearance = road_clearance + 0.05 * label.size
+  clearance = road_clearance + 0.05 * label.size()
   for other, course in @roads {
     if other != road and not course.is_clear_of(box, clearance) { return false }
   }
 
   middle = box[0].mix(box[2], 0.5)
-  reach = @roads[road].distance_to(middle) + 0.3 + 0.2 * label.size
+  reach = @roads[road].distance_to(middle) + 0.3 + 0.2 * label.size()
   every other in 0..@roads.size { other == road or not @roads[other].is_within(reach, middle) }
 }
