@@ -50,7 +50,11 @@ fn expect_bridges_and_gates(plan: Plan) {
   expect not contains(water, plan.having("class", "market")[0].lines()[0][0])
   for street in streets_of(plan) {
     if not plan.view.grown(20.0).has(street.line.from) { continue }
-    wet = shores.count(shore => shore.crossing(street.line) is not none)
+
+    // A line through a corner of the shore can miss the pieces on both sides of it, by rounding.
+    wet = shores.count(
+      shore => shore.crossing(street.line) is not none or street.line.distance_to(shore.from) < 1e-9
+    )
     expect if street.is_bridge { wet >= 2 } else { wet == 0 }
     for wall in walls {
       at = wall.line.crossing(street.line) else continue
@@ -90,6 +94,11 @@ fn expect_rules_to_hold(request: Brief) {
 test "any picture keeps the rules" (asked: samples.AnyRequest) {
   set_time_limit(120s)
   expect_rules_to_hold(asked.brief())
+}
+
+test "a bridge that runs exactly through a corner of each shore keeps the rules" {
+  hamlet = samples.request([1], [2])
+  expect_rules_to_hold(samples.on_river(hamlet, AnyRiver { source: 2, bend: 14, width: 5 }, 2))
 }
 
 test "a picture with ring roads and several bridges keeps the rules" {
