@@ -531,3 +531,15 @@ test "a long name for a city's narrow river can be read" with scenarios {
     expect plan.expect_clear_river_name(limpopo) >= 11.0
   })
 }
+
+test "a later era's place doesn't move an older one, though it's given first" with scenarios {
+  with_tool(() => {
+    _ = directory_of("{one_bank} --place anywhere@1100:Den")
+    [den] = outlines() else panic("it has one place")
+    expect den == "M-4.1 104.4 2.1 103.5 3.5 112.8 -2.8 113.7Z"
+
+    lines =
+      directory_of("{one_bank} --era 1200:900 --place anywhere@1200:Mill --place anywhere@1100:Den")
+    expect lines[..2] == ["1. Mill (1200)", "2. Den (1100)"] and outlines()[1] == den
+  })
+}
