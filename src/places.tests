@@ -144,6 +144,41 @@ test "a later era moves no dated place in any town" (
   expect_dated_places_to_stay(asked.brief(), samples.written(wishes, asked.brief()), later)
 }
 
+// Tells the town's history only as far as each era in turn, with the places dated up to then.
+fn expect_each_era_to_know_its_places(request: Brief, options: [Text]) {
+  wanted = read(options, request)
+  housed = house(town.grow(request), wanted)
+  for last in 0..request.eras.size {
+    known = wanted.filter(place => place.era is some(era) and era <= last)
+    earlier = house(town.grow(Brief { ..request, eras: request.eras[..=last] }), known)
+    expect earlier.all(place => housed.has(place))
+  }
+}
+
+// Each era builds this many houses, which is enough for all the places.
+type NewHouses = Int where 40 <= it <= 200
+type Growth = List<NewHouses> where 2 <= it.size <= 4
+
+test "a dated place's house depends on no later era or its places, in any order" (
+  growth: Growth,
+  wishes: samples.AnyPlaces,
+  seed: Int,
+) {
+  set_time_limit(120s)
+  populations: List<brief.Population> = List.filled_by(growth.size, era => 5 * growth[..=era].sum())
+  request = Brief { ..samples.request(populations), seed }
+
+  // Each era has a place that's picked by chance, and all are given in a random order.
+  var options = samples.written(wishes, request), rng = random.new(seed)
+  options.append(request.eras.map(era => "anywhere@{era.label}:Den {era.label}"))
+  rng.shuffle(edit options)
+  expect_each_era_to_know_its_places(request, options)
+}
+
+test "that holds for places of every kind, given newest first" {
+  expect_each_era_to_know_its_places(samples.request([1200, 3600]), dated.reversed())
+}
+
 test "a later era that moves every gate moves no dated place" {
   expect_dated_places_to_stay(samples.request([1200, 3600]), dated, Era {
     label: "later",
