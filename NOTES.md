@@ -26,7 +26,8 @@ a house that's lived in. Should such a place move instead, or be refused?
     to the thing that it names. No marker covers another, a name or a place's roof.
 13. No two places share a house, and a dated place has a house of its own era.
 14. Places and the directory move no house, street or wall, and change no total.
-15. Adding a later era never moves a dated place, or renames a bridge or a church.
+15. Adding a later era, with or without places of its own and in whatever order they're given, never
+    moves a dated place, or renames a bridge or a church.
 16. The map has exactly as many derelict houses as the chronicle says stood empty in the last era. The
     last era's people need as many houses as they fill, rounding up, and keep those whose doors are
     nearest to the market's well, in a straight line. Of two equally far, the newer empties first.

@@ -75,8 +75,9 @@ gate, and its roof gets a bold outline. NAME is everything after the first colon
 | `anywhere` | Nothing. The seed picks a house that's lived in |
 
 With `@ERA`, it takes only a house that the era built, and a road's gate is where it stood at that
-era's end. Dated places choose first, then the rest, each in the order given. A later era never moves a
-dated place, so it keeps its house even if that now stands empty, and is then drawn derelict.
+era's end. Dated places choose first, oldest era first, and then the rest. Within an era, and among the
+rest, they choose in the order given. Neither a later era nor its places ever move a dated place, so it
+keeps its house even if that now stands empty, and is then drawn derelict.
 
 The directory is below the map, and follows the totals on standard error. It lists your places, the
 market, the roads' gates, and the oldest twelve bridges and twelve churches, each with its era:
@@ -152,7 +153,8 @@ tested, on towns that were broken on purpose.
   with plenty of room for it, in one line or two.
 - The title and the eras' names fit the panel, if they're in ASCII and the font is Liberation Serif.
   The widths of other letters and fonts are estimated.
-- Each place in its turn takes the nearest free house that it may, and a later era moves no dated place.
+- Each place in its turn takes the nearest free house that it may. A later era moves no dated place,
+  and nor do that era's places, in whatever order they're given (with one river and its roads).
 - Apart from the outlines and the markers, places and the directory change nothing on the map, nor its
   scale or any total.
 - Each number is once in the directory and once on the map, at 12 pixels or more, with a line to its

@@ -135,12 +135,14 @@ pub fn house(town: Town, wanted: [Place]) -> List<Housed> {
 
   var rng = dice.for_job(town.request.seed, :housing_places), homes = Map<Size, Address>()
 
-  // Dated places go first, so that what they get depends on nothing from a later era.
-  for is_dated in [true, false] {
+  // The oldest places go first, and those with no date last. They share the random numbers, so in
+  // any other order a later era's place could move an older one.
+  undated = town.houses.size
+  for turn in 0..=undated {
     invariant are_fair(homes, town, wanted)
 
     for index, place in wanted {
-      if (place.era is not none) == is_dated {
+      if (place.era else undated) == turn {
         homes[index] = place.choose(town, homes.values(), edit rng)
       }
     }

@@ -58,7 +58,9 @@ fn may_take(grown: Town, place: Place, address: Address) -> Bool {
 fn expect_fair_turns(request: Brief, options: [Text]) {
   grown = town.grow(request)
   wanted = read(options, request)
-  turns = List.filled_by(wanted.size, at => at).sorted_by(at => wanted[at].era is none)
+  turns = List
+    .filled_by(wanted.size, at => at)
+    .sorted_by(at => (wanted[at].era is none, wanted[at].era else 0))
   var free = List<Address>()
   for era, built in grown.houses {
     free.append(List.filled_by(built.size, at => Address { era, house: at }))
