@@ -238,6 +238,16 @@ const two_houses: Text = "--river W-E --road S:Oxley --era a:5 --era b:10"
 
 const one_lived_in: Text = "--river W-E --road S:Oxley --era a:5 --era b:10 --era c:5"
 
+const iron_age: Text = "--river W-E --road S --era Age:400 --era 'Age: Iron:900'"
+
+test "other colons in a place's name are fine, beside an era that has one" with scenarios {
+  with_tool(() => {
+    lines =
+      directory_of("{iron_age} --place 'market@Age:Hob: Nob' --place 'bridge:Toll@Age: Iron:House'")
+    expect lines[..2] == ["1. Hob: Nob (Age)", "2. Toll@Age: Iron:House (Age)"]
+  })
+}
+
 fn shops(count: Size) -> Text {
   List.filled_by(count, at => "--place 'market:Shop {at + 1}'").join(" ")
 }
@@ -266,6 +276,10 @@ test "a place that can't be had is refused by name, and nothing is printed or sa
     ("{one_bank} --place castle:Keep", `"castle:Keep": WHERE has to be`),
     ("{one_bank} --place market@1200:Inn", `"market@1200:Inn": ERA has to be`),
     ("{one_bank} --era 1100:400 --place market@1100:Inn", `"market@1100:Inn": ERA has to be`),
+    (
+      "{iron_age} --place 'market@Age: Iron:Inn'",
+      `"market@Age: Iron:Inn": an era with a colon in its name can't date a place`,
+    ),
     ("{one_bank} {shops(31)}", "--place: give at most 30"),
   )
   out = each("", " -o town.svg")
