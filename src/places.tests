@@ -27,6 +27,39 @@ test "each mistake in a place is told apart" {
   expect read_one(each("E@:Inn", "E@110:Inn", "E@Twice:Inn", "E@kings@war:Inn")) fails :unclear_era
 }
 
+// With so few letters, one era's name often begins another's.
+table Letter | text: Str {
+  a          | "a"
+  colon      | ":"
+  at         | "@"
+}
+
+type Word = List<Letter> where 1 <= it.size <= 3
+
+fn spelled(word: Word) -> Text { word.map(letter => letter.text).join("") }
+
+test "any dated place gets the era and the name that were meant, or is refused" (
+  date: Word,
+  name: Word,
+  others: List<Word>,
+) {
+  labels = Set.of([spelled(date)] + others.map(word => spelled(word))).keys()
+  request = Brief { ..samples.request([10]), eras: labels.map(label => Era { label, people: 10 }) }
+  written = "market@{spelled(date)}:{spelled(name)}"
+
+  // It can be read in more than one way if what comes before any later colon is an era too.
+  parts = "{spelled(date)}:{spelled(name)}".split(':').list()
+  may_mean_a_colon = any count in 2..parts.size { labels.has(parts[..count].join(":")) }
+  places = read([written], request) catch refusal {
+    expect may_mean_a_colon and refusal.written == written
+    expect refusal.mistake.message.contains("colon")
+    return
+  }
+
+  expect places == [Place { written, name: spelled(name), near: :market, era: 0 }]
+  expect not may_mean_a_colon
+}
+
 test "a place by the church is refused if the market's bank has none" {
   var grown = town.grow(samples.request([50]))
   grown.boroughs[0].churches.clear()
