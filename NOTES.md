@@ -80,6 +80,8 @@ a house that's lived in. Should such a place move instead, or be refused?
   edge, and at 11 pixels if it would be smaller. If it would then meet another name or run off the map,
   it moves along its ring road, and it stays small only if no stretch has room.
 - A place's ERA has to match exactly, in case too. An era with a colon in its name can't date a place.
+  A place is refused if what follows its WHERE's `@` begins with such a name and then a colon, even if
+  the part before the first colon is an era too. Other colons in a place's name are fine.
 - A `church` place is refused if the market's bank has no church.
 - Of two doors that are equally near, a place takes the older house.
 - Within an era, the churches on the market's bank are listed first.

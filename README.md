@@ -91,8 +91,8 @@ Each has a numbered marker on the map, with a thin line to what it names. A gate
 road's destination, or else its direction. The seed chooses the names of the bridges and churches.
 
 These are mistakes in the options: over 30 places, a blank name, an unknown WHERE, a direction that no
-road has, an ERA that isn't the name of exactly one era, and a place with no free house left
-that it could take.
+road has, an ERA that has a colon or isn't the name of exactly one era, and a place with no free house
+left that it could take.
 
 ## How sure it is
 

@@ -22,6 +22,7 @@ pub table Mistake | message: Str {
   unknown_where   | "WHERE has to be market, bridge, church, anywhere or a road's direction"
   no_such_road    | "no road has that direction"
   unclear_era     | "ERA has to be the name of exactly one era"
+  era_with_colon  | "an era with a colon in its name can't date a place"
   no_church       | "the market's bank has no church"
   no_free_house   | "no free house is left for it"
 }
@@ -49,11 +50,20 @@ fn read_era(label: Str, request: Brief) -> Size {
   first
 }
 
+// A place's name starts at the first colon, so it would take the rest of such an era's name.
+fn starts_with_a_colon_era(text: Str, request: Brief) -> Bool {
+  request.eras.any(era => era.label.has(':') and text.starts_with("{era.label}:"))
+}
+
 fn read_place(written: Str, request: Brief) -> Place {
   (location, some(name)) = written.cut(':') else fail Mistake.no_name
   if name.is_blank() { fail Mistake.no_name }
   (word, date) = location.cut('@')
   near = read_whereabouts(word, request)
+  if date is some(start) and starts_with_a_colon_era("{start}:{name}", request) {
+    fail Mistake.era_with_colon
+  }
+
   Place { written, name, near, era: date.map(label => read_era(label, request)) }
 }
 
