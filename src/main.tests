@@ -557,3 +557,22 @@ test "a later era's place doesn't move an older one, though it's given first" wi
     expect lines[..2] == ["1. Mill (1200)", "2. Den (1100)"] and outlines()[1] == den
   })
 }
+
+test "a line break in a name is printed as a space" with scenarios {
+  with_tool(() => {
+    run = run_command(
+      "--river W-E --road 'S:Long\nMelford' --era 'Old\nDays:300' --place 'market:The Gilded\r\nEel'"
+    )
+    expect run.exit_code == 0
+    expect run.stderr == """
+      Old Days: 60 houses built, 60 standing
+      1. The Gilded Eel (Old Days)
+      2. Market Square (Old Days)
+      3. Long Melford Gate (Old Days)
+      4. Glovers' Bridge (Old Days)
+      5. St Alban's Church (Old Days)
+
+      """
+    expect reading.directory_lines(run.stdout)[0] == "1. The Gilded Eel (Old Days)"
+  })
+}
