@@ -576,3 +576,50 @@ test "a line break in a name is printed as a space" with scenarios {
     expect reading.directory_lines(run.stdout)[0] == "1. The Gilded Eel (Old Days)"
   })
 }
+
+table Letter      | text: Str {
+  a               | "a"
+  space           | " "
+  line_feed       | "\n"
+  carriage_return | "\r"
+}
+
+type Letters = List<Letter> where it.size <= 4
+data AnyName { before: Letters, after: Letters }
+
+fn AnyName.letters(self) -> List<Letter> { @before + [Letter.a] + @after }
+fn AnyName.as_pasted(self) -> Text { @letters().map(letter => letter.text).join("") }
+
+fn AnyName.with_spaces(self) -> Text {
+  var text = "", was_break = false
+  for letter in @letters() {
+    is_break = letter is :line_feed | :carriage_return
+    if not is_break { text.add(letter.text) } else if not was_break { text.add(" ") }
+    was_break = is_break
+  }
+
+  text
+}
+
+fn report_with_names(era: Str, road: Str, place: Str) -> Text {
+  run = run_command(
+    "--river W-E --road 'S:{road}' --era '{era}:5' --era '{era}2:10' --place 'market@{era}:{place}'"
+  )
+  expect run.exit_code == 0
+  run.stderr
+}
+
+test "each total and each entry takes one line, whatever the names" (
+  era: AnyName,
+  road: AnyName,
+  place: AnyName,
+) with scenarios {
+  set_time_limit(120s)
+  with_tool(() => {
+    report = report_with_names(era.as_pasted(), road.as_pasted(), place.as_pasted())
+
+    // It has two eras, and then the place, the market, a gate, a bridge and a church.
+    expect report.count("\n") == 7 and not report.contains("\r")
+    expect report == report_with_names(era.with_spaces(), road.with_spaces(), place.with_spaces())
+  })
+}
