@@ -38,6 +38,8 @@ a house that's lived in. Should such a place move instead, or be refused?
     other.
 20. The river's name is on the map, clear of other names, roofs, walls and bridges. It's at least 11
     pixels wherever there's room for that.
+21. Each era's totals, and each entry of the directory, take exactly one line of standard error. There
+    and in the picture, each run of line feeds and carriage returns in a name is printed as one space.
 
 ## Other rules that a user would notice
 - When the population falls, nothing is pulled down. The era builds no houses, and later eras fill the

@@ -159,6 +159,8 @@ tested, on towns that were broken on purpose.
   scale or any total.
 - Each number is once in the directory and once on the map, at 12 pixels or more, with a line to its
   thing. No marker covers another, a name or a place's roof.
+- Each total and each entry takes one line of standard error, even if names have line breaks, and a dated
+  place gets the era and the name that were written, or is refused (in one small village).
 - The directory's lines fit their columns, with the same proviso about letters and fonts.
 - The old walls' names are at least 11 pixels, and clear of other names (where eras have short names).
 

@@ -55,6 +55,18 @@ pub fn read_bearing(text: Str) -> Bearing? {
   Bearing.of(try text.parse_digits(10))
 }
 
+// A name that was pasted may have line breaks. Each run of them becomes one space.
+pub fn on_one_line(name: Str) -> Text {
+  var line = "", was_break = false
+  for letter in name.chars {
+    is_break = letter is '\n' | '\r'
+    if not is_break { line.push_char(letter) } else if not was_break { line.push(' ') }
+    was_break = is_break
+  }
+
+  line
+}
+
 pub Era is Shown {
   fn text(self) -> Text { "{@label}:{@people}" }
 }

@@ -1,4 +1,5 @@
 // Tells what happened in each era, by counting what's in the finished town.
+import ./brief { on_one_line }
 import ./town { Town }
 
 pub data Entry { label: Text, people: Int, built: Int, standing: Int, event: Text }
@@ -32,7 +33,7 @@ pub fn entries(town: Town) -> List<Entry> {
     standing += built.size
     asked = town.request.eras[era]
     all.push(Entry {
-      label: asked.label,
+      label: on_one_line(asked.label),
       people: asked.people,
       built: built.size,
       standing,

@@ -1,6 +1,6 @@
 // Names and numbers the things that a game host can send her players to.
 import unicode
-import ./brief { Road }
+import ./brief { Road, on_one_line }
 import ./dice { Job }
 import ./geometry { Point }
 import ./places { Housed }
@@ -121,7 +121,7 @@ pub fn entries(town: Town, housed: [Housed]) -> List<Entry> {
   var all = List<Entry>()
   for subject in own + [market(town)] + gates(town) + bridges(town) + churches(town) {
     number = all.size + 1
-    line = "{number}. {subject.name} ({town.request.eras[subject.era].label})"
+    line = on_one_line("{number}. {subject.name} ({town.request.eras[subject.era].label})")
     all.push(Entry { number, line, subject })
   }
 

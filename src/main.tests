@@ -587,18 +587,14 @@ table Letter      | text: Str {
 type Letters = List<Letter> where it.size <= 4
 data AnyName { before: Letters, after: Letters }
 
-fn AnyName.letters(self) -> List<Letter> { @before + [Letter.a] + @after }
-fn AnyName.as_pasted(self) -> Text { @letters().map(letter => letter.text).join("") }
+fn AnyName.as_pasted(self) -> Text {
+  (@before + [Letter.a] + @after).map(letter => letter.text).join("")
+}
 
 fn AnyName.with_spaces(self) -> Text {
-  var text = "", was_break = false
-  for letter in @letters() {
-    is_break = letter is :line_feed | :carriage_return
-    if not is_break { text.add(letter.text) } else if not was_break { text.add(" ") }
-    was_break = is_break
-  }
-
-  text
+  var text = @as_pasted().replace("\r", "\n")
+  while text.contains("\n\n") { text = text.replace("\n\n", "\n") }
+  text.replace("\n", " ")
 }
 
 fn report_with_names(era: Str, road: Str, place: Str) -> Text {
