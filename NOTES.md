@@ -1,13 +1,5 @@
 # Notes
 
-## Open question
-**What should become of a dated place whose house a later era empties?** The ticket on empty houses gives
-every place a lived-in house, but rule 15 says that a later era never moves a dated place, and the ticket
-doesn't name that rule. So rule 15 wins. A dated place takes the house that it would have had in its own
-era, when all were lived in. If that house is empty now, the place is drawn derelict, and isn't refused.
-For example, `--place E@1280:Inn` stays by Fenwick's Ely Gate after the plague. Leave out `@1280` to get
-a house that's lived in. Should such a place move instead, or be refused?
-
 ## Rules that must always hold
 1. Every house fronts a street, and I can walk from that street to the market square.
 2. Streets cross water only on bridges.
@@ -40,6 +32,8 @@ a house that's lived in. Should such a place move instead, or be refused?
     pixels wherever there's room for that.
 21. Each era's totals, and each entry of the directory, take exactly one line of standard error. There
     and in the picture, each run of line feeds and carriage returns in a name is printed as one space.
+22. A dated place takes the house that it would have had in its own era, when all were lived in. It keeps
+    that house when a later era empties it, and is drawn derelict.
 
 ## Other rules that a user would notice
 - When the population falls, nothing is pulled down. The era builds no houses, and later eras fill the

@@ -41,8 +41,10 @@ failed its checks.
 At most 16 eras can build houses, since each has its own roof colours, and more is a mistake in the
 options. An era that builds nothing doesn't count, and there may be any number of those.
 
-A road may leave the map off its direction, where it gives way to the river or to other roads. Only
-your roads and the river leave the map, and the field tracks end inside it.
+A road may leave the map off its direction, where it gives way to the river or to other roads. A
+village's map can also end before a road or the river has turned to its direction, so that a road may
+leave a quarter turn off, and the river about 50 degrees. Only your roads and the river leave the map,
+and the field tracks end inside it.
 
 The river's name is set at 11 pixels or more, on the water or by either bank, and in two lines if need
 be. If there's no room for that, as with a very long name in a large city, it stays small.
