@@ -58,12 +58,13 @@
 - A road's name is near the edge of the map, and on its left as seen by someone who leaves the town. If
   it has no room there, it goes as far out as it can on either side, or else on its own paving, but not
   onto the river. Only if none of those has room is it set smaller, in steps of 7%. It may be very small
-  where dozens of roads crowd together, and one of thousands of letters may be left out.
+  where dozens of roads crowd together.
 - For rule 19, a field track counts as another road, and so does a stretch that two roads share.
 - The river's name is on the water near the edge of the map, or beside a narrow river. If it would be
   under 11 pixels there, it moves to wherever it can be largest: on the water or by either bank, in one
   line or in two. It's broken only at a space, and lies across a road or a shore only if it would
   otherwise be under 11 pixels. The roads' names are set first.
+- A road's or the river's name that's too long to fit at any size, with thousands of letters, is left out.
 - Across a 5 metre river, the gatehouses at the two ends of a bridge may touch.
 - A long stretch of wall with no road gets a gate to the fields, if a street can reach it. Its track
   stops short of any road.

@@ -174,15 +174,12 @@ fn name_river(town: Town, full_size: F64, legible: F64, around: Surroundings) ->
     if label.size() >= legible and around.has_room(label) { return label }
   }
 
-  first_by_the_river(town, name.caption, large, label => {
+  in_the_open = first_by_the_river(town, name.caption, large, label => {
     around.has_room(label) and around.is_off_the_roads(label) and around.is_off_the_shores(label)
   })
-    else first_by_the_river(
-      town,
-      name.caption,
-      large + sizes_from(shrinkage * legible),
-      label => around.has_room(label),
-    )
+
+  any_size = large + sizes_from(shrinkage * legible)
+  in_the_open else first_by_the_river(town, name.caption, any_size, label => around.has_room(label))
 }
 
 // `size` is that of a road's name which has all the room it needs.

@@ -157,3 +157,9 @@ test "that holds in a city, where a name of a few words is crowded" {
 
   expect_a_legible_river_name(samples.on_river(city, AnyRiver { source: 275, bend: 0, width }, 1))
 }
+
+test "a river's name that has no room stays small, and is still whole and clear" {
+  river_name = "Limpopo".repeat(40)
+  plan = plan_of(town.grow(Brief { ..samples.request([3000]), river_name }))
+  expect 1.0 < plan.expect_clear_river_name(river_name) < 11.0
+}
