@@ -19,14 +19,14 @@ fn Plan.names_besides(self, names: [Element]) -> List<List<Point>> {
   others.map(name => box_round(name)).map(box => box + [box[0]])
 }
 
-// Whether the line has a stretch on which these rows of text would have plenty of room, either on
-// it or `aside` metres to one side.
+// Whether the line has a stretch where these rows of text would have plenty of room. Each of
+// `sides` is -1 for its left, 1 for its right or 0 for the line itself.
 fn Plan.has_open_stretch(
   self,
   line: [Point],
   rows: [Text],
   size: F64,
-  aside: F64,
+  sides: [F64],
   obstacles: [List<Point>],
 ) -> Bool {
   length = size + (rows.map(row => width_of(row, size)).max() else panic("it has a row"))
@@ -38,7 +38,7 @@ fn Plan.has_open_stretch(
     bend = line[first..first + count].map(at => chord.distance_to(at)).max() else 0.0
     (across, reach) =
       (direction(chord.from, chord.to).perpendicular(), half_height + 0.2 * size + bend)
-    for offset in [-aside - half_height, 0.0, aside + half_height] {
+    for offset in sides.map(side => side * (3.5 + half_height)) {
       (low, high) = (across.scale(offset - reach), across.scale(offset + reach))
       box = [chord.from + low, chord.to + low, chord.to + high, chord.from + high]
       if box.all(corner => @view.has(corner))
@@ -72,7 +72,7 @@ fn expect_each_name_by_its_own_road(request: Brief) {
 
     if name.number("font-size") > 0.9 * full_size { continue }
     in_the_way = obstacles + others + plan.names_besides([name])
-    expect not plan.has_open_stretch(own, [name.text], full_size, 3.5, in_the_way)
+    expect not plan.has_open_stretch(own, [name.text], full_size, [-1.0, 0.0, 1.0], in_the_way)
   }
 }
 
@@ -127,22 +127,28 @@ fn expect_a_legible_river_name(request: Brief) {
     + plan.having("class", "quay")
   obstacles =
     plan.wall_lines() + built.flat_map(mark => mark.lines()) + plan.names_besides(plan.river_name())
-  (size, aside) = (11.0 / plan.pixels_per_metre, 0.5 * F64(request.river_width))
+  size = 11.0 / plan.pixels_per_metre
+
+  // The outline runs down the left shore and back up the right, so the land is on its left.
   for rows in ways_to_set {
-    expect not plan.has_open_stretch(grown.river.middle_line(), rows, size, aside, obstacles)
+    expect not plan.has_open_stretch(grown.river.middle_line(), rows, size, [0.0], obstacles)
+    expect not plan.has_open_stretch(grown.river.outline(), rows, size, [-1.0], obstacles)
   }
 }
 
 // A small town's river has room for a hundred letters or more, so it takes a long name to crowd it.
 type Words = Int where 1 <= it <= 40
 
+fn name_of(words: Words) -> Text {
+  List.filled_by(words, at => ["Great", "Grey-Green", "Limpopo"][at % 3]).join(" ")
+}
+
 test "any river's name is clear, and is under 11 pixels only for want of room" (
   asked: AnyRequest,
   words: Words,
 ) {
   set_time_limit(120s)
-  river_name = List.filled_by(words, at => ["Great", "Grey-Green", "Limpopo"][at % 3]).join(" ")
-  expect_a_legible_river_name(Brief { ..asked.brief(), river_name })
+  expect_a_legible_river_name(Brief { ..asked.brief(), river_name: name_of(words) })
 }
 
 test "that holds in a city, where a name of a few words is crowded" {
@@ -156,6 +162,13 @@ test "that holds in a city, where a name of a few words is crowded" {
   }
 
   expect_a_legible_river_name(samples.on_river(city, AnyRiver { source: 275, bend: 0, width }, 1))
+}
+
+test "that holds where a wide river narrows at the bridge" {
+  hamlet = Brief { ..samples.request([35]), roads: samples.roads([0]), river_name: name_of(25) }
+  expect_a_legible_river_name(
+    samples.on_river(hamlet, AnyRiver { source: 10, bend: 3, width: 200 }, 29)
+  )
 }
 
 test "a river's name that has no room stays small, and is still whole and clear" {
