@@ -1,7 +1,7 @@
 // Measures text, and sets it along a line.
 import markup
 import unicode
-import ../geometry { Point, angle_of, distance, heading }
+import ../geometry { Point, Segment, angle_of, distance, heading }
 import ./pen { number }
 
 pub const ink = "#3d342c"
@@ -101,16 +101,17 @@ pub fn Label.new(line: [Point], caption: Caption) -> Label {
 }
 
 // Sets the captions at each `step` along the line, from its last point back to its first. They
-// differ only in how far they're moved off it.
+// differ only in how far they're moved off it. A bend that they couldn't follow is passed over.
 pub fn all_along(line: [Point], step: F64, captions: [Caption]) -> List<Label> {
   points = geometry.paced(line, step)
   span = aimed_share * captions[0].width()
   count = 1 + ((span / step).to_int() else panic("a width is finite"))
   var labels = List<Label>()
   for last in reverse count..points.size {
-    for caption in captions {
-      labels.push(Label.over(points[last - count..=last], caption))
-    }
+    under = points[last - count..=last]
+    bend = Segment { from: under[0], to: under[count] }.distance_to(under[count / 2])
+    if bend > 2.0 * (captions[0].size + step) { continue }
+    for caption in captions { labels.push(Label.over(under, caption)) }
   }
 
   labels

@@ -36,6 +36,7 @@ fn Plan.has_open_stretch(
     count = line[first..].find_where(at => distance(from, at) >= length) else break
     chord = geometry.Segment { from, to: line[first + count] }
     bend = line[first..first + count].map(at => chord.distance_to(at)).max() else 0.0
+    if bend > 2.0 * size { continue }
     (across, reach) =
       (direction(chord.from, chord.to).perpendicular(), half_height + 0.2 * size + bend)
     for offset in sides.map(side => side * (3.5 + half_height)) {
@@ -168,6 +169,13 @@ test "that holds where a wide river narrows at the bridge" {
   hamlet = Brief { ..samples.request([35]), roads: samples.roads([0]), river_name: name_of(25) }
   expect_a_legible_river_name(
     samples.on_river(hamlet, AnyRiver { source: 10, bend: 3, width: 200 }, 29)
+  )
+}
+
+test "a long name doesn't cut across a bend of the river" {
+  village = Brief { ..samples.request([2655]), roads: samples.roads([0]), river_name: name_of(25) }
+  expect_a_legible_river_name(
+    samples.on_river(village, AnyRiver { source: 0, bend: 86, width: 30 }, 100)
   )
 }
 
