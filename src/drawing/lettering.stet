@@ -69,6 +69,24 @@ fn Caption.width(self) -> F64 {
   max(width_of(@text, @size), width_of(@second_row else "", @size))
 }
 
+// Returns the caption at a smaller size, if it's longer than the line is from end to end.
+pub fn Caption.shrunk_to_fit(self, line: [Point]) -> Caption {
+  require @second_row is none
+
+  Caption { ..self, size: size_to_fit(@text, distance(line[0], line[line.size - 1]), @size) }
+}
+
+// Returns as much of the line's far end as the caption needs, or all of a line that's too short.
+pub fn Caption.last_stretch_of(self, line: [Point]) -> List<Point> {
+  room = @width()
+  var stretch = line.last_items(2)
+  while stretch.size < line.size and distance(stretch[0], stretch[stretch.size - 1]) < room {
+    stretch = line.last_items(stretch.size + 1)
+  }
+
+  copy stretch
+}
+
 // Returns how far the last row is below the first.
 pub fn Caption.drop(self) -> F64 {
   if @second_row is none { 0.0 } else { 1.15 * @size }
@@ -86,18 +104,17 @@ pub type Label { caption: Caption, middle: Point, angle: F64, baseline: F64 }
 
 pub fn Label.size(self) -> F64 { @caption.size }
 
-// Sets the caption along the middle of the line, and smaller if it would be longer than that.
+// Sets the caption along the middle of the line, at the size that it has.
 pub fn Label.new(line: [Point], caption: Caption) -> Label {
-  require line.size >= 2, caption.second_row is none
+  require line.size >= 2
 
-  size = size_to_fit(caption.text, distance(line[0], line[line.size - 1]), caption.size)
-  span = aimed_share * width_of(caption.text, size)
+  span = aimed_share * caption.width()
   var under = line
   while under.size > 3 and distance(under[1], under[under.size - 2]) > span {
     under = under[1..under.size - 1]
   }
 
-  Label.over(under, Caption { ..caption, size })
+  Label.over(under, caption)
 }
 
 // Sets the captions at each `step` along the line, from its last point back to its first. They

@@ -2,9 +2,12 @@ import ../geometry { point }
 
 fn along(line: [Point], caption: Caption) -> Html { Label(line, caption).draw() }
 
-test "a caption reads from left to right, and shrinks to fit its line" {
+test "a caption reads from left to right, and shrinks to fit its line only when it's asked to" {
   westward = [point(28.0, 0.0), point(0.0, 0.0)]
-  drawn = along(westward, Caption { text: "Tom & Sons", size: 20.0 }).text()
+  caption = Caption { text: "Tom & Sons", size: 20.0 }
+  expect Label(westward, caption).size() == 20.0
+
+  drawn = along(westward, caption.shrunk_to_fit(westward)).text()
   expect drawn.contains("translate(14 0)rotate(0)") and drawn.contains(`font-size="4.14"`)
   expect drawn.contains(">Tom &amp; Sons<")
 }

@@ -1,8 +1,8 @@
 // Writes names along the river and the roads, clear of each other and of the town.
 import markup
-import ../geometry { Point, distance }
+import ../geometry { Point }
 import ../town { Town }
-import ./lettering { Caption, Label, all_along, width_of }
+import ./lettering { Caption, Label, all_along }
 import ./pen { number }
 import ./surroundings { Surroundings }
 
@@ -24,19 +24,8 @@ fn sizes_from(largest: F64) -> List<F64> {
 fn step_of(town: Town) -> F64 { town.frame().size().x / 400.0 }
 
 // `line` is the part of the road or the river where the name usually goes, running away from the
-// town.
+// town. The name goes at its outer end, where it's furthest from the others.
 data Name { line: List<Point>, caption: Caption }
-
-// A name's usual place is at the outer end of its line, where it's furthest from the others.
-fn Name.label(self, size: F64) -> Label {
-  room = width_of(@caption.text, size)
-  var stretch = @line.last_items(2)
-  while stretch.size < @line.size and distance(stretch[0], stretch[stretch.size - 1]) < room {
-    stretch = @line.last_items(stretch.size + 1)
-  }
-
-  Label(stretch, Caption { ..@caption, size })
-}
 
 // The name usually goes on the longer of the two stretches beyond the outermost bridges. A narrow
 // river has its name beside it, and so beyond the quays.
@@ -89,12 +78,14 @@ fn road_names(town: Town, size: F64) -> List<RoadName> {
   names
 }
 
-// The name may have been shrunk to fit its line, but not to the next size down.
+// The name may shrink to fit a short road, but not as far as the next size down.
 fn RoadName.in_its_usual_place(self, size: F64, around: Surroundings) -> Label? {
-  label = @name.label(size)
-  is_good =
-    label.size() > shrinkage * size and around.has_room(label) and around.belongs_to(label, @road)
-  if is_good { label } else { none }
+  caption = Caption { ..@name.caption, size }
+  stretch = caption.last_stretch_of(@name.line)
+  fitted = caption.shrunk_to_fit(stretch)
+  if fitted.size <= shrinkage * size { return none }
+  label = Label(stretch, fitted)
+  if around.has_room(label) and around.belongs_to(label, @road) { label } else { none }
 }
 
 // It's as far out as it can be on either side of its road, or else on the paving.
@@ -170,8 +161,12 @@ fn name_river(town: Town, full_size: F64, legible: F64, around: Surroundings) ->
   name = try river_name(town, full_size)
   large = sizes_from(full_size).filter(size => size > legible) + [legible]
   for size in large {
-    label = name.label(size)
-    if label.size() >= legible and around.has_room(label) { return label }
+    caption = Caption { ..name.caption, size }
+    stretch = caption.last_stretch_of(name.line)
+    fitted = caption.shrunk_to_fit(stretch)
+    if fitted.size < legible { continue }
+    label = Label(stretch, fitted)
+    if around.has_room(label) { return label }
   }
 
   in_the_open = first_by_the_river(town, name.caption, large, label => {

@@ -1,9 +1,10 @@
 // These tests read the names from the picture, and ask the town only where the roads and the river
 // run.
 import ../brief { Bearing, Brief, Road }
-import ../geometry { direction }
+import ../geometry { direction, distance }
 import ../samples { AnyRequest, AnyRiver }
 import ../survey
+import ./lettering { width_of }
 import ./picture
 import ./reading { Element, Plan, box_round, distance_to, gap_to, half_a_road, middle_of }
 

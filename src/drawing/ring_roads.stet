@@ -38,7 +38,10 @@ fn small_names(town: Town, wall: Wall) -> List<Label> {
     colour: "#5c4a35",
   }
 
-  name_stretches(wall, street).map(((first, last)) => Label(street[first..=last], caption))
+  name_stretches(wall, street).map(((first, last)) => {
+    stretch = street[first..=last]
+    Label(stretch, caption.shrunk_to_fit(stretch))
+  })
 }
 
 // Returns each old wall's name. It's enlarged on the best stretch where it's then on the map and
