@@ -40,6 +40,20 @@ pub fn size_to_fit(text: Str, room: F64, largest: F64, places: Int = 2) -> F64 {
 // the map's scale.
 pub fn legible_size(pixels_per_metre: F64) -> F64 { 11.0 / pixels_per_metre + 0.01 }
 
+// A name with no room is tried again at this share of its size, down to the least that's printed.
+pub const shrinkage = 0.93
+const least_size = 0.01
+
+pub fn sizes_from(largest: F64) -> List<F64> {
+  var sizes = List<F64>(), size = largest
+  while size >= least_size {
+    sizes.push(size)
+    size *= shrinkage
+  }
+
+  sizes
+}
+
 // The text is moved off its line by `offset` metres, and by `rise` as a share of its size. That's
 // to the line's left, or to its right if they're negative.
 pub data Caption {
@@ -95,6 +109,8 @@ pub fn Caption.drop(self) -> F64 {
 pub fn Caption.on_the_other_side(self) -> Caption {
   Caption { ..self, rise: -@rise, offset: -@offset }
 }
+
+pub fn Caption.on_the_line(self) -> Caption { Caption { ..self, rise: 0.0, offset: 0.0 } }
 
 // A straight label follows a bend best if it's aimed along this share of its own length.
 const aimed_share = 0.7

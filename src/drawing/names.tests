@@ -1,7 +1,7 @@
 // These tests read the names from the picture, and ask the town only where the roads and the river
 // run.
 import ../brief { Bearing, Brief, Road }
-import ../geometry { direction, distance }
+import ../geometry { Point, direction, distance }
 import ../samples { AnyRequest, AnyRiver }
 import ../survey
 import ./lettering { width_of }

@@ -35,7 +35,7 @@ pub fn draw(surveyed: Surveyed, listed: [Entry] = []) -> Text {
   border = Bounds { low: point(margin, margin), high: point(margin + side, margin + side) }
   view = View { land: frame, border }
   outer_names = Names(town, view.pixels_per_metre())
-  wall_names = ring_roads.names(town, view.pixels_per_metre(), outer_names.labels)
+  wall_names = ring_roads.names(town, view.pixels_per_metre(), outer_names.labels())
   page: Html = """
     <svg xmlns="http://www.w3.org/2000/svg" width="{width}" height="{height}" viewBox="0 0 {width} {height}" font-family="Georgia, 'Liberation Serif', serif">
     <title>{town.request.name}</title>
@@ -43,7 +43,7 @@ pub fn draw(surveyed: Surveyed, listed: [Entry] = []) -> Text {
     <rect width="{width}" height="{height}" fill="#f1e7cb"/>
     <svg x="{number(margin)}" y="{number(margin)}" width="{number(side)}" height="{number(side)}" viewBox="{pen.pair(frame.low)} {pen.pair(frame.size())}">
     {map(town, listed, outer_names, wall_names)}
-    </svg>{markers.draw(listed, outer_names.labels + wall_names, town.standing_walls(), view)}
+    </svg>{markers.draw(listed, outer_names.labels() + wall_names, town.standing_walls(), view)}
     {double_rule(border)}{directory_panel(listed, side)}
     <g transform="translate({number(side + 2.0 * margin)} {number(margin)})">
     {legend.draw(town, side, view.pixels_per_metre())}

@@ -88,6 +88,10 @@ pub fn Surroundings.new(town: Town) -> Surroundings {
 
 pub fn Surroundings.add(edit self, label: Label) { @names.push(label.box()) }
 
+// A name that has to move is tried at places this far apart, which is 3.5 pixels on a map of the
+// usual size.
+pub fn Surroundings.step(self) -> F64 { @frame.size().x / 400.0 }
+
 // The label is on the map, and clear of the town and of the names that have been added.
 pub fn Surroundings.has_room(self, label: Label) -> Bool {
   box = label.box()
