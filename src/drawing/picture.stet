@@ -9,14 +9,14 @@ import ./countryside
 import ./gardens
 import ./landmarks
 import ./legend
-import ./lettering { Label }
+import ./lettering
 import ./listing
 import ./markers { View }
 import ./masonry
 import ./names { Names }
 import ./paving
 import ./pen { number }
-import ./ring_roads
+import ./ring_roads { RingRoad }
 import ./roofs
 
 // The page is measured in pixels, and the map in metres.
@@ -35,15 +35,16 @@ pub fn draw(surveyed: Surveyed, listed: [Entry] = []) -> Text {
   border = Bounds { low: point(margin, margin), high: point(margin + side, margin + side) }
   view = View { land: frame, border }
   outer_names = Names(town, view.pixels_per_metre())
-  wall_names = ring_roads.names(town, view.pixels_per_metre(), outer_names.labels())
+  rings = ring_roads.lay_out(town, view.pixels_per_metre(), outer_names.labels())
+  labels = outer_names.labels() + rings.map(ring => ring.label())
   page: Html = """
     <svg xmlns="http://www.w3.org/2000/svg" width="{width}" height="{height}" viewBox="0 0 {width} {height}" font-family="Georgia, 'Liberation Serif', serif">
     <title>{town.request.name}</title>
     <defs>{gardens.tree_definitions}{landmarks.definitions}</defs>
     <rect width="{width}" height="{height}" fill="#f1e7cb"/>
     <svg x="{number(margin)}" y="{number(margin)}" width="{number(side)}" height="{number(side)}" viewBox="{pen.pair(frame.low)} {pen.pair(frame.size())}">
-    {map(town, listed, outer_names, wall_names)}
-    </svg>{markers.draw(listed, outer_names.labels() + wall_names, town.standing_walls(), view)}
+    {map(town, listed, outer_names, rings)}
+    </svg>{markers.draw(listed, labels, town.standing_walls(), view)}
     {double_rule(border)}{directory_panel(listed, side)}
     <g transform="translate({number(side + 2.0 * margin)} {number(margin)})">
     {legend.draw(town, side, view.pixels_per_metre())}
@@ -74,7 +75,7 @@ fn directory_panel(listed: [Entry], side: F64) -> Html {
 }
 
 // The layers run from the ground up.
-fn map(town: Town, listed: [Entry], outer_names: Names, wall_names: [Label]) -> Html {
+fn map(town: Town, listed: [Entry], outer_names: Names, rings: [RingRoad]) -> Html {
   """
     {countryside.draw(town)}
     {water(town.river)}
@@ -82,12 +83,12 @@ fn map(town: Town, listed: [Entry], outer_names: Names, wall_names: [Label]) -> 
     {landmarks.churchyards(town)}
     {paving.all_streets(town.network)}
     {paving.bridges(town.network)}
-    {ring_roads.draw(town)}
+    {rings.map(ring => ring.draw(town.network))}
     {landmarks.all(town)}
     {gardens.trees(town)}
     {houses(town)}{roofs.outlines(listed.filter_map(entry => entry.subject.roof))}
     {masonry.standing_walls(town)}
-    {ring_roads.names_over_roofs(town, wall_names)}{outer_names.draw()}
+    {rings.map(ring => ring.draw_over_roofs())}{outer_names.draw()}
     """
 }
 

@@ -1,7 +1,8 @@
 // Draws what's left of each old wall: an avenue, with the wall's footings along its outer edge.
 import markup
 import ../borough { Borough }
-import ../geometry { Point, Segment, gap_between }
+import ../geometry { Bounds, Point, Segment, gap_between }
+import ../streets { Network }
 import ../town { Town }
 import ../walls { Wall }
 import ./gardens
@@ -14,8 +15,18 @@ pub const footings = "#7d6a50"
 // In a town of up to this many houses, a wall's name is set over the roofs, at a legible size.
 const most_houses_for_large_names = 10_000
 
-fn has_large_names(town: Town) -> Bool {
-  town.houses.sum(built => built.size) <= most_houses_for_large_names
+// A name on the paving is painted with its road, and so under the roofs.
+type WallName = on_the_paving(Label) | over_the_roofs(Label)
+
+// `street` and `stones` have a point for each node of the wall's ring. `stretches` are the places
+// for its name, with the best first.
+pub type RingRoad {
+  wall: read Wall,
+  street: List<Point>,
+  stones: List<Point>,
+  stretches: List<(Int, Int)>,
+  caption: Caption,
+  name: WallName,
 }
 
 // Returns the positions on the ring of the ends of each stretch with no gate. The long, straight
@@ -29,86 +40,89 @@ fn name_stretches(wall: Wall, street: [Point]) -> List<(Int, Int)> {
   })
 }
 
-// Returns the wall's name as it would fit on the paving of each stretch, with the best first.
-fn small_names(town: Town, wall: Wall) -> List<Label> {
-  street = town.network.points(wall.ring)
-  caption = Caption {
-    text: "Wall of {town.request.eras[wall.era].label}",
-    size: 7.0,
-    colour: "#5c4a35",
-  }
+fn on_stretch(street: [Point], stretch: (Int, Int), caption: Caption) -> Label {
+  line = street[stretch.0..=stretch.1]
+  Label(line, caption.shrunk_to_fit(line))
+}
 
-  name_stretches(wall, street).map(((first, last)) => {
-    stretch = street[first..=last]
-    Label(stretch, caption.shrunk_to_fit(stretch))
+fn RingRoad.new(town: Town, home: Borough, wall: Wall) -> RingRoad {
+  street = town.network.points(wall.ring)
+  stones = home.rampart(town.network, wall).line
+  stretches = name_stretches(wall, street)
+  text = "Wall of {town.request.eras[wall.era].label}"
+  caption = Caption { text, size: 7.0, colour: "#5c4a35" }
+  name = WallName.on_the_paving(on_stretch(street, stretches[0], caption))
+  RingRoad { wall, street, stones, stretches, caption, name }
+}
+
+pub fn RingRoad.label(self) -> Label {
+  match @name {
+    :on_the_paving(label) | :over_the_roofs(label) => label
+  }
+}
+
+// Returns the name, enlarged on the best stretch where it's then on the map and clear of the
+// others.
+fn RingRoad.enlarged(self, size: F64, frame: Bounds, others: [Label]) -> Label? {
+  taken = others.map(label => label.box())
+  choices = @stretches.map(stretch => on_stretch(@street, stretch, @caption).at_least(size))
+  copy try choices.first_where(label => {
+    box = label.box()
+    box.all(corner => frame.has(corner)) and taken.all(other => gap_between(box, other) > 0.0)
   })
 }
 
-// Returns each old wall's name. It's enlarged on the best stretch where it's then on the map and
-// clear of every other name, and stays small if there's none.
-pub fn names(town: Town, pixels_per_metre: F64, others: [Label]) -> List<Label> {
-  choices = town.boroughs.flat_map(home => home.old_walls().map(wall => small_names(town, wall)))
-  var labels = choices.map(each => each[0])
-  if not has_large_names(town) { return labels }
-
-  size = lettering.legible_size(pixels_per_metre)
-  frame = town.frame()
-  for at, small in choices {
-    taken = (others + labels[..at] + labels[at + 1..]).map(label => label.box())
-    large = small.map(label => label.at_least(size))
-    labels[at] = large.first_where(label => {
-      box = label.box()
-      box.all(corner => frame.has(corner)) and taken.all(other => gap_between(box, other) > 0.0)
-    }) else continue
+// Returns each old wall's ring road, with its name in place. A name that has no room to be enlarged
+// stays small, but still goes over the roofs.
+pub fn lay_out(town: Town, pixels_per_metre: F64, other_names: [Label]) -> List<RingRoad> {
+  var rings = List<RingRoad>()
+  for home in town.boroughs {
+    for wall in home.old_walls() { rings.push(RingRoad(town, home, wall)) }
   }
 
-  labels
+  if town.houses.sum(built => built.size) > most_houses_for_large_names { return rings }
+
+  (size, frame) = (lettering.legible_size(pixels_per_metre), town.frame())
+  var labels = rings.map(ring => ring.label())
+  for at, edit ring in rings {
+    others = other_names + labels[..at] + labels[at + 1..]
+    if ring.enlarged(size, frame, others) is some(large) { labels[at] = large }
+    ring.name = :over_the_roofs(labels[at])
+  }
+
+  rings
 }
 
-// Bold type and a pale edge keep these legible. A larger town's are drawn with its ring roads.
-pub fn names_over_roofs(town: Town, labels: [Label]) -> List<Html> {
-  if not has_large_names(town) { return [] }
-  labels.map(label => with_pale_edge(label))
-}
-
-fn with_pale_edge(label: Label) -> Html {
+// Bold type and a pale edge keep the name legible there.
+pub fn RingRoad.draw_over_roofs(self) -> Html {
+  :over_the_roofs(label) = @name else return ""
   """
     <g font-weight="bold" stroke="{paving.colour}" stroke-width="{number(0.4 * label.size())}" stroke-linejoin="round" paint-order="stroke">{label.draw()}</g>
     """
 }
 
-fn ring_road(town: Town, home: Borough, wall: Wall) -> Html {
-  street = town.network.points(wall.ring)
-  stones = home.rampart(town.network, wall).line
-  (first, last) = name_stretches(wall, street)[0]
+// The best stretch for the name has no trees or stumps, even if the name has moved.
+pub fn RingRoad.draw(self, network: Network) -> Html {
+  (first, last) = @stretches[0]
   var line = "", ornaments = List<Html>()
-  for at in 1..street.size - 1 {
-    edge = street[at].mix(stones[at], 0.8)
+  for at in 1..@street.size - 1 {
+    edge = @street[at].mix(@stones[at], 0.8)
     line.add("{if at == 1 { "M" } else { " " }}{pen.pair(edge)}")
-    if town.network.is_junction(wall.ring[at]) or first < at < last { continue }
-    if wall.towers.has(wall.ring[at]) {
-      stump = street[at].mix(stones[at], 0.55)
+    if network.is_junction(@wall.ring[at]) or first < at < last { continue }
+    if @wall.towers.has(@wall.ring[at]) {
+      stump = @street[at].mix(@stones[at], 0.55)
       ornaments.push("""
         <circle cx="{number(stump.x)}" cy="{number(stump.y)}" r="2.4" fill="#cfc5b0" stroke="{footings}" stroke-width="0.9"/>
 
         """)
     } else {
-      ornaments.push(gardens.tree(street[at].mix(stones[at], -0.6), 1.9))
+      ornaments.push(gardens.tree(@street[at].mix(@stones[at], -0.6), 1.9))
     }
   }
 
-  name: Html = if has_large_names(town) { "" } else { small_names(town, wall)[0].draw() }
+  name: Html = if @name is :on_the_paving(label) { label.draw() } else { "" }
   """
     <path class="old-wall" d="{line}" fill="none" stroke="{footings}" stroke-width="1.1" stroke-dasharray="3 1.6"/>
     {ornaments}{name}
     """
-}
-
-pub fn draw(town: Town) -> List<Html> {
-  var drawn = List<Html>()
-  for home in town.boroughs {
-    for wall in home.old_walls() { drawn.push(ring_road(town, home, wall)) }
-  }
-
-  drawn
 }

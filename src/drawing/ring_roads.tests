@@ -28,12 +28,12 @@ test "the names are enlarged in a town of 10,000 houses, but not in a larger one
   (people, is_enlarged) = each((50_000, true), (50_001, false))
   grown = town.grow(samples.request([3000, people]))
   pixels_per_metre = 1400.0 / grown.frame().size().x
-  [name] = names(grown, pixels_per_metre, []) else panic("it has one old wall")
-  expect (name.size() * pixels_per_metre >= 11.0) == is_enlarged
+  [ring] = lay_out(grown, pixels_per_metre, []) else panic("it has one old wall")
+  expect (ring.label().size() * pixels_per_metre >= 11.0) == is_enlarged
 
   // Either way, it's written once.
-  expect names_over_roofs(grown, [name]).size == if is_enlarged { 1 } else { 0 }
-  expect draw(grown)[0].text().contains("Wall of 0") != is_enlarged
+  expect ring.draw_over_roofs().text().count("Wall of 0") == if is_enlarged { 1 } else { 0 }
+  expect ring.draw(grown.network).text().contains("Wall of 0") != is_enlarged
 }
 
 test "a long name moves along its own wall, and stays small if it still has no room" {
@@ -55,7 +55,7 @@ test "a long name moves along its own wall, and stays small if it still has no r
 
 test "a name gives way to another that's in its place" {
   grown = town.grow(samples.request([300, 3000]))
-  [usual] = names(grown, 1.0, []) else panic("it has one old wall")
-  [moved] = names(grown, 1.0, [usual]) else panic("it has one old wall")
+  [usual] = lay_out(grown, 1.0, []).map(ring => ring.label()) else panic("it has one old wall")
+  [moved] = lay_out(grown, 1.0, [usual]).map(ring => ring.label()) else panic("it has one old wall")
   expect moved.size() >= 11.0 and gap_between(moved.box(), usual.box()) > 0.0
 }
