@@ -3,12 +3,20 @@ import ./brief { Era, Household, Population }
 
 pub type HouseCount = Int where 0 <= it <= 1_000_000
 
+pub fn houses_filled(people: Population, household: Household) -> HouseCount {
+  // Nobody is left without a roof, and no house could be spared.
+  claim result * household >= people
+  claim (result - 1) * household < people
+
+  people.ceil_div(household)
+}
+
 // Returns how many houses have to be added to those that are standing.
 fn shortfall(people: Population, household: Household, standing: HouseCount) -> HouseCount {
   claim (standing + result) * household >= people
   claim result == 0 or (standing + result - 1) * household < people
 
-  max(people.ceil_div(household) - standing, 0)
+  max(houses_filled(people, household) - standing, 0)
 }
 
 // Returns how many houses each era builds. None is ever pulled down.

@@ -1,5 +1,6 @@
 // Tells what happened in each era, by counting what's in the finished town.
 import ./brief { on_one_line }
+import ./census
 import ./town { Town }
 
 pub data Entry { label: Text, people: Int, built: Int, standing: Int, event: Text }
@@ -17,7 +18,7 @@ fn event(town: Town, era: Size, standing: Int) -> Text {
   }
 
   if not town.houses[era].is_empty() { return "Filled the gardens within its walls" }
-  empty = standing - town.request.eras[era].people.ceil_div(town.request.household)
+  empty = standing - census.houses_filled(town.request.eras[era].people, town.request.household)
   if empty > 0 { "{houses(empty)} stood empty" } else { "Had houses enough" }
 }
 

@@ -1,29 +1,41 @@
 // Works out which houses the last era's people live in, and which stand empty.
 import ./brief { Brief }
+import ./census
 import ./geometry { distance }
-import ./plots { Roof }
+import ./plots { Plot, Roof }
 import ./town { Town }
 
 // A position among the houses that one era built.
 pub data Address { era: Size, house: Size }
 
-pub fn Address.roof(self, town: Town) -> Roof { town.houses[@era][@house].roof }
+pub fn Address.plot(self, town: Town) -> read Plot { town.houses[@era][@house] }
+pub fn Address.roof(self, town: Town) -> Roof { @plot(town).roof }
+pub fn Address.is_empty(self, town: Town) -> Bool { town.empty.has(self) }
 
 pub spec fn Address.is_in(self, town: Town) -> Bool {
   @era < town.houses.size and @house < town.houses[@era].size
 }
 
+// Returns the address of each house that the era built, oldest first.
+pub fn built_in(town: Town, era: Size) -> List<Address> {
+  require era < town.houses.size
+  claim result.size == town.houses[era].size
+  claim every house in 0..result.size { result[house] == Address { era, house } }
+
+  List.filled_by(town.houses[era].size, house => Address { era, house })
+}
+
 // Returns every house's address, oldest first.
-fn addresses(town: Town) -> List<Address> {
+pub fn addresses(town: Town) -> List<Address> {
   claim result.size == town.houses.sum(built => built.size)
   claim result.all_distinct(address => address)
   claim every address in result { address.is_in(town) }
 
   var all = List<Address>()
-  for era, built in town.houses {
+  for era in 0..town.houses.size {
     invariant every address in all { address.era < era }
 
-    for house in 0..built.size { all.push(Address { era, house }) }
+    all.append(built_in(town, era))
   }
 
   all
@@ -35,7 +47,7 @@ pub fn needed(request: Brief) -> Size {
   claim result * request.household >= request.eras[request.eras.size - 1].people
   claim (result - 1) * request.household < request.eras[request.eras.size - 1].people
 
-  request.eras[request.eras.size - 1].people.ceil_div(request.household)
+  census.houses_filled(request.eras[request.eras.size - 1].people, request.household)
 }
 
 // The people keep the houses that are nearest to the market's well.

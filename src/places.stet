@@ -97,17 +97,11 @@ spec fn Place.suits(self, town: Town, address: Address) -> Bool {
 fn Place.free_houses(self, town: Town, taken: [Address]) -> List<Address> {
   claim every address in result { @suits(town, address) and not taken.has(address) }
 
-  var free = List<Address>()
-  for era, built in town.houses {
-    if @era is some(wanted) and era != wanted { continue }
-    for house in 0..built.size {
-      address = Address { era, house }
-      if @era is none and town.empty.has(address) { continue }
-      if not taken.has(address) { free.push(address) }
-    }
+  if @era is some(era) {
+    return occupancy.built_in(town, era).filter(address => not taken.has(address))
   }
 
-  free
+  occupancy.addresses(town).filter(address => not address.is_empty(town) and not taken.has(address))
 }
 
 fn Place.choose(self, town: Town, taken: [Address], edit rng: Rng) -> Address {

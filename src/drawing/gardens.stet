@@ -2,7 +2,7 @@
 import markup
 import ../dice
 import ../geometry { Point, contains }
-import ../occupancy { Address }
+import ../occupancy
 import ../plots { Plot }
 import ../town { Town }
 import ./pen { number }
@@ -34,13 +34,10 @@ fn fenced(plot: Plot, colour: Str) -> Html {
 pub fn ground(town: Town) -> Html {
   var rng = dice.for_job(town.request.seed, :planting)
   var gardens = town.vacant.map(plot => fenced(plot, "#b9c68b"))
-  for era, built in town.houses {
-    for house, plot in built {
-      tended = garden_colours[rng.below(garden_colours.size)]
-      gardens.push(
-        fenced(plot, if town.empty.has(Address { era, house }) { weeds } else { tended })
-      )
-    }
+  for address in occupancy.addresses(town) {
+    // An empty house draws a colour too, so that it doesn't change those of the houses after it.
+    tended = garden_colours[rng.below(garden_colours.size)]
+    gardens.push(fenced(address.plot(town), if address.is_empty(town) { weeds } else { tended }))
   }
 
   """

@@ -2,7 +2,7 @@
 import markup
 import ../brief
 import ../geometry { point }
-import ../occupancy { Address }
+import ../occupancy
 import ../plots { Plot, Roof }
 import ../town { Town }
 import ./pen { number }
@@ -114,11 +114,8 @@ fn roof(era: Size, plot: Plot, is_empty: Bool) -> Html {
 pub fn of_era(town: Town, era: Size) -> List<Html> {
   claim result.size == town.houses[era].size
 
-  built = town.houses[era]
-  List.filled_by(built.size, house => roof(era, built[house], town.empty.has(Address {
-    era,
-    house,
-  })))
+  occupancy.built_in(town, era)
+    .map(address => roof(era, address.plot(town), address.is_empty(town)))
 }
 
 // In metres. It's about four times as wide as any other roof's.
