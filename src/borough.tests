@@ -1,5 +1,5 @@
 import ./samples
-import ./town
+import ./town { market_bank }
 
 fn hundredths(shares: [F64]) -> List<F64> { shares.map(share => (100.0 * share).round()) }
 
@@ -21,7 +21,7 @@ test "no road is pushed into the river" {
 
 test "roads from different gates keep apart from their first link, even on the same course" {
   grown = town.grow(samples.request([2000], [180]))
-  home = grown.boroughs[0]
+  home = grown.boroughs[market_bank]
   route = home.start_route(grown.network, home.ways[0], grown.country_roads[0].nodes[0])
   var routes: List<Route> = [route, Route { ..route, from: route.from + 1 }], rng = random.new(1)
   home.advance(edit routes, Wave(edit rng, 420.0))
@@ -30,7 +30,7 @@ test "roads from different gates keep apart from their first link, even on the s
 
 test "a gate keeps away from the river, even if that's furthest from its road's course" {
   grown = town.grow(samples.request([300]))
-  home = Borough { ..grown.boroughs[0], walls: [] }
+  home = Borough { ..grown.boroughs[market_bank], walls: [] }
   ring = [0.0, 0.0, 0.0, 0.01, 0.5, 0.99, 1.0, 1.0, 1.0].map(share => home.bank.place(300.0, share))
   for beside_the_quay in [ring[3], ring[5]] {
     way = Way { ..home.ways[0], angle: angle_of(beside_the_quay - home.bank.origin()) }

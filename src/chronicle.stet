@@ -1,12 +1,12 @@
 // Tells what happened in each era, by counting what's in the finished town.
 import ./brief { on_one_line }
 import ./census
-import ./town { Town }
+import ./town { Town, far_bank, market_bank }
 
 pub data Entry { label: Text, people: Int, built: Int, standing: Int, event: Text }
 
 fn event(town: Town, era: Size, standing: Int) -> Text {
-  (near, far) = (town.boroughs[0].walls[..], town.boroughs[1].walls[..])
+  (near, far) = (town.boroughs[market_bank].walls[..], town.boroughs[far_bank].walls[..])
   if era == 0 { return "Founded by the bridge, and walled" }
   if far.first()?.era == era {
     if near.any(wall => wall.era == era) { return "Outgrew its wall, and crossed the river" }

@@ -1,5 +1,5 @@
 import ./samples
-import ./town
+import ./town { far_bank }
 
 test "a church fits inside its block, clear of the streets" {
   (network, block) = blocks.rectangle(60.0, 40.0)
@@ -12,7 +12,7 @@ test "a church fits inside its block, clear of the streets" {
 
 test "the first church is by the market, and no house is in a churchyard" {
   grown = town.grow(samples.request([1200, 8000]))
-  expect grown.churches().size >= 3 and not grown.boroughs[1].churches.is_empty()
+  expect grown.churches().size >= 3 and not grown.boroughs[far_bank].churches.is_empty()
   expect distance(grown.churches()[0].at, grown.network.at(streets.market)) < 100.0
   for church in grown.churches() {
     expect grown.houses.all(era => era.all(house => not contains(church.yard, house.roof.middle())))

@@ -52,7 +52,7 @@ fn place(town: Town, housed: Housed) -> Subject {
 }
 
 fn market(town: Town) -> Subject {
-  at = town.boroughs[0].well(town.network)
+  at = town.market_well()
   Subject { name: "Market Square", era: 0, at, radius: market_radius }
 }
 

@@ -57,7 +57,7 @@ pub fn empty_houses(town: Town) -> Set<Address> {
 
   lived_in = needed(town.request)
   if lived_in == town.houses.sum(built => built.size) { return Set() }
-  well = town.boroughs[0].well(town.network)
+  well = town.market_well()
 
   // The sort is stable, so of two that are equally far, the newer empties first.
   nearest_first = addresses(town).sorted_by(address => distance(address.roof(town).door, well))

@@ -1,5 +1,6 @@
 import ./geometry { Bounds, point }
 import ./samples
+import ./town { market_bank }
 
 test "the people need as many houses as they fill, rounding up" {
   (people, empty) = each((300, 0), (296, 0), (295, 1), (6, 58), (1, 59))
@@ -13,7 +14,7 @@ test "only the last era's people count" {
 
 // This works from the ticket's words, and empties one house at a time.
 fn plain_empty_houses(grown: Town) -> Set<Address> {
-  well = Bounds.around(grown.network.points(grown.boroughs[0].square)).middle()
+  well = Bounds.around(grown.network.points(grown.boroughs[market_bank].square)).middle()
   people = grown.request.eras[grown.request.eras.size - 1].people
   var lived_in = List<(F64, Size, Size)>(), empty = Set<Address>()
   for era, built in grown.houses {

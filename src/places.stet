@@ -5,7 +5,7 @@ import ./brief { Brief }
 import ./dice
 import ./geometry { Point, distance }
 import ./occupancy { Address }
-import ./town { Town }
+import ./town { Town, market_bank }
 
 pub const most_places = 30
 
@@ -77,9 +77,9 @@ pub fn read(options: [Text], request: Brief) -> List<Place> {
 // Returns the point that the place wants to be near, or none if anywhere will do.
 fn Place.landmark(self, town: Town) -> Point? {
   match @near {
-    :market => town.boroughs[0].well(town.network)
+    :market => town.market_well()
     :bridge => town.bridges[0].middle(town.network)
-    :church => town.boroughs[0].churches.first()?.at
+    :church => town.boroughs[market_bank].churches.first()?.at
       else fail Refusal { written: @written, mistake: :no_church }
     :gate(road) => town.gate_of(road, @era else town.last_era()).at
     :anywhere => none

@@ -62,7 +62,7 @@ test "any dated place gets the era and the name that were meant, or is refused" 
 
 test "a place by the church is refused if the market's bank has none" {
   var grown = town.grow(samples.request([50]))
-  grown.boroughs[0].churches.clear()
+  grown.boroughs[market_bank].churches.clear()
   expect house(grown, read(["church:Inn"], grown.request)) fails Refusal { mistake: :no_church, .. }
 }
 
@@ -70,7 +70,8 @@ test "a place by the church is refused if the market's bank has none" {
 fn plain_landmark(grown: Town, place: Place) -> Point? {
   match place.near {
     :anywhere => none
-    :market => geometry.Bounds.around(grown.network.points(grown.boroughs[0].square)).middle()
+    :market =>
+      geometry.Bounds.around(grown.network.points(grown.boroughs[market_bank].square)).middle()
     :church => grown.churches()[0].at
     :bridge => {
       first = grown.network.links.find_where(link => link.kind == :bridge) else panic("it has one")

@@ -4,7 +4,7 @@ import ./borough { Borough }
 import ./geometry { Bounds, Point, Segment, contains, distance, gap_between, side }
 import ./plots { Plot }
 import ./streets { Kind, LinkId, Network, NodeId }
-import ./town { Town }
+import ./town { Town, market_bank }
 import ./walls { Rampart }
 
 pub check Surveyed { pub town: read Town }
@@ -148,7 +148,7 @@ fn are_tangled(network: Network, a: LinkId, b: LinkId) -> Bool {
 
 // Every street leads to one node. That has to be on the street that runs round the market square.
 fn has_market(town: Town) -> Bool {
-  square = town.boroughs[0].square
+  square = town.boroughs[market_bank].square
   square.size >= 3
     and square.has(streets.market)
     and is_street(town.network, square + [square[0]], :square)

@@ -1,5 +1,6 @@
 import ./brief { Bearing, Population }
 import ./samples { AnyRiver }
+import ./town { far_bank }
 
 type SmallPopulation = Population where it <= 4000
 type History = List<SmallPopulation> where 1 <= it.size <= 4
@@ -31,16 +32,16 @@ fn fault_in(broken: Town) -> Fault? {
 
 test "it finds a market square that's missing, open on one side, or across the river" {
   sound = town.grow(samples.request([1200, 4000]))
-  square = sound.boroughs[0].square
-  expect sound.boroughs[1].square.size >= 5
+  square = sound.boroughs[market_bank].square
+  expect sound.boroughs[far_bank].square.size >= 5
   for wrong in [
     [],
     square.first_items(1),
     square[..square.size - 1],
-    sound.boroughs[1].square[..],
+    sound.boroughs[far_bank].square[..],
   ] {
     var broken = copy sound
-    broken.boroughs[0].square = copy wrong
+    broken.boroughs[market_bank].square = copy wrong
     expect fault_in(broken) == :no_market
   }
 }
@@ -77,14 +78,14 @@ test "it finds an old wall with no ring road, on either bank" {
 
 test "it finds a ford" {
   var broken = sound_town()
-  foot = broken.boroughs[0].approach[0]
+  foot = broken.boroughs[market_bank].approach[0]
   _ = broken.network.extend(foot, broken.river.station(0).middle, :lane)
   expect fault_in(broken) == :wet_street
 }
 
 test "it finds any kind of street that crosses the river, or has its edge in it" {
   sound = sound_town()
-  side = sound.boroughs[0].bank.side
+  side = sound.boroughs[market_bank].bank.side
 
   // This is far downstream, where there's nothing but the river to run into.
   station = sound.river.station(200)
@@ -99,14 +100,14 @@ test "it finds any kind of street that crosses the river, or has its edge in it"
 
 test "it finds a bridge that stops in midstream" {
   var broken = sound_town()
-  foot = broken.boroughs[0].approach[0]
+  foot = broken.boroughs[market_bank].approach[0]
   _ = broken.network.extend(foot, broken.river.station(0).middle, :bridge)
   expect fault_in(broken) == :wet_street
 }
 
 test "it finds a street through a wall" {
   var broken = sound_town()
-  wall = broken.boroughs[0].walls[broken.boroughs[0].walls.size - 1]
+  wall = broken.boroughs[market_bank].walls[broken.boroughs[market_bank].walls.size - 1]
   from = broken.network.at(wall.towers[2])
   _ = broken.network.extend(wall.towers[2], from.scale(1.2), :lane)
   expect fault_in(broken) == :breached_wall
@@ -114,7 +115,7 @@ test "it finds a street through a wall" {
 
 test "it finds a street that just misses a gate" {
   var broken = sound_town()
-  wall = broken.boroughs[0].walls[broken.boroughs[0].walls.size - 1]
+  wall = broken.boroughs[market_bank].walls[broken.boroughs[market_bank].walls.size - 1]
   gate = broken.standing_walls()[0].gates[0]
   beside = gate.at + gate.outward.perpendicular().scale(2.0) + gate.outward
   from =
@@ -186,7 +187,7 @@ test "it finds two houses on one plot" {
 
 test "it finds houses that no wall protects" {
   var broken = sound_town()
-  broken.boroughs[0].walls.clear()
+  broken.boroughs[market_bank].walls.clear()
   expect fault_in(broken) == :outside_walls
 }
 

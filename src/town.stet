@@ -7,7 +7,7 @@ import ./brief { Brief }
 import ./census
 import ./churches { Church }
 import ./dice
-import ./geometry { Bounds, bearing_angle, distance }
+import ./geometry { Bounds, Point, bearing_angle, distance }
 import ./lanes
 import ./occupancy { Address }
 import ./plots { Plot }
@@ -18,11 +18,16 @@ import ./walls { Gate, Rampart }
 // In square metres, with a share of the streets and gardens.
 const land_per_house = 135.0
 
+// These are positions among a town's boroughs. The far bank is across the river from the market,
+// and may have no houses.
+pub const market_bank = 0
+pub const far_bank = 1
+
 pub data Town {
   request: Brief,
   river: River,
   network: Network,
-  boroughs: List<Borough>,        // The first has the market.
+  boroughs: List<Borough>,        // one for each bank
   bridges: List<Bridge>,          // oldest first
   houses: List<List<Plot>> = [],  // for each era, the plots that it built on
   empty: Set<Address> = Set(),    // the houses that nobody lives in, in the last era
@@ -34,8 +39,9 @@ pub data Town {
 // wall.
 spec fn Town.is_centred(self) -> Bool {
   @boroughs.size == 2
-    and @boroughs[0].approach.last() == streets.market
-    and (@boroughs[0].walls.is_empty() or @boroughs[0].square.has(streets.market))
+    and @boroughs[market_bank].approach.last() == streets.market
+    and (@boroughs[market_bank].walls.is_empty()
+      or @boroughs[market_bank].square.has(streets.market))
 }
 
 spec fn Town.has_ring_roads(self) -> Bool {
@@ -59,7 +65,7 @@ pub fn grow(request: Brief) -> Town {
   claim result.houses.map(era => era.size) == census.houses_built(request.eras, request.household)
 
   // The node that every street leads to is a corner of the market square.
-  claim result.boroughs.size == 2 and result.boroughs[0].square.has(streets.market)
+  claim result.boroughs.size == 2 and result.boroughs[market_bank].square.has(streets.market)
 
   // Every wall that was ever built has a ring road in the finished town.
   claim result.has_ring_roads()
@@ -72,7 +78,11 @@ pub fn grow(request: Brief) -> Town {
   var town = found(request, built.sum()), rng = dice.for_job(request.seed, :growth)
   var houses = List<List<Plot>>()
   for era, count in built {
-    invariant if era == 0 { town.vacant.is_empty() } else { not town.boroughs[0].walls.is_empty() }
+    invariant if era == 0 {
+      town.vacant.is_empty()
+    } else {
+      not town.boroughs[market_bank].walls.is_empty()
+    }
 
     houses.push(town.settle(count, era, edit rng))
   }
@@ -133,12 +143,13 @@ fn found(request: Brief, houses: Int) -> Town {
 // Returns how many of these houses go across the river from the market. A bank isn't given so few
 // that they'd leave its new wall half empty, if the other bank would suit them better.
 fn Town.far_share(self, houses: Int) -> Int {
-  claim if @boroughs[0].walls.is_empty() and houses > 0 { result < houses }
+  claim if @boroughs[market_bank].walls.is_empty() and houses > 0 { result < houses }
 
-  near_least = @boroughs[0].least_growth() / land_per_house
-  far_least = @boroughs[1].least_growth() / land_per_house
-  fair = 0.1 * @boroughs[1].bank.breadth(400.0) * F64(houses)
-  share = if @boroughs[0].walls.is_empty() {
+  (near, far) = (@boroughs[market_bank], @boroughs[far_bank])
+  near_least = near.least_growth() / land_per_house
+  far_least = far.least_growth() / land_per_house
+  fair = 0.1 * far.bank.breadth(400.0) * F64(houses)
+  share = if near.walls.is_empty() {
     if fair >= 3.0 * far_least { fair } else { 0.0 }
   } else if F64(houses) >= near_least + far_least {
     max(fair, far_least)
@@ -148,7 +159,7 @@ fn Town.far_share(self, houses: Int) -> Int {
     0.0
   }
 
-  most = if @boroughs[0].walls.is_empty() { max(houses - 1, 0) } else { houses }
+  most = if near.walls.is_empty() { max(houses - 1, 0) } else { houses }
   share.floor().to_int(0, most) else panic("a share leaves some houses for a new market")
 }
 
@@ -160,8 +171,8 @@ fn Town.settle(edit self, count: Size, era: Size, edit rng: Rng) -> List<Plot> {
   claim if (old self).has_ring_roads() { @has_ring_roads() }
   claim if (old self).is_centred() { @is_centred() }
   claim if (old self).is_centred()
-      and (count > old @vacant.size or not (old @boroughs)[0].walls.is_empty()) {
-    not @boroughs[0].walls.is_empty()
+      and (count > old @vacant.size or not (old @boroughs)[market_bank].walls.is_empty()) {
+    not @boroughs[market_bank].walls.is_empty()
   }
 
   var taken = take_first(edit @vacant, min(count, @vacant.size))
@@ -174,7 +185,8 @@ fn Town.settle(edit self, count: Size, era: Size, edit rng: Rng) -> List<Plot> {
     @vacant.append(plots)
   }
 
-  @bridges.append(bridges.add(edit @network, edit @boroughs[0], edit @boroughs[1], era))
+  spans = bridges.add(edit @network, edit @boroughs[market_bank], edit @boroughs[far_bank], era)
+  @bridges.append(spans)
   taken
 }
 
@@ -202,7 +214,7 @@ fn Town.wall_in(edit self, index: Size, houses: Int, era: Size, edit rng: Rng) -
   for _ in 0..100 {
     var trial = copy @boroughs[index], network = copy @network
     if trial.walls.is_empty() {
-      radius = if index == 0 { 16.0 + 1.7 * F64(houses).sqrt().sqrt() } else { 14.0 }
+      radius = if index == market_bank { 16.0 + 1.7 * F64(houses).sqrt().sqrt() } else { 14.0 }
       trial.lay_square(edit network, radius, edit rng)
     }
 
@@ -249,6 +261,8 @@ pub fn Town.standing_walls(self) -> List<Rampart> {
   @boroughs.filter_map(each => each.standing_wall(@network))
 }
 
+pub fn Town.market_well(self) -> Point { @boroughs[market_bank].well(@network) }
+
 pub fn Town.churches(self) -> List<Church> { @boroughs.flat_map(each => each.churches) }
 
 // Returns the gate that a road entered by at the end of an era. A road on a bank with no wall
@@ -260,8 +274,8 @@ pub fn Town.gate_of(self, road: Size, era: Size) -> Gate {
     return home.gate_at(@network, wall, entrance.node)
   }
 
-  wall = @boroughs[0].wall_in_era(era) else panic("the first era walls the market")
-  @boroughs[0].gate_at(@network, wall, @bridges[0].near)
+  wall = @boroughs[market_bank].wall_in_era(era) else panic("the first era walls the market")
+  @boroughs[market_bank].gate_at(@network, wall, @bridges[0].near)
 }
 
 pub fn Town.last_era(self) -> Size { @request.eras.size - 1 }

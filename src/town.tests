@@ -70,10 +70,10 @@ test "the market is on the bank with more roads" {
 
 test "each wall encloses the one before, whose street survives as a ring" {
   town = grow(samples.request([1200, 4000, 9000]))
-  walls = town.boroughs[0].walls
+  walls = town.boroughs[market_bank].walls
   expect walls.map(wall => wall.era) == [0, 1, 2]
   for at in 1..walls.size {
-    outer = town.boroughs[0].rampart(town.network, walls[at])
+    outer = town.boroughs[market_bank].rampart(town.network, walls[at])
     ring = walls[at - 1].ring
     expect town.network.points(ring).all(node => geometry.contains(outer.line, node))
     for step in 1..ring.size {
@@ -99,7 +99,7 @@ test "a high street runs on from every old gate" {
 
 test "a town starts on one bank, and crosses the river as it grows" {
   town = grow(samples.request([1200, 4000]))
-  expect town.boroughs[1].walls.map(wall => wall.era) == [1]
+  expect town.boroughs[far_bank].walls.map(wall => wall.era) == [1]
 }
 
 test "a town that grows a little fills its vacant plots, and builds no wall" {
@@ -217,7 +217,7 @@ test "roads that both give way to the river stay apart" {
 test "a field track gives way to a road that leaves by the same gate" {
   var town = found(samples.request([300]), 60), rng = random.new(1)
   _ = town.settle(60, 0, edit rng)
-  edit ways = town.boroughs[0].ways
+  edit ways = town.boroughs[market_bank].ways
   ways.push(Way { ..ways[0], road: none })
   town.lay_country_roads()
   expect survey.inspect(town) succeeds
@@ -238,7 +238,7 @@ test "a track runs well into the fields, unless another way is there" (asked: sa
 
 test "the node that every street leads to is a corner of the market square" {
   town = grow(samples.request([300]))
-  expect town.boroughs[0].square.has(streets.market)
+  expect town.boroughs[market_bank].square.has(streets.market)
 }
 
 // A town that stops at an era shows what that era had, without any dates being trusted.

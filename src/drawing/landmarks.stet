@@ -3,7 +3,7 @@ import markup
 import math { tau }
 import ../churches { Church }
 import ../geometry { Point, contains, distance, heading, side }
-import ../town { Town }
+import ../town { Town, market_bank }
 import ./gardens
 import ./paving
 import ./pen { number }
@@ -72,7 +72,8 @@ pub fn all(town: Town) -> List<Html> {
   var drawn = town.churches().map(church => church_with_yews(church))
   for index, home in town.boroughs {
     if not home.square.is_empty() {
-      drawn.push(square(town.network.points(home.square), home.well(town.network), index == 0))
+      is_market = index == market_bank
+      drawn.push(square(town.network.points(home.square), home.well(town.network), is_market))
     }
   }
 

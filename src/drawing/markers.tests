@@ -4,14 +4,14 @@ import ../geometry { distance }
 import ../places { Housed }
 import ../samples
 import ../survey
-import ../town { Town }
+import ../town { Town, market_bank }
 import ./picture
 import ./reading
 
 // Returns where each entry's thing is, by the ticket's words and without asking the directory.
 fn things(grown: Town, housed: [Housed]) -> List<Point> {
   var all = housed.map(each => Bounds.around(each.address.roof(grown).corners()).middle())
-  all.push(Bounds.around(grown.network.points(grown.boroughs[0].square)).middle())
+  all.push(Bounds.around(grown.network.points(grown.boroughs[market_bank].square)).middle())
   for road in 0..grown.request.roads.size {
     all.push_unique(grown.gate_of(road, grown.houses.size - 1).at)
   }

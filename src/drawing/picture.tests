@@ -4,6 +4,7 @@ import ../geometry { Point, distance }
 import ../places
 import ../samples
 import ../streets
+import ../town { market_bank }
 import ./reading { Plan }
 
 fn drawn(grown: Town) -> Text { draw(survey.inspect(grown)) }
@@ -83,7 +84,7 @@ fn expect_streets(plan: Plan, grown: Town) {
   }
 
   [market] = plan.having("class", "market") else panic("a town has one market")
-  expect is_same_line(market.lines()[0], grown.network.points(grown.boroughs[0].square))
+  expect is_same_line(market.lines()[0], grown.network.points(grown.boroughs[market_bank].square))
 }
 
 fn expect_river(plan: Plan, grown: Town) {

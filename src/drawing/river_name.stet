@@ -1,6 +1,6 @@
 // Finds a place for the river's name, on the water or by a bank.
 import ../geometry { Point }
-import ../town { Town }
+import ../town { Town, far_bank, market_bank }
 import ./lettering { Caption, Label, all_along, shrinkage, sizes_from }
 import ./surroundings { Surroundings }
 
@@ -20,7 +20,7 @@ data RiverName {
 // Returns the longer of the two stretches beyond the outermost bridges. A name that's beside the
 // river has to be beyond the quays too, and further from the edge of the map.
 fn usual_line(town: Town, size: F64, is_beside: Bool) -> List<Point> {
-  (near, far) = (town.boroughs[0], town.boroughs[1])
+  (near, far) = (town.boroughs[market_bank], town.boroughs[far_bank])
   inside = town.frame().grown(-(if is_beside { 1.7 } else { 1.0 }) * size)
   var longest = List<Point>()
   for hand, way in [near.bank.side.sign, -near.bank.side.sign] {

@@ -2,7 +2,7 @@
 import ../borough { CountryRoad }
 import ../geometry { Bounds, Point, contains, gap_between, side }
 import ../streets { Kind }
-import ../town { Town }
+import ../town { Town, far_bank }
 import ./lettering { Label }
 
 // From the middle of a wall to the outside of its towers.
@@ -58,7 +58,7 @@ fn Course.distance_to(self, target: Point) -> F64 {
 
 // Returns the whole of a road, from its gate, or from the bridge if its bank has no wall.
 pub fn line_of(town: Town, laid: CountryRoad) -> List<Point> {
-  (network, far) = (town.network, town.boroughs[1])
+  (network, far) = (town.network, town.boroughs[far_bank])
   if laid.nodes[0] == far.fork() { return network.points(far.approach + laid.nodes[1..]) }
   [network.segment(network.nodes[laid.nodes[0]].toward_market).from] + network.points(laid.nodes)
 }
