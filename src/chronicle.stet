@@ -3,7 +3,8 @@ import ./brief { on_one_line }
 import ./census
 import ./town { Town, far_bank, market_bank }
 
-pub data Entry { label: Text, people: Int, built: Int, standing: Int, event: Text }
+// What the chronicle says of one era.
+pub data Chapter { label: Text, people: Int, built: Int, standing: Int, event: Text }
 
 fn event(town: Town, era: Size, standing: Int) -> Text {
   (near, far) = (town.boroughs[market_bank].walls[..], town.boroughs[far_bank].walls[..])
@@ -22,18 +23,18 @@ fn event(town: Town, era: Size, standing: Int) -> Text {
   if empty > 0 { "{houses(empty)} stood empty" } else { "Had houses enough" }
 }
 
-pub fn entries(town: Town) -> List<Entry> {
+pub fn chapters(town: Town) -> List<Chapter> {
   claim result.size == town.houses.size
   claim every era in 0..result.size { result[era].built == town.houses[era].size }
   claim every era in 0..result.size {
     result[era].standing == town.houses[..era + 1].sum(built => built.size)
   }
 
-  var all = List<Entry>(), standing = 0
+  var all = List<Chapter>(), standing = 0
   for era, built in town.houses {
     standing += built.size
     asked = town.request.eras[era]
-    all.push(Entry {
+    all.push(Chapter {
       label: on_one_line(asked.label),
       people: asked.people,
       built: built.size,
@@ -49,4 +50,4 @@ fn houses(count: Int) -> Text {
   "{count.with_commas()} {if count == 1 { "house" } else { "houses" }}"
 }
 
-pub fn Entry.totals(self) -> Text { "{houses(@built)} built, {@standing.with_commas()} standing" }
+pub fn Chapter.totals(self) -> Text { "{houses(@built)} built, {@standing.with_commas()} standing" }

@@ -1,8 +1,8 @@
 import ./samples
 
 test "each era has its own story" {
-  told = entries(town.grow(samples.request([1200, 1210, 4000, 4000, 3000, 9000])))
-  expect told.map(entry => entry.event) == [
+  told = chapters(town.grow(samples.request([1200, 1210, 4000, 4000, 3000, 9000])))
+  expect told.map(chapter => chapter.event) == [
     "Founded by the bridge, and walled",
     "Filled the gardens within its walls",
     "Outgrew its wall, and crossed the river",
@@ -16,5 +16,5 @@ test "each era has its own story" {
 test "an era that crosses the river and keeps the market's wall has only spread" {
   grown = town.grow(samples.request([1000, 1400]))
   expect grown.boroughs.map(home => home.walls.map(wall => wall.era)) == [[0], [1]]
-  expect entries(grown)[1].event == "Spread across the river"
+  expect chapters(grown)[1].event == "Spread across the river"
 }

@@ -2,7 +2,7 @@
 part of borough
 
 // From the middle of one road to the middle of the next, once they've parted.
-const road_clearance = 7.0
+const parting_gap = 7.0
 
 // Roads from different gates have no junction to fork at, so they keep this far apart from the
 // start.
@@ -134,7 +134,7 @@ fn parting(course: [Point], beside: [Point]) -> Size {
   for step, at in course {
     for near in max(step - 2, 1)..min(step + 3, beside.size) {
       link = Segment { from: beside[near - 1], to: beside[near] }
-      if link.distance_to(at) < road_clearance { last = step }
+      if link.distance_to(at) < parting_gap { last = step }
     }
   }
 

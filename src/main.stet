@@ -56,7 +56,7 @@ fn Options.brief(self) -> Brief {
 
 // Has a line for each era, and then one for each entry of the directory.
 fn summary(grown: Town, listed: [Entry]) -> Text {
-  totals = chronicle.entries(grown).map(entry => "{entry.label}: {entry.totals()}")
+  totals = chronicle.chapters(grown).map(chapter => "{chapter.label}: {chapter.totals()}")
   (totals + listed.map(entry => entry.line)).join("\n")
 }
 

@@ -1,7 +1,7 @@
 // Draws the panel beside the map: the title, the chronicle, the key, a compass and a scale. It's
 // measured in pixels from its own top left corner.
 import markup
-import ../chronicle { Entry }
+import ../chronicle { Chapter }
 import ../town { Town }
 import ./gardens { weeds }
 import ./lettering { ink, size_to_fit }
@@ -14,7 +14,7 @@ import ./roofs
 pub const width = 400.0
 
 const title_height = 190.0
-const entry_height = 112.0
+const chapter_height = 112.0
 
 // This includes the compass and the scale. A line for empty houses makes it taller.
 fn key_height(town: Town) -> F64 {
@@ -22,7 +22,7 @@ fn key_height(town: Town) -> F64 {
 }
 
 pub fn least_height(town: Town) -> F64 {
-  title_height + entry_height * F64(town.houses.size) + key_height(town)
+  title_height + chapter_height * F64(town.houses.size) + key_height(town)
 }
 
 fn title(name: Str) -> Html {
@@ -35,7 +35,7 @@ fn title(name: Str) -> Html {
     """
 }
 
-fn entry(era: Size, told: Entry, tiles: roofs.Tiles?) -> Html {
+fn chapter(era: Size, told: Chapter, tiles: roofs.Tiles?) -> Html {
   swatch: Html = if tiles is some(colours) {
     """
       <g transform="translate(32 0)scale(4.4)">{roofs.drawing(:hipped, colours)}</g>
@@ -46,7 +46,7 @@ fn entry(era: Size, told: Entry, tiles: roofs.Tiles?) -> Html {
 
   people = "{told.people.with_commas()} {if told.people == 1 { "person" } else { "people" }}"
   """
-    <g transform="translate(0 {number(title_height + entry_height * F64(era))})">{swatch}
+    <g transform="translate(0 {number(title_height + chapter_height * F64(era))})">{swatch}
     <text x="66" y="18" font-size="{number(size_to_fit(told.label, 180.0, 27.0), 2)}" font-weight="bold">{told.label}</text>
     <text x="385" y="18" font-size="18" text-anchor="end">{people}</text>
     <text x="66" y="45" font-size="18" font-style="italic">{told.event}</text>
@@ -129,16 +129,16 @@ fn scale_bar(pixels_per_metre: F64) -> Html {
 }
 
 pub fn draw(town: Town, height: F64, pixels_per_metre: F64) -> Html {
-  var entries = List<Html>()
-  for era, told in chronicle.entries(town) {
-    entries.push(entry(era, told, roofs.tiles(town, era)))
+  var chapters = List<Html>()
+  for era, told in chronicle.chapters(town) {
+    chapters.push(chapter(era, told, roofs.tiles(town, era)))
   }
 
   bottom = key_height(town)
   """
     <g fill="{ink}">
     {title(town.request.name)}
-    {entries}<g transform="translate(0 {number(height - bottom)})">
+    {chapters}<g transform="translate(0 {number(height - bottom)})">
     {key(town.boroughs.any(home => not home.old_walls().is_empty()), not town.empty.is_empty())}
     <g transform="translate(200 {number(bottom - 160.0)})">{compass()}</g>
     <g transform="translate(200 {number(bottom - 50.0)})">{scale_bar(pixels_per_metre)}</g>

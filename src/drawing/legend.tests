@@ -11,10 +11,10 @@ fn expect_title_to_fit(name: Str) {
 
 // The era's name and its population share a line, and are set from its two ends.
 fn expect_era_to_fit(label: Str, people: Int) {
-  told = Entry { label, people, built: 0, standing: 0, event: "" }
-  drawn = entry(0, told, none).text()
+  told = Chapter { label, people, built: 0, standing: 0, event: "" }
+  drawn = chapter(0, told, none).text()
   [name, count, ..] = reading.elements(drawn).filter(each => each.name == "text")
-    else panic("an entry has a name and a population")
+    else panic("a chapter has a name and a population")
   name_end = name.number("x") + typeface.width(label, name.number("font-size"))
   expect name_end < count.number("x") - typeface.width(count.text, count.number("font-size"))
 }
@@ -42,7 +42,7 @@ test "a key with an empty house is clear of the longest chronicle, and of the co
     each => each.name == "g" and each.get("transform").starts_with("translate")
   ) else panic("the panel has those parts")
   [line] = all.filter(each => each.text == "Empty house") else panic("the key has it once")
-  expect key_top.place().y >= last_era.place().y + entry_height
+  expect key_top.place().y >= last_era.place().y + chapter_height
   expect line.number("y") + 40.0 < rose.place().y - 100.0
   expect key_top.place().y + scale.place().y + 40.0 < height
 }
