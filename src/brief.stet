@@ -21,15 +21,16 @@ pub type Roads = List<Road>
 // Each era that builds houses needs roof colours of its own.
 pub const most_building_eras = 16
 
+// The defaults are with the options, in main.stet.
 pub data Brief {
-  name: Text = "A Walled Town",
+  name: Text,
   flow: Flow,
-  river_name: Text = "",
-  river_width: RiverWidth = 36,
+  river_name: Text,
+  river_width: RiverWidth,
   roads: Roads,
   eras: Eras,
-  household: Household = 5,
-  seed: Int = 1,
+  household: Household,
+  seed: Int,
 }
 
 pub fn angle_between(a: Bearing, b: Bearing) -> Int { min((a - b).abs(), 360 - (a - b).abs()) }

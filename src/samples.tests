@@ -10,9 +10,14 @@ pub data AnyRiver { source: Bearing, bend: Bend, width: RiverWidth }
 
 pub fn request(populations: [Population], bearings: [Bearing] = [10, 140, 215]) -> Brief {
   Brief {
+    name: "A Walled Town",
     flow: Flow { source: 280, mouth: 80 },
+    river_name: "",
+    river_width: 36,
     roads: bearings.map(bearing => Road { bearing }),
     eras: List.filled_by(populations.size, at => Era { label: "{at}", people: populations[at] }),
+    household: 5,
+    seed: 1,
   }
 }
 
