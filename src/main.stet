@@ -71,8 +71,8 @@ fn main() -> u8 {
   wanted = places.read(options.places, request) catch refusal { return refuse(refusal) }
   grown = town.grow(request)
   housed = places.house(grown, wanted) catch refusal { return refuse(refusal) }
-  surveyed = survey.inspect(grown) catch flaw {
-    problem = system.unquoted_line(flaw.fault.message)
+  surveyed = survey.inspect(grown) catch fault {
+    problem = system.unquoted_line(fault.message)
     return io.report(1, "walled-town: because of a bug, {problem}. Try another --seed")
   }
 

@@ -22,8 +22,6 @@ pub table Fault      | message: Str {
   overlapping_houses | "two houses overlap"
 }
 
-pub data Flaw { fault: Fault, at: Point }
-
 // Finds the things that may be near a shape, by the squares of land that their bounds touch.
 type Index { cells: Map<(Int, Int), List<Size>> = Map() }
 
@@ -229,48 +227,39 @@ fn Site.house_fault(self, house: Plot) -> Fault? {
   none
 }
 
-// Returns a place that's within 20 metres of the map's edge or beyond it, and that's on a street
-// but not on one of the roads that were asked for.
-fn stray_place(town: Town) -> Point? {
+// Returns whether a street that isn't one of the roads that were asked for comes within 20 metres
+// of the map's edge, or goes beyond it.
+fn has_stray_street(town: Town) -> Bool {
   inside = town.frame().grown(-20.0)
   on_roads =
     Set.of(town.country_roads.filter(laid => laid.road is not none).flat_map(laid => laid.nodes))
-  for id, node in town.network.nodes {
-    if not inside.has(node.at) and not on_roads.has(id) { return node.at }
-  }
-
-  none
+  any id, node in town.network.nodes { not inside.has(node.at) and not on_roads.has(id) }
 }
 
-// Fails with the first flaw that it finds.
+// Fails with the first fault that it finds.
 pub fn inspect(town: Town) -> Surveyed {
-  if not has_market(town) {
-    fail Flaw { fault: :no_market, at: town.network.at(streets.market) }
-  }
-
-  if town.boroughs.first_where(home => not has_rings(town.network, home)) is some(home) {
-    fail Flaw { fault: :lost_ring, at: home.bank.origin() }
-  }
+  if not has_market(town) { fail Fault.no_market }
+  if town.boroughs.any(home => not has_rings(town.network, home)) { fail Fault.lost_ring }
 
   site = Site(town)
-  for id, link in town.network.links {
-    if site.street_fault(id) is some(fault) { fail Flaw { fault, at: town.network.at(link.from) } }
+  for id in 0..town.network.links.size {
+    if site.street_fault(id) is some(fault) { fail fault }
   }
 
   houses = town.houses.flat_map(era => era)
   var earlier = Index {}
   for id, house in houses {
-    if site.house_fault(house) is some(fault) { fail Flaw { fault, at: house.roof.door } }
+    if site.house_fault(house) is some(fault) { fail fault }
     corners = house.roof.corners()
     if earlier.near(corners, 0.0)
         .any(other => gap_between(corners, houses[other].roof.corners()) <= 0.0) {
-      fail Flaw { fault: :overlapping_houses, at: house.roof.door }
+      fail Fault.overlapping_houses
     }
 
     earlier.add(id, corners, 0.0)
   }
 
-  if stray_place(town) is some(at) { fail Flaw { fault: :stray_street, at } }
+  if has_stray_street(town) { fail Fault.stray_street }
 
   Surveyed { town }
 }

@@ -26,7 +26,7 @@ test "a town passes with any roads and any household" (asked: samples.AnyRequest
 fn sound_town() -> Town { town.grow(samples.request([600, 1500])) }
 
 fn fault_in(broken: Town) -> Fault? {
-  _ = inspect(broken) catch flaw { return flaw.fault }
+  _ = inspect(broken) catch fault { return fault }
   none
 }
 
