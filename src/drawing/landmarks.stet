@@ -45,7 +45,7 @@ fn church_with_yews(church: Church) -> Html {
     """
 }
 
-const awnings: List<Text> = ["#b8432f", "#3f6d93", "#5d8a4c", "#c9912f"]
+pub const awnings: List<Text> = ["#b8432f", "#3f6d93", "#5d8a4c", "#c9912f"]
 
 // Each square has a well, and the market has a ring of stalls too.
 fn square(corners: [Point], middle: Point, is_market: Bool) -> Html {

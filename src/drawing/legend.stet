@@ -4,6 +4,7 @@ import markup
 import ../chronicle { Chapter }
 import ../town { Town }
 import ./gardens { weeds }
+import ./landmarks
 import ./lettering { ink, size_to_fit }
 import ./masonry { dark_stone, stone }
 import ./paving
@@ -16,13 +17,42 @@ pub const width = 400.0
 const title_height = 190.0
 const chapter_height = 112.0
 
-// This includes the compass and the scale. A line for empty houses makes it taller.
-fn key_height(town: Town) -> F64 {
-  if town.empty.is_empty() { 470.0 } else { 510.0 }
+// These are how far the compass, the scale and the panel's foot are below the key's last line.
+const compass_drop = 152.0
+const scale_drop = 262.0
+const foot_drop = 312.0
+
+// A line is `gap` below the one before, or below the rule that's above the key.
+table KeyLine   | gap: Int | caption: Str {
+  standing_wall | 38       | "Standing wall and tower"
+  old_wall      | 38       | "Old wall, now a ring road"
+  church        | 42       | "Church"
+  market        | 40       | "Market square"
+  empty_house   | 40       | "Empty house"
 }
 
+fn KeyLine.is_on_the_map(self, town: Town) -> Bool {
+  match self {
+    :standing_wall | :church | :market => true
+    :old_wall => town.boroughs.any(home => not home.old_walls().is_empty())
+    :empty_house => not town.empty.is_empty()
+  }
+}
+
+// `top` is the blank space above the key's rule.
+type Key { top: Int, lines: List<KeyLine> }
+
+// The panel has room for an old wall's line even without one, and then that room is above the key.
+fn Key.new(town: Town) -> Key {
+  lines = KeyLine.all.filter(line => line.is_on_the_map(town))
+  Key { top: if lines.has(:old_wall) { 0 } else { KeyLine.old_wall.gap }, lines }
+}
+
+// Returns how far down the last line is.
+fn Key.bottom(self) -> F64 { F64(@top + @lines.sum(line => line.gap)) }
+
 pub fn least_height(town: Town) -> F64 {
-  title_height + chapter_height * F64(town.houses.size) + key_height(town)
+  title_height + chapter_height * F64(town.houses.size) + Key(town).bottom() + foot_drop
 }
 
 fn title(name: Str) -> Html {
@@ -56,36 +86,47 @@ fn chapter(era: Size, told: Chapter, tiles: roofs.Tiles?) -> Html {
     """
 }
 
-fn old_wall_line() -> Html {
-  """
-    <path d="M14 76H76" stroke="#9a8866" stroke-width="19"/><path d="M14 76H76" stroke="{paving.colour}" stroke-width="17"/><path d="M14 70H76" stroke="{footings}" stroke-width="2" stroke-dasharray="5 3"/>
-    <use href="#tree" transform="translate(28 81)scale(3.6)"/><use href="#tree" transform="translate(45 81)scale(3.6)"/><use href="#tree" transform="translate(62 81)scale(3.6)"/>
-    <text x="94" y="82">Old wall, now a ring road</text>
+// An empty house could be of any era, so the key's has no era's colours.
+const plain_tiles = roofs.Tiles { lit: "#f4ecd6", shaded: "#d6c9a8" }
 
-    """
+// Draws the symbol with its middle at this height.
+fn KeyLine.symbol(self, y: Int) -> Html {
+  match self {
+    :standing_wall => """
+      <path d="M14 {y}H76" stroke="{dark_stone}" stroke-width="7"/><path d="M14 {y}H76" stroke="{stone}" stroke-width="2.6" stroke-dasharray="4 1.6"/><circle cx="45" cy="{y}" r="7" fill="{stone}" stroke="{dark_stone}" stroke-width="2"/>
+
+      """
+    :old_wall => """
+      <path d="M14 {y}H76" stroke="{paving.edge_colour}" stroke-width="19"/><path d="M14 {y}H76" stroke="{paving.colour}" stroke-width="17"/><path d="M14 {y - 6}H76" stroke="{footings}" stroke-width="2" stroke-dasharray="5 3"/>
+      <use href="#tree" transform="translate(28 {y + 5})scale(3.6)"/><use href="#tree" transform="translate(45 {y + 5})scale(3.6)"/><use href="#tree" transform="translate(62 {y + 5})scale(3.6)"/>
+
+      """
+    :church => """
+      <use href="#church" transform="translate(45 {y})scale(1.3)"/>
+      """
+    :market => """
+      <use href="#stall" fill="{landmarks.awnings[0]}" transform="translate(45 {y})scale(6)"/>
+      """
+    :empty_house => """
+      <path d="M24 {y - 18}H66V{y + 18}H24Z" fill="{weeds}"/><g transform="translate(45 {y - 15})scale(3)">{roofs.derelict(:gabled, plain_tiles)}</g>
+      """
+  }
 }
 
-// The house could be of any era, so it has no era's colours.
-fn empty_house_line() -> Html {
-  plain = roofs.Tiles { lit: "#f4ecd6", shaded: "#d6c9a8" }
-  """
-    <path d="M24 180H66V216H24Z" fill="{weeds}"/><g transform="translate(45 183)scale(3)">{roofs.derelict(:gabled, plain)}</g><text x="94" y="204">Empty house</text>
+fn Key.draw(self) -> Html {
+  var drawn = List<Html>(), y = @top
+  for line in @lines {
+    y += line.gap
+    drawn.push("""
+      {line.symbol(y)}<text x="94" y="{y + 6}">{line.caption}</text>
 
-    """
-}
+      """)
+  }
 
-// With no old wall, what's above that line moves down to close the gap.
-fn key(has_old_wall: Bool, has_empty_house: Bool) -> Html {
-  empty_house: Html = if has_empty_house { empty_house_line() } else { "" }
-  (top, old_wall): (Int, Html) = if has_old_wall { (0, old_wall_line()) } else { (38, "") }
   """
-    <path d="M40 {top}H360" stroke="{ink}"/>
+    <path d="M40 {@top}H360" stroke="{ink}"/>
     <g font-size="18">
-    <path d="M14 {top + 38}H76" stroke="{dark_stone}" stroke-width="7"/><path d="M14 {top + 38}H76" stroke="{stone}" stroke-width="2.6" stroke-dasharray="4 1.6"/><circle cx="45" cy="{top + 38}" r="7" fill="{stone}" stroke="{dark_stone}" stroke-width="2"/>
-    <text x="94" y="{top + 44}">Standing wall and tower</text>
-    {old_wall}<use href="#church" transform="translate(45 118)scale(1.3)"/><text x="94" y="124">Church</text>
-    <use href="#stall" fill="#b8432f" transform="translate(45 158)scale(6)"/><text x="94" y="164">Market square</text>
-    {empty_house}</g>
+    {drawn}</g>
     """
 }
 
@@ -134,14 +175,14 @@ pub fn draw(town: Town, height: F64, pixels_per_metre: F64) -> Html {
     chapters.push(chapter(era, told, roofs.tiles(town, era)))
   }
 
-  bottom = key_height(town)
+  key = Key(town)
   """
     <g fill="{ink}">
     {title(town.request.name)}
-    {chapters}<g transform="translate(0 {number(height - bottom)})">
-    {key(town.boroughs.any(home => not home.old_walls().is_empty()), not town.empty.is_empty())}
-    <g transform="translate(200 {number(bottom - 160.0)})">{compass()}</g>
-    <g transform="translate(200 {number(bottom - 50.0)})">{scale_bar(pixels_per_metre)}</g>
+    {chapters}<g transform="translate(0 {number(height - (key.bottom() + foot_drop))})">
+    {key.draw()}
+    <g transform="translate(200 {number(key.bottom() + compass_drop)})">{compass()}</g>
+    <g transform="translate(200 {number(key.bottom() + scale_drop)})">{scale_bar(pixels_per_metre)}</g>
     </g>
     </g>
     """

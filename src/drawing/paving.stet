@@ -5,6 +5,7 @@ import ../streets { Kind, Network }
 import ./pen { number }
 
 pub const colour = "#f6eed8"
+pub const edge_colour = "#9a8866"
 
 // Returns path data for all the links of one kind.
 fn course(network: Network, kind: Kind) -> Text {
@@ -35,7 +36,7 @@ pub fn all_streets(network: Network) -> Html {
 
   """
     <g fill="none" stroke-linecap="round" stroke-linejoin="round">
-    <g stroke="#9a8866">{edges}</g>
+    <g stroke="{edge_colour}">{edges}</g>
     <g id="streets" stroke="{colour}">{surfaces}</g>
     </g>
     """
