@@ -10,6 +10,10 @@ import ./river { River, Side }
 // From the water's edge to the middle of the quay.
 const quay_setback = 8.0
 
+// In metres. This stands in where a rule needs a radius, but has no wall or road to take one from.
+// It's about that of a middling town's wall. A nearby value would do, but would change the towns.
+pub const typical_radius = 300.0
+
 // Where a quay would run, in one direction from the bridge. Each list has an item for each station.
 type Arm { points: List<Point>, radii: List<F64>, angles: List<F64> }
 
@@ -84,6 +88,9 @@ pub fn Bank.road_share(self, radius: F64, angle: F64) -> F64 {
   share = @share_toward(radius, angle)
   margin + soft_ramp(share - margin) - soft_ramp(share - (1.0 - margin))
 }
+
+// Returns a key that sorts roads clockwise. They never change places, so one radius serves for all.
+pub fn Bank.road_order(self, angle: F64) -> F64 { @road_share(typical_radius, angle) }
 
 // This is max(x, 0) with its corner rounded.
 fn soft_ramp(x: F64) -> F64 { (x + x.hypot(0.08)) / 2.0 }

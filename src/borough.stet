@@ -3,7 +3,7 @@ part growth, country_roads
 
 import math { pi, tau }
 import random { Rng }
-import ./bank { Bank }
+import ./bank { Bank, typical_radius }
 import ./blocks { Block, Clearance, Cut }
 import ./churches { Church }
 import ./dice { Wave, between }

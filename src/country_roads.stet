@@ -82,8 +82,9 @@ fn Borough.contour(self, share: F64, out: F64) -> F64 {
 fn road_gap(roads: Size, radius: F64, out: F64) -> F64 {
   full = 16.0 + 0.05 * radius
 
-  // Many roads can't part quickly, or the outer ones would be swept along the wall. They still have
-  // to part before the edge of the map, which is close if the town is small.
+  // A crowd of roads parts more slowly, so that the outer ones aren't swept along the wall. They
+  // still have to part before the edge of the map, which is close if the town is small. The slowing
+  // is a precaution: no town in the tests fails the survey without it.
   flare = min(0.35, 1.2 / F64(roads) + 40.0 / radius)
   full * (flare * out / full).tanh()
 }
@@ -125,7 +126,7 @@ fn Borough.leave_gates(self, edit network: Network) -> List<Route> {
     routes.push(@start_route(network, way, stubs.get(way.head) else way.head))
   }
 
-  routes.sorted_by(route => (route.share, @bank.road_share(300.0, route.way.angle)))
+  routes.sorted_by(route => (route.share, @bank.road_order(route.way.angle)))
 }
 
 // Returns the last position at which a road would be too close to the one beside it.

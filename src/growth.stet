@@ -39,7 +39,8 @@ fn share_at(step: Int) -> F64 { F64(step) / F64(profile_steps) }
 
 // Returns the radii of a wall that adds about this much land. It bulges along the roads.
 fn Borough.next_profile(self, land: F64, edit rng: Rng) -> List<F64> {
-  wave = Wave(edit rng, 1.1 * pi / @bank.breadth(300.0))
+  // The wall also swings in and out about once in each half turn, however broad the bank is.
+  wave = Wave(edit rng, 1.1 * pi / @bank.breadth(typical_radius))
   bulges = List.filled_by(profile_steps + 1, step => {
     share = share_at(step)
     var pull = 0.0
@@ -141,6 +142,13 @@ fn Borough.has_room_for_a_gate(self, at: Point) -> Bool {
   min(share, 1.0 - share) * radius * @bank.breadth(radius) >= river_clearance
 }
 
+// This is about the cosine of 45 degrees.
+const least_squareness = 0.7
+
+// At 1 or more, the nearest site is always within reach. The rest only gives a road more choice,
+// and no test depends on it.
+const longest_detour = 1.25
+
 // Returns those of the sites on a new ring that a street can reach from a gate in the old wall. It
 // can't cross the belt at too much of a slant, so it leaves within 45 degrees of a right angle to
 // that wall, or else goes nearly the shortest way.
@@ -157,7 +165,8 @@ fn Borough.within_reach(
   start = network.at(old_gate)
   shortest = sites.map(at => distance(start, ring[at])).min() else panic("a ring has many nodes")
   sites.filter(at => {
-    direction(start, ring[at]).dot(outward) >= 0.7 or distance(start, ring[at]) <= 1.25 * shortest
+    direction(start, ring[at]).dot(outward) >= least_squareness
+      or distance(start, ring[at]) <= longest_detour * shortest
   })
 }
 
@@ -179,7 +188,7 @@ fn Borough.plan_exits(self, network: Network, ring: [Point]) -> List<Exit> {
   // The ways keep the order of their old gates, whatever their angles, or their streets would
   // cross.
   in_order = @ways.sorted_by(way => {
-    (@rim.find(way.head) else panic("a way starts on the rim"), @bank.road_share(300.0, way.angle))
+    (@rim.find(way.head) else panic("a way starts on the rim"), @bank.road_order(way.angle))
   })
 
   for way in in_order {

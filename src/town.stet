@@ -18,6 +18,13 @@ import ./walls { Gate, Rampart }
 // In square metres, with a share of the streets and gardens.
 const land_per_house = 135.0
 
+// The far bank's fair share of the houses grows with its breadth. That gives it about a third
+// across a straight river, and less inside a bend.
+const far_share_per_radian = 0.1
+
+// In metres from the bridge. Even the widest river has made most of its turn by here.
+const past_the_bend = 400.0
+
 // These are positions among a town's boroughs. The far bank is across the river from the market,
 // and may have no houses.
 pub const market_bank = 0
@@ -148,7 +155,7 @@ fn Town.far_share(self, houses: Int) -> Int {
   (near, far) = (@boroughs[market_bank], @boroughs[far_bank])
   near_least = near.least_growth() / land_per_house
   far_least = far.least_growth() / land_per_house
-  fair = 0.1 * far.bank.breadth(400.0) * F64(houses)
+  fair = far_share_per_radian * far.bank.breadth(past_the_bend) * F64(houses)
   share = if near.walls.is_empty() {
     if fair >= 3.0 * far_least { fair } else { 0.0 }
   } else if F64(houses) >= near_least + far_least {

@@ -1,7 +1,8 @@
 // Writes numbers and shapes as SVG wants them.
 import ../geometry { Point }
 
-// A tenth of a metre is finer than anything that can be seen.
+// A tenth of a metre is finer than anything that can be seen. A tiny negative number rounds to -0,
+// and adding 0 turns that into 0, which is printed without a sign.
 pub fn number(value: F64, places: Int = 1) -> Text { "{value.round_to(places) + 0.0}" }
 
 pub fn pair(at: Point) -> Text { "{number(at.x)} {number(at.y)}" }

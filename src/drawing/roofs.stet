@@ -102,9 +102,14 @@ fn placement(roof: Roof) -> Text {
   "matrix({numbers.map(value => number(value, 3)).join(" ")})"
 }
 
+// A winged roof is half as common as each of the others.
+const style_mix: List<Style> = [:gabled, :hipped, :chimneyed, :winged, :gabled, :hipped, :chimneyed]
+
+// A roof's width is random, so its bits serve as dice, and a house keeps its style in later eras.
+fn style_of(roof: Roof) -> Style { style_mix[Int(roof.width.bits() % u64(style_mix.size))] }
+
 fn roof(era: Size, plot: Plot, is_empty: Bool) -> Html {
-  // A roof's width is random, so its last digits serve to pick a style.
-  style = plot.roof.width.bits() % 7 % 4
+  style = style_of(plot.roof)
   """
     <use href="#roof-{era + 1}-{Int(style)}{id_ending(is_empty)}" transform="{placement(plot.roof)}"/>
 
