@@ -1,4 +1,4 @@
-// Requests for the tests to share.
+// Requests and names for the tests to share.
 import ./brief { Bearing, Brief, Era, Flow, Household, Population, RiverWidth, Road, Roads }
 import ./census
 
@@ -80,4 +80,18 @@ pub fn written(wishes: [AnyPlace], asked: Brief) -> List<Text> {
     date = if wishes[at].era is some(era) { dates[Int(era) % dates.size] } else { "" }
     "{words[Int(wishes[at].near) % words.size]}{date}:Shop {at + 1}"
   })
+}
+
+pub type Syllables = Int where 0 <= it <= 6
+
+pub fn place_name(syllables: Syllables) -> Text { "Ash{"ham".repeat(syllables)}" }
+
+type Printable = u8 where 32 <= it <= 126
+type Repeats = Int where 1 <= it <= 20
+
+// Any name in ASCII. Repeating its letters makes long names common.
+pub data AnyName { letters: List<Printable>, repeats: Repeats }
+
+pub fn AnyName.text(self) -> Text {
+  @letters.map(letter => "{Char(letter)}").join("").repeat(@repeats)
 }

@@ -25,13 +25,9 @@ test "an era's name in capitals stays clear of its population" {
   expect_era_to_fit("WORMWOOD MOON", 30_000)
 }
 
-type Printable = u8 where 32 <= it <= 126
-type Repeats = Int where 1 <= it <= 20
-
-test "any name fits its place" (letters: List<Printable>, repeats: Repeats, people: Population) {
-  name = letters.map(letter => "{Char(letter)}").join("").repeat(repeats)
-  expect_title_to_fit(name)
-  expect_era_to_fit(name, people)
+test "any name fits its place" (name: samples.AnyName, people: Population) {
+  expect_title_to_fit(name.text())
+  expect_era_to_fit(name.text(), people)
 }
 
 test "a key with an empty house is clear of the longest chronicle, and of the compass" {

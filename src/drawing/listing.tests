@@ -1,10 +1,8 @@
 import ../directory { Subject }
 import ../geometry { point }
+import ../samples
 import ./reading
 import ./typeface
-
-type Printable = u8 where 32 <= it <= 126
-type Repeats = Int where 1 <= it <= 20
 
 // There can be 30 places, the market, 36 gates, 12 bridges and 12 churches.
 type Count = Int where 1 <= it <= 91
@@ -27,11 +25,10 @@ fn expect_lines_to_fit(name: Str, count: Count) {
 }
 
 test "any directory's lines fit inside it, clear of each other" (
-  letters: List<Printable>,
-  repeats: Repeats,
+  name: samples.AnyName,
   count: Count,
 ) {
-  expect_lines_to_fit(letters.map(letter => "{Char(letter)}").join("").repeat(repeats), count)
+  expect_lines_to_fit(name.text(), count)
 }
 
 // These were once set at size 0. The second is about the longest option that Linux passes on.

@@ -67,6 +67,6 @@ test "that holds where a long chronicle has enlarged the map" {
 }
 
 test "a picture with no directory has no markers" {
-  svg = picture.draw(survey.inspect(town.grow(samples.request([300]))))
+  svg = picture.drawn(town.grow(samples.request([300])))
   expect reading.markers(svg).is_empty() and reading.directory_lines(svg).is_empty()
 }

@@ -2,13 +2,10 @@
 // run.
 import ../brief { Bearing, Brief, Road }
 import ../geometry { Point, direction, distance }
-import ../samples { AnyRequest, AnyRiver }
-import ../survey
+import ../samples { AnyRequest, AnyRiver, Syllables }
 import ./lettering { width_of }
-import ./picture
+import ./picture { plan_of }
 import ./reading { Element, Plan, box_round, distance_to, gap_to, half_a_road, middle_of }
-
-fn plan_of(grown: Town) -> Plan { Plan(picture.draw(survey.inspect(grown))) }
 
 fn Plan.wall_lines(self) -> List<List<Point>> {
   @having("class", "wall").flat_map(wall => wall.lines())
@@ -78,12 +75,10 @@ fn expect_each_name_by_its_own_road(request: Brief) {
   }
 }
 
-type Syllables = Int where 0 <= it <= 6
-
 // A road in every few has no name.
 fn named_roads(bearings: [Bearing], syllables: Syllables) -> List<Road> {
   samples.roads(bearings).map(road => {
-    place = "Ash{"ham".repeat(syllables)} {road.bearing}"
+    place = "{samples.place_name(syllables)} {road.bearing}"
     Road { ..road, destination: if road.bearing % 7 == 3 { "" } else { place } }
   })
 }

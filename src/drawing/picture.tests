@@ -7,7 +7,9 @@ import ../streets
 import ../town { market_bank }
 import ./reading { Plan }
 
-fn drawn(grown: Town) -> Text { draw(survey.inspect(grown)) }
+// The other drawing tests share these two.
+pub fn drawn(grown: Town) -> Text { draw(survey.inspect(grown)) }
+pub fn plan_of(grown: Town) -> Plan { Plan(drawn(grown)) }
 
 // Returns the text between each `before` and the next `after`.
 fn pieces(svg: Str, before: Str, after: Str) -> List<Text> {
@@ -167,7 +169,7 @@ fn expect_ring_roads(plan: Plan, grown: Town) {
 
 fn expect_true_picture(request: brief.Brief) {
   grown = town.grow(request)
-  plan = Plan(drawn(grown))
+  plan = plan_of(grown)
   expect_roofs(plan, grown)
   expect_streets(plan, grown)
   expect_river(plan, grown)

@@ -1,11 +1,8 @@
 import ../brief { Brief, Era }
 import ../geometry { distance }
 import ../samples
-import ../survey
-import ./picture
+import ./picture { plan_of }
 import ./reading { Plan, box_round }
-
-fn plan_of(request: Brief) -> Plan { Plan(picture.draw(survey.inspect(town.grow(request)))) }
 
 fn expect_wall_names_to_be_clear(plan: Plan) {
   written = plan.marks.filter(mark => mark.name == "text")
@@ -18,7 +15,7 @@ fn expect_wall_names_to_be_clear(plan: Plan) {
 
 test "any small town's old walls have names that can be read" (asked: samples.AnyRequest) {
   set_time_limit(120s)
-  plan = plan_of(asked.brief())
+  plan = plan_of(town.grow(asked.brief()))
   plan.expect_legible_wall_names()
   expect_wall_names_to_be_clear(plan)
 }
@@ -42,7 +39,7 @@ test "a long name moves along its own wall, and stays small if it still has no r
   base = samples.request([300, 1200, 3000, 5500, 9000])
   eras =
     base.eras.map(era => Era { ..era, label: "{"the Good Queen ".repeat(repeats)}{era.label}" })
-  plan = plan_of(Brief { ..base, eras })
+  plan = plan_of(town.grow(Brief { ..base, eras }))
   expect_wall_names_to_be_clear(plan)
 
   set = plan.wall_names()

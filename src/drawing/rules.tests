@@ -2,13 +2,10 @@
 // at the town, so they'd notice a mistake that the survey shared with the layout or the drawing.
 import ../brief { Brief, Road }
 import ../geometry { Point, Segment, contains, distance, gap_between }
-import ../samples { AnyRiver }
-import ../survey
+import ../samples { AnyRiver, Syllables }
 import ../town
-import ./picture
+import ./picture { plan_of }
 import ./reading { Element, Plan, box_round }
-
-fn plan_of(request: Brief) -> Plan { Plan(picture.draw(survey.inspect(town.grow(request)))) }
 
 // A straight piece of a drawn line.
 data Stroke { line: Segment, half_width: F64, is_bridge: Bool }
@@ -83,7 +80,7 @@ fn expect_houses_to_front_streets(plan: Plan) {
 }
 
 fn expect_rules_to_hold(request: Brief) {
-  plan = plan_of(request)
+  plan = plan_of(town.grow(request))
   expect_streets_to_reach_the_market(plan)
   expect_bridges_and_gates(plan)
   expect_houses_to_front_streets(plan)
@@ -108,7 +105,7 @@ test "a picture with ring roads and several bridges keeps the rules" {
 
 // Each name has to be on the map once, and clear of its edge, of the town and of the other names.
 fn expect_names_to_be_clear(request: Brief) {
-  plan = plan_of(request)
+  plan = plan_of(town.grow(request))
   var names = request.roads.map(road => "to {road.destination}")
   written = names.map(name => plan.name(name)) + plan.river_name()
   expect plan.river_name().map(row => row.text).join(" ") == request.river_name
@@ -162,19 +159,17 @@ test "a stream's name isn't written over the town" {
   )
 }
 
-type Syllables = Int where 0 <= it <= 6
-
 test "any map's names are clear" (asked: samples.AnyRequest, syllables: Syllables) {
   set_time_limit(120s)
   request = asked.brief()
-  place = "Ash{"ham".repeat(syllables)}"
+  place = samples.place_name(syllables)
   roads = request.roads.map(road => Road { ..road, destination: "{place} {road.bearing}" })
   expect_names_to_be_clear(Brief { ..request, roads, river_name: "River {place}" })
 }
 
 // The key has to list just what's on the map, with no hole between its lines.
 fn expect_true_key(request: Brief) {
-  svg = picture.draw(survey.inspect(town.grow(request)))
+  svg = picture.drawn(town.grow(request))
   plan = Plan(svg)
   features = [
     ("Standing wall and tower", plan.having("class", "wall")),
