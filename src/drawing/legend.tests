@@ -1,6 +1,7 @@
-import ../brief { Population }
+import ../brief { Brief, Population }
 import ../samples
-import ./reading
+import ./picture
+import ./reading { Plan }
 import ./typeface
 
 fn expect_title_to_fit(name: Str) {
@@ -41,4 +42,42 @@ test "a key with an empty house is clear of the longest chronicle, and of the co
   expect key_top.place().y >= last_era.place().y + chapter_height
   expect line.number("y") + 40.0 < rose.place().y - 100.0
   expect key_top.place().y + scale.place().y + 40.0 < height
+}
+
+// The key has to list just what's on the map, with no hole between its lines.
+fn expect_true_key(request: Brief) {
+  svg = picture.drawn(town.grow(request))
+  plan = Plan(svg)
+  features = [
+    ("Standing wall and tower", plan.having("class", "wall")),
+    ("Old wall, now a ring road", plan.having("class", "old-wall")),
+    ("Church", plan.having("href", "#church")),
+    ("Market square", plan.having("class", "market")),
+    ("Empty house", reading.derelict_roofs(svg)),
+  ]
+  lines = reading.key_lines(svg)
+  expect lines.map(line => line.text)
+    == features.filter(((_, marks)) => not marks.is_empty()).map(((name, _)) => "{name}")
+  for at in 1..lines.size {
+    expect 36.0 <= lines[at].number("y") - lines[at - 1].number("y") <= 44.0
+  }
+}
+
+test "any key lists what's on its map, and nothing else" (asked: samples.AnyRequest) {
+  set_time_limit(120s)
+  expect_true_key(asked.brief())
+}
+
+test "the key has an old wall that's on only one bank, whichever that is" {
+  set_time_limit(120s)
+  (request, old_walls) =
+    each((samples.request([300, 3000]), [1, 0]), (samples.request([1000, 1400, 1800]), [0, 1]))
+  expect town.grow(request).boroughs.map(home => home.old_walls().size) == old_walls[..]
+  expect_true_key(request)
+}
+
+test "the key has an empty house only if the last era does, with an old wall or without" {
+  set_time_limit(120s)
+  (first, last) = (each(300, 3000), each(295, 3000))
+  expect_true_key(samples.request([first, 100, 3000, last]))
 }

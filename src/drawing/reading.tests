@@ -204,6 +204,21 @@ pub fn Plan.expect_legible_wall_names(self) {
   }
 }
 
+pub fn Plan.wall_lines(self) -> List<List<Point>> {
+  @having("class", "wall").flat_map(wall => wall.lines())
+}
+
+// Returns the outline of each name but these.
+pub fn Plan.names_besides(self, names: [Element]) -> List<List<Point>> {
+  others = @marks.filter(mark => mark.name == "text" and not names.has(mark))
+  others.map(name => box_round(name)).map(box => box + [box[0]])
+}
+
+// Returns the land that's inside each standing wall, which is drawn in two parts.
+pub fn Plan.enclosures(self) -> List<List<Point>> {
+  @having("class", "wall").chunks(2).map(sides => sides.flat_map(side => side.lines()[0]))
+}
+
 pub fn Plan.roofs(self) -> List<Element> {
   @marks.filter(each => each.get("href").starts_with("#roof-"))
 }

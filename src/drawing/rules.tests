@@ -1,11 +1,11 @@
 // Tests the spec's rules on the picture alone, as a game host would see it. These tests don't look
 // at the town, so they'd notice a mistake that the survey shared with the layout or the drawing.
-import ../brief { Brief, Road }
-import ../geometry { Point, Segment, contains, distance, gap_between }
-import ../samples { AnyRiver, Syllables }
+import ../brief { Brief }
+import ../geometry { Point, Segment, contains, distance }
+import ../samples { AnyRiver }
 import ../town
 import ./picture { plan_of }
-import ./reading { Element, Plan, box_round }
+import ./reading { Element, Plan }
 
 // A straight piece of a drawn line.
 data Stroke { line: Segment, half_width: F64, is_bridge: Bool }
@@ -62,8 +62,7 @@ fn expect_bridges_and_gates(plan: Plan) {
 
 fn expect_houses_to_front_streets(plan: Plan) {
   paved = streets_of(plan)
-  walls = plan.having("class", "wall")
-  enclosures = walls.chunks(2).map(sides => sides.flat_map(side => side.lines()[0]))
+  (walls, enclosures) = (plan.having("class", "wall"), plan.enclosures())
   lines = paved + strokes(walls + plan.having("class", "old-wall"))
   water = plan.having("id", "water")[0].lines()[0]
   for roof in plan.roofs() {
@@ -101,106 +100,4 @@ test "a bridge that runs exactly through a corner of each shore keeps the rules"
 test "a picture with ring roads and several bridges keeps the rules" {
   set_time_limit(120s)
   expect_rules_to_hold(samples.request([1500, 5000, 9000]))
-}
-
-// Each name has to be on the map once, and clear of its edge, of the town and of the other names.
-fn expect_names_to_be_clear(request: Brief) {
-  plan = plan_of(town.grow(request))
-  var names = request.roads.map(road => "to {road.destination}")
-  written = names.map(name => plan.name(name)) + plan.river_name()
-  expect plan.river_name().map(row => row.text).join(" ") == request.river_name
-  if not request.river_name.is_empty() { names.push(request.river_name) }
-  boxes = written.map(set => {
-    // Shrinking names to nothing would clear them too. The map is 1,400 pixels wide.
-    if names.size <= 9 and names.all(each => each.size <= 13) {
-      expect set.number("font-size") * 1400.0 / plan.view.size().x >= 6.0
-    }
-
-    box_round(set)
-  })
-
-  walls = plan.having("class", "wall")
-  enclosures = walls.chunks(2).map(sides => sides.flat_map(side => side.lines()[0]))
-  stones = strokes(walls)
-  for at, box in boxes {
-    expect box.all(corner => plan.view.has(corner))
-    expect boxes[..at].all(other => gap_between(box, other) > 0.0)
-    expect stones.all(wall => gap_between(box, [wall.line.from, wall.line.to]) > wall.half_width)
-    expect enclosures.all(enclosure => not contains(enclosure, box[0]))
-  }
-}
-
-test "each road's name can be read, where the roads crowd against the river" {
-  expect_names_to_be_clear(samples.crowded_by_the_river())
-}
-
-test "each road's name can be read, where two roads fork near the edge of the map" {
-  roads: List<Road> = [
-    Road { bearing: 181, destination: "Highcombe" },
-    Road { bearing: 42, destination: "Ashby" },
-    Road { bearing: 195, destination: "Kingsferry" },
-    Road { bearing: 255, destination: "Wold" },
-  ]
-  village = Brief { ..samples.request([64]), roads }
-  expect_names_to_be_clear(
-    samples.on_river(village, AnyRiver { source: 111, bend: 90, width: 36 }, 338)
-  )
-}
-
-test "a stream's name isn't written over the town" {
-  base = Brief {
-    ..samples.request([1558, 7213]),
-    roads: samples.roads([326]),
-    river_name: "River Alder",
-  }
-
-  expect_names_to_be_clear(
-    samples.on_river(base, AnyRiver { source: 287, bend: -90, width: 5 }, 28)
-  )
-}
-
-test "any map's names are clear" (asked: samples.AnyRequest, syllables: Syllables) {
-  set_time_limit(120s)
-  request = asked.brief()
-  place = samples.place_name(syllables)
-  roads = request.roads.map(road => Road { ..road, destination: "{place} {road.bearing}" })
-  expect_names_to_be_clear(Brief { ..request, roads, river_name: "River {place}" })
-}
-
-// The key has to list just what's on the map, with no hole between its lines.
-fn expect_true_key(request: Brief) {
-  svg = picture.drawn(town.grow(request))
-  plan = Plan(svg)
-  features = [
-    ("Standing wall and tower", plan.having("class", "wall")),
-    ("Old wall, now a ring road", plan.having("class", "old-wall")),
-    ("Church", plan.having("href", "#church")),
-    ("Market square", plan.having("class", "market")),
-    ("Empty house", reading.derelict_roofs(svg)),
-  ]
-  lines = reading.key_lines(svg)
-  expect lines.map(line => line.text)
-    == features.filter(((_, marks)) => not marks.is_empty()).map(((name, _)) => "{name}")
-  for at in 1..lines.size {
-    expect 36.0 <= lines[at].number("y") - lines[at - 1].number("y") <= 44.0
-  }
-}
-
-test "any key lists what's on its map, and nothing else" (asked: samples.AnyRequest) {
-  set_time_limit(120s)
-  expect_true_key(asked.brief())
-}
-
-test "the key has an old wall that's on only one bank, whichever that is" {
-  set_time_limit(120s)
-  (request, old_walls) =
-    each((samples.request([300, 3000]), [1, 0]), (samples.request([1000, 1400, 1800]), [0, 1]))
-  expect town.grow(request).boroughs.map(home => home.old_walls().size) == old_walls[..]
-  expect_true_key(request)
-}
-
-test "the key has an empty house only if the last era does, with an old wall or without" {
-  set_time_limit(120s)
-  (first, last) = (each(300, 3000), each(295, 3000))
-  expect_true_key(samples.request([first, 100, 3000, last]))
 }
