@@ -1,7 +1,14 @@
 // These tests run the real main on a simulated machine.
 import server/scenarios { CommandResult, run_command }
 import ./drawing/gardens
+import ./drawing/listing
+import ./drawing/markers
 import ./drawing/reading { Element, Plan }
+import ./drawing/ring_roads
+import ./drawing/river_name
+import ./drawing/road_names
+import ./drawing/roofs
+import ./drawing/rules
 import ./geometry { Point, distance }
 
 fn with_tool(scene: fn()) { scenarios.run(main, autostart: false, scene) }
@@ -66,7 +73,7 @@ fn saved_picture(arguments: Str) -> Text {
   run = run_command("{arguments} -o town.svg")
   expect run.exit_code == 0 and run.stdout == ""
   svg = last_picture()
-  Plan(svg).expect_tracks_to_end_inside()
+  rules.expect_tracks_to_end_inside(Plan(svg))
   svg
 }
 
@@ -103,7 +110,7 @@ fn steady_growth(eras: Size, step: Int) -> Text {
 }
 
 fn roofs_at_crossroads(arguments: Str) -> List<Int> {
-  reading.roofs_by_colour(saved_picture("{crossroads} {arguments}"))
+  roofs.count_by_colour(saved_picture("{crossroads} {arguments}"))
 }
 
 test "ten eras that build have ten roof colours" with scenarios {
@@ -201,13 +208,13 @@ fn directory_of(arguments: Str) -> List<Text> {
   expect run.exit_code == 0 and run.stdout == ""
   lines = run.stderr.lines()[arguments.count("--era ")..].map(line => "{line}")
   svg = last_picture()
-  expect reading.directory_lines(svg) == lines
-  reading.expect_clear_markers(svg)
-  reading.expect_lines_that_can_be_followed(svg)
+  expect listing.lines_in(svg) == lines
+  markers.expect_to_be_clear(svg)
+  markers.expect_lines_that_can_be_followed(svg)
   lines
 }
 
-fn marked_points() -> List<Point> { reading.markers(last_picture()).map(marker => marker.end) }
+fn marked_points() -> List<Point> { markers.found_in(last_picture()).map(marker => marker.end) }
 
 test "roads that share a gate list it once, and one on an open bank has the bridge's"
     with scenarios {
@@ -374,7 +381,7 @@ test "thirty places round a city's market can all be followed, and its walls' na
 
     plan = Plan(last_picture())
     expect plan.wall_names().size == 5
-    plan.expect_legible_wall_names()
+    ring_roads.expect_legible_names(plan)
   })
 }
 
@@ -423,7 +430,7 @@ test "after the plague, 320 of Fenwick's houses are derelict" with scenarios {
     expect derelict.size == 320 and count_of_era(derelict, 2) == 320
     expect count_across_the_river(derelict) == 112
     expect last_picture().contains(">320 houses stood empty<")
-    expect reading.roofs_by_colour(last_picture()) == [180, 660]
+    expect roofs.count_by_colour(last_picture()) == [180, 660]
   })
 }
 
@@ -437,7 +444,7 @@ test "after a worse plague, its places are lived in, well inside the gate" with 
     expect outlines().size == 3 and count_derelict_places(derelict) == 0
 
     [front, back, ..] = plan.having("class", "outline")[1].lines()[0] else panic("it has a front")
-    expect reading.directory_lines(last_picture())[4] == "5. Ely Gate (1280)"
+    expect listing.lines_in(last_picture())[4] == "5. Ely Gate (1280)"
     expect (distance(front.mix(back, 0.5), marked_points()[4]) - 119.0).abs() < 1.0
   })
 }
@@ -491,7 +498,7 @@ test "3,800 of Highgard's houses are derelict, and its inn isn't" with scenarios
     derelict =
       derelict_after("{highgard} --place 'N:The Last Lantern'", "1. The Last Lantern (1200)")
     expect derelict.size == 3800 and count_derelict_places(derelict) == 0
-    expect reading.roofs_by_colour(last_picture()) == [600, 1200, 2600, 3600]
+    expect roofs.count_by_colour(last_picture()) == [600, 1200, 2600, 3600]
     expect Plan(last_picture()).having("fill", gardens.weeds).size == 3800
   })
 }
@@ -499,7 +506,7 @@ test "3,800 of Highgard's houses are derelict, and its inn isn't" with scenarios
 // Returns where each place's road leaves the map, going by the names, which have to be legible.
 fn exits_to(plan: Plan, destinations: [Str]) -> List<Point> {
   expect destinations.all(place => plan.pixels(plan.name("to {place}")) >= 11.0)
-  exits = destinations.map(place => plan.exit_named("to {place}"))
+  exits = destinations.map(place => road_names.exit_named(plan, "to {place}"))
   for at, exit in exits { expect not exits[..at].has(exit) }
   exits
 }
@@ -542,7 +549,7 @@ test "a long name for a city's narrow river can be read" with scenarios {
   )
   with_tool(() => {
     plan = Plan(saved_picture("{city} --river-name '{limpopo}'"))
-    expect plan.expect_clear_river_name(limpopo) >= 11.0
+    expect river_name.expect_whole_and_clear(plan, limpopo) >= 11.0
   })
 }
 
@@ -573,7 +580,7 @@ test "a line break in a name is printed as a space" with scenarios {
       5. St Alban's Church (Old Days)
 
       """
-    expect reading.directory_lines(run.stdout)[0] == "1. The Gilded Eel (Old Days)"
+    expect listing.lines_in(run.stdout)[0] == "1. The Gilded Eel (Old Days)"
   })
 }
 

@@ -4,6 +4,19 @@ import ../samples
 import ./reading
 import ./typeface
 
+// Returns the directory's entries, which have to be below the map and on the page.
+pub fn lines_in(svg: Str) -> List<Text> {
+  all = reading.elements(svg)
+  [page, map] = all.filter(each => each.name == "svg") else panic("a page has one map")
+  [panel] = all.filter(each => each.get("id") == "directory") else return []
+  expect panel.place().y > map.number("y") + map.number("height")
+  entries = all.filter(each => each.get("class") == "entry")
+  expect entries.all(entry => panel.place().y + entry.number("y") + 20.0 < page.number("height"))
+  entries.map(entry => {
+    entry.text.replace("&lt;", "<").replace("&gt;", ">").replace("&#39;", "'").replace("&amp;", "&")
+  })
+}
+
 // There can be 30 places, the market, 36 gates, 12 bridges and 12 churches.
 type Count = Int where 1 <= it <= 91
 

@@ -5,7 +5,14 @@ import ../geometry { Point, contains, direction, distance, gap_between }
 import ../samples { AnyRiver, Syllables }
 import ./lettering { width_of }
 import ./picture { plan_of }
-import ./reading { Plan, box_round, gap_to }
+import ./reading { Element, Plan, box_round, gap_to }
+
+// The name is on the map, and clear of every name there but itself.
+pub fn expect_to_be_clear(plan: Plan, name: Element) {
+  (box, all) = (box_round(name), plan.name_boxes())
+  expect box.all(corner => plan.view.has(corner))
+  expect all.count(other => gap_between(box, other) > 0.0) == all.size - 1
+}
 
 // Whether the line has a stretch where these rows of text would have plenty of room. Each of
 // `sides` is -1 for its left, 1 for its right or 0 for the line itself.
@@ -47,18 +54,14 @@ fn expect_names_to_be_clear(request: Brief) {
   written = names.map(name => plan.name(name)) + plan.river_name()
   expect plan.river_name().map(row => row.text).join(" ") == request.river_name
   if not request.river_name.is_empty() { names.push(request.river_name) }
-  boxes = written.map(set => {
+  for set in written {
     // Shrinking names to nothing would clear them too. The map is 1,400 pixels wide.
     if names.size <= 9 and names.all(each => each.size <= 13) {
       expect set.number("font-size") * 1400.0 / plan.view.size().x >= 6.0
     }
 
-    box_round(set)
-  })
-
-  for at, box in boxes {
-    expect box.all(corner => plan.view.has(corner))
-    expect boxes[..at].all(other => gap_between(box, other) > 0.0)
+    expect_to_be_clear(plan, set)
+    box = box_round(set)
     expect plan.enclosures().all(enclosure => not contains(enclosure, box[0]))
     for wall in plan.having("class", "wall") {
       (line, half_width) = (wall.lines()[0], wall.number("stroke-width") / 2.0)

@@ -234,7 +234,7 @@ test "places and the directory add an outline to each place's roof, and change n
   (before, after) = (Plan(plain), Plan(marked))
   expect after.view == before.view and after.pixels_per_metre == before.pixels_per_metre
   expect after.marks.filter(mark => mark.get("class") != "outline") == before.marks
-  expect reading.roofs_by_colour(marked) == reading.roofs_by_colour(plain)
+  expect roofs.count_by_colour(marked) == roofs.count_by_colour(plain)
 
   outlines = after.having("class", "outline")
   expect outlines.size == housed.size
@@ -275,7 +275,7 @@ test "the map has as many derelict houses as the chronicle says, and they're the
   }
 
   // They're still counted with their eras, by colour.
-  expect reading.roofs_by_colour(svg)
+  expect roofs.count_by_colour(svg)
     == grown.houses.map(built => built.size).filter(count => count > 0)
 }
 

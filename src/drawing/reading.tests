@@ -1,5 +1,6 @@
 // Reads a finished picture, for the tests to share. It knows only as much SVG as the plan uses.
-import ../geometry { Point, Segment, distance, point }
+// The rules that a picture has to keep are with the tests of each part of the drawing.
+import ../geometry { Point, point }
 import ./typeface
 
 // `attributes` includes those that the element inherits. `ancestors` has the outermost first.
@@ -135,9 +136,6 @@ pub fn distance_to(target: Point, line: [Point]) -> F64 {
     else F64.infinity()
 }
 
-// From the middle of a road to the outside of its dark edge.
-pub const half_a_road = 3.4
-
 pub fn Plan.name(self, text: Str) -> Element {
   [name] = @marks.filter(mark => mark.text == text) else panic("a name is written once")
   name
@@ -145,67 +143,19 @@ pub fn Plan.name(self, text: Str) -> Element {
 
 pub fn Plan.pixels(self, name: Element) -> F64 { name.number("font-size") * @pixels_per_metre }
 
-// Returns where the road that's nearest to a name leaves the map. The name has to be off the rest.
-pub fn Plan.exit_named(self, text: Str) -> Point {
-  box = box_round(@name(text))
-  roads = @having("class", "road").flat_map(path => path.lines())
-  nearest = roads.min_by(road => distance_to(middle_of(box), road)) else panic("there's a road")
-  expect roads.all(road => road == nearest or gap_to(box, road) > half_a_road)
-  nearest.first_where(at => not @view.has(at)) else panic("a road leaves the map")
-}
-
 // Returns the lines of the river's name.
 pub fn Plan.river_name(self) -> List<Element> { @having("fill", "#2f5560") }
-
-// The whole name is on the map, by the river, and clear of other names, roofs, walls and bridges.
-// Returns its size in pixels.
-pub fn Plan.expect_clear_river_name(self, text: Str) -> F64 {
-  lines = @river_name()
-  expect 1 <= lines.size <= 2 and lines.map(line => line.text).join(" ") == text
-  expect lines.map(line => line.number("y")).is_sorted()
-
-  water = @having("id", "water")[0].lines()[0]
-  stones = @having("stroke", "#3d342c") + @having("stroke", "#4a4036")
-  for line in lines {
-    (box, size) = (box_round(line), line.number("font-size"))
-    expect box.all(corner => @view.has(corner)) and size == lines[0].number("font-size")
-    expect geometry.contains(water, middle_of(box))
-      or distance_to(middle_of(box), water) < 10.0 + 2.0 * size + 0.1 * distance(box[0], box[1])
-    for other in @marks.filter(mark => mark.name == "text" and mark != line) {
-      expect geometry.gap_between(box, box_round(other)) > 0.0
-    }
-
-    expect @roofs().all(roof => not geometry.contains(box, roof.door()))
-    for stone in stones {
-      edge = stone.number("stroke-width") / 2.0
-      if stone.name == "circle" {
-        expect distance_to(stone.centre(), box + [box[0]]) > stone.number("r") + edge
-      } else if stone.name == "path" {
-        expect stone.lines().all(course => gap_to(box, course) > edge)
-      }
-    }
-  }
-
-  @pixels(lines[0])
-}
 
 pub fn Plan.wall_names(self) -> List<Element> {
   @marks.filter(mark => mark.text.starts_with("Wall of "))
 }
 
-// Each is at least 11 pixels, has a pale edge and is painted after every roof.
-pub fn Plan.expect_legible_wall_names(self) {
-  last_roof = @marks.find_last_where(mark => mark.get("href").starts_with("#roof-"))
-    else panic("there's a house")
-  for name in @wall_names() {
-    expect name.number("font-size") * @pixels_per_metre >= 11.0
-    expect name.get("stroke") == "#f6eed8" and name.get("paint-order") == "stroke"
-    expect @marks[last_roof..].has(name)
-  }
-}
-
 pub fn Plan.wall_lines(self) -> List<List<Point>> {
   @having("class", "wall").flat_map(wall => wall.lines())
+}
+
+pub fn Plan.name_boxes(self) -> List<List<Point>> {
+  @marks.filter(mark => mark.name == "text").map(name => box_round(name))
 }
 
 // Returns the outline of each name but these.
@@ -228,45 +178,10 @@ pub fn Plan.tracks(self) -> List<List<Point>> {
   @having("class", "track").flat_map(path => path.lines())
 }
 
-// A track's round end and its dark edge reach 1.7 metres beyond its course.
-pub fn Plan.expect_tracks_to_end_inside(self) {
-  inside = @view.grown(-(20.0 + 1.7))
-  for track in @tracks() { expect track.all(at => inside.has(at)) }
-}
-
 // Counts the ways that run off the map. This goes by colour, so that it sees all that's paved.
 pub fn Plan.count_exits(self) -> Int {
   lines = @having("stroke", "#f6eed8").flat_map(path => path.lines())
   lines.count(line => @view.has(line[0]) and not @view.has(line[line.size - 1]))
-}
-
-// Returns the colours of the two slopes of the roof that's drawn in the group at this position.
-fn slopes(all: [Element], group: Int) -> List<Text> {
-  all[group + 1..group + 3].map(each => "{each.get("fill")}")
-}
-
-// For each roof in the panel, counts the roofs on the map that share a colour with it, as a player
-// would. Each count has to be the total beside that roof, and no roof on the map can be left over.
-pub fn roofs_by_colour(svg: Str) -> List<Int> {
-  all = elements(svg)
-  var shapes = Map<Text, List<Text>>(), counts = List<Int>()
-  for at, each in all {
-    if each.get("id").starts_with("roof-") { shapes["#{each.get("id")}"] = slopes(all, at) }
-  }
-
-  roofs = all.filter_map(each => copy try shapes.get(each.get("href")))
-  for at, total in all {
-    if not total.get("id").starts_with("totals-") or total.text.starts_with("0 ") { continue }
-    swatch = all[..at].find_last_where(each => each.name == "g") else panic("it has a roof")
-    colours = slopes(all, swatch)
-    alike = roofs.filter(roof => roof.any(colour => colours.has(colour)))
-    expect total.text.starts_with("{alike.size.with_commas()} house")
-    expect alike.all(roof => roof == colours)
-    counts.push(alike.size)
-  }
-
-  expect counts.sum() == roofs.size
-  counts
 }
 
 // Returns the roofs on the map that have holes, which are painted after the slopes and the ridges.
@@ -289,87 +204,4 @@ pub fn key_lines(svg: Str) -> List<Element> {
     else panic("there's an era")
   north = texts.find_last_where(each => each.text == "N") else panic("there's a compass")
   copy texts[total + 1..north]
-}
-
-// Returns the directory's entries, which have to be below the map and on the page.
-pub fn directory_lines(svg: Str) -> List<Text> {
-  all = elements(svg)
-  [page, map] = all.filter(each => each.name == "svg") else panic("a page has one map")
-  [panel] = all.filter(each => each.get("id") == "directory") else return []
-  expect panel.place().y > map.number("y") + map.number("height")
-  entries = all.filter(each => each.get("class") == "entry")
-  expect entries.all(entry => panel.place().y + entry.number("y") + 20.0 < page.number("height"))
-  entries.map(entry => {
-    entry.text.replace("&lt;", "<").replace("&gt;", ">").replace("&#39;", "'").replace("&amp;", "&")
-  })
-}
-
-// All of this is in the map's metres. `end` is the far end of the marker's line.
-pub data Marker { text: Text, centre: Point, radius: F64, end: Point }
-
-pub fn Marker.line(self) -> Segment { Segment { from: @centre, to: @end } }
-
-// Each has to have one line, and a number of at least 12 pixels that fits on it.
-pub fn markers(svg: Str) -> List<Marker> {
-  (all, plan) = (elements(svg), Plan(svg))
-  [_, map] = all.filter(each => each.name == "svg") else panic("a page has one map")
-  (corner, scale) = (point(map.number("x"), map.number("y")), 1.0 / plan.pixels_per_metre)
-  leaders = all.filter(each => each.get("class") == "leader").flat_map(each => each.lines())
-  var found = List<Marker>()
-  for at, disc in all {
-    if disc.get("class") != "marker" { continue }
-    (figures, size) = (all[at + 1], all[at + 1].number("font-size"))
-    expect size >= 12.0 and figures.get("fill") != disc.get("fill")
-    expect typeface.width(figures.text, size) < 1.5 * disc.number("r")
-    expect distance(point(figures.number("x"), figures.number("y") - size / 3.0), disc.centre())
-      < 1.0
-    [[_, end]] = leaders.filter(line => line[0] == disc.centre()) else panic("it has one line")
-    found.push(Marker {
-      text: figures.text,
-      centre: plan.view.low + (disc.centre() - corner).scale(scale),
-      radius: scale * (disc.number("r") + disc.number("stroke-width") / 2.0),
-      end: plan.view.low + (end - corner).scale(scale),
-    })
-  }
-
-  expect found.size == leaders.size
-  found
-}
-
-// Returns how far a marker is from a shape, which is negative if it covers any of it.
-fn Marker.gap_to(self, shape: [Point]) -> F64 {
-  if geometry.contains(shape, @centre) { return -@radius }
-  gaps = List.filled_by(shape.size, at => geometry.side(shape, at).distance_to(@centre))
-  (gaps.min() else panic("a shape has sides")) - @radius
-}
-
-fn Plan.name_boxes(self) -> List<List<Point>> {
-  @marks.filter(mark => mark.name == "text").map(name => box_round(name))
-}
-
-// Each entry has one marker. It's on the map, and covers no other, no name and no place's roof.
-pub fn expect_clear_markers(svg: Str) {
-  (plan, all) = (Plan(svg), markers(svg))
-  expect all.map(each => each.text) == directory_lines(svg).map(line => "{line.cut('.').0}")
-  (names, outlines) = (plan.name_boxes(), plan.having("class", "outline"))
-  for at, each in all {
-    expect each.text == "{at + 1}" and plan.view.grown(-each.radius).has(each.centre)
-    expect all[..at].all(other => distance(other.centre, each.centre) > other.radius + each.radius)
-    expect names.all(name => each.gap_to(name) > 0.0)
-    expect outlines.all(roof => each.gap_to(roof.lines()[0]) > roof.number("stroke-width") / 2.0)
-  }
-}
-
-// No line crosses another or a name, runs under another marker or passes through another's end.
-pub fn expect_lines_that_can_be_followed(svg: Str) {
-  (plan, all) = (Plan(svg), markers(svg))
-  names = plan.name_boxes()
-  for each in all {
-    expect names.all(name => geometry.gap_between(name, [each.centre, each.end]) > 0.0)
-    for other in all.filter(other => other != each) {
-      expect each.line().crossing(other.line()) is none
-      expect each.line().distance_to(other.centre) > other.radius
-      expect each.line().distance_to(other.end) * plan.pixels_per_metre > 1.0
-    }
-  }
 }

@@ -1,23 +1,26 @@
 import ../brief { Brief, Era }
 import ../geometry { distance }
 import ../samples
+import ./names
 import ./picture { plan_of }
-import ./reading { Plan, box_round }
+import ./reading { Plan }
 
-fn expect_wall_names_to_be_clear(plan: Plan) {
-  written = plan.marks.filter(mark => mark.name == "text")
+// Each is at least 11 pixels, has a pale edge and is painted after every roof.
+pub fn expect_legible_names(plan: Plan) {
+  last_roof = plan.marks.find_last_where(mark => mark.get("href").starts_with("#roof-"))
+    else panic("there's a house")
   for name in plan.wall_names() {
-    box = box_round(name)
-    expect box.all(corner => plan.view.has(corner))
-    expect written.all(other => other == name or gap_between(box, box_round(other)) > 0.0)
+    expect plan.pixels(name) >= 11.0
+    expect name.get("stroke") == "#f6eed8" and name.get("paint-order") == "stroke"
+    expect plan.marks[last_roof..].has(name)
   }
 }
 
 test "any small town's old walls have names that can be read" (asked: samples.AnyRequest) {
   set_time_limit(120s)
   plan = plan_of(town.grow(asked.brief()))
-  plan.expect_legible_wall_names()
-  expect_wall_names_to_be_clear(plan)
+  expect_legible_names(plan)
+  for name in plan.wall_names() { names.expect_to_be_clear(plan, name) }
 }
 
 test "the names are enlarged in a town of 10,000 houses, but not in a larger one" {
@@ -40,11 +43,11 @@ test "a long name moves along its own wall, and stays small if it still has no r
   eras =
     base.eras.map(era => Era { ..era, label: "{"the Good Queen ".repeat(repeats)}{era.label}" })
   plan = plan_of(town.grow(Brief { ..base, eras }))
-  expect_wall_names_to_be_clear(plan)
+  for name in plan.wall_names() { names.expect_to_be_clear(plan, name) }
 
   set = plan.wall_names()
   expect set.size == 6
-  expect set.count(name => name.number("font-size") * plan.pixels_per_metre >= 11.0) == large
+  expect set.count(name => plan.pixels(name) >= 11.0) == large
   for at, wall in plan.having("class", "old-wall") {
     expect wall.lines()[0].any(stone => distance(stone, set[at].place()) < 15.0)
   }

@@ -1,14 +1,45 @@
 // These tests read the name from the picture, and ask the town only where the river runs.
 import ../brief { Brief }
+import ../geometry { distance }
 import ../samples { AnyRequest, AnyRiver }
 import ./names
 import ./picture { plan_of }
+import ./reading { Plan, box_round, distance_to, gap_to, middle_of }
+
+// The whole name is on the map, by the river, and clear of other names, roofs, walls and bridges.
+// Returns its size in pixels.
+pub fn expect_whole_and_clear(plan: Plan, text: Str) -> F64 {
+  lines = plan.river_name()
+  expect 1 <= lines.size <= 2 and lines.map(line => line.text).join(" ") == text
+  expect lines.map(line => line.number("y")).is_sorted()
+
+  water = plan.having("id", "water")[0].lines()[0]
+  stones = plan.having("stroke", "#3d342c") + plan.having("stroke", "#4a4036")
+  for line in lines {
+    (box, size) = (box_round(line), line.number("font-size"))
+    names.expect_to_be_clear(plan, line)
+    expect size == lines[0].number("font-size")
+    expect geometry.contains(water, middle_of(box))
+      or distance_to(middle_of(box), water) < 10.0 + 2.0 * size + 0.1 * distance(box[0], box[1])
+    expect plan.roofs().all(roof => not geometry.contains(box, roof.door()))
+    for stone in stones {
+      edge = stone.number("stroke-width") / 2.0
+      if stone.name == "circle" {
+        expect distance_to(stone.centre(), box + [box[0]]) > stone.number("r") + edge
+      } else if stone.name == "path" {
+        expect stone.lines().all(course => gap_to(box, course) > edge)
+      }
+    }
+  }
+
+  plan.pixels(lines[0])
+}
 
 // A small name can have had no open stretch, in one line or with a break at any of its spaces.
 fn expect_a_legible_river_name(request: Brief) {
   grown = town.grow(request)
   plan = plan_of(grown)
-  if plan.expect_clear_river_name(request.river_name) >= 11.0 { return }
+  if expect_whole_and_clear(plan, request.river_name) >= 11.0 { return }
 
   words = request.river_name.words().list()
   var ways_to_set: List<List<Text>> = [[request.river_name]]
@@ -75,5 +106,5 @@ test "a long name doesn't cut across a bend of the river" {
 test "a river's name that has no room stays small, and is still whole and clear" {
   river_name = "Limpopo".repeat(40)
   plan = plan_of(town.grow(Brief { ..samples.request([3000]), river_name }))
-  expect 1.0 < plan.expect_clear_river_name(river_name) < 11.0
+  expect 1.0 < expect_whole_and_clear(plan, river_name) < 11.0
 }

@@ -3,7 +3,19 @@ import ../brief { Bearing, Brief, Road }
 import ../samples { AnyRequest, AnyRiver, Syllables }
 import ./names
 import ./picture { plan_of }
-import ./reading { box_round, distance_to, gap_to, half_a_road, middle_of }
+import ./reading { Plan, box_round, distance_to, gap_to, middle_of }
+
+// From the middle of a road to the outside of its dark edge.
+const half_a_road = 3.4
+
+// Returns where the road that's nearest to a name leaves the map. The name has to be off the rest.
+pub fn exit_named(plan: Plan, text: Str) -> Point {
+  box = box_round(plan.name(text))
+  roads = plan.having("class", "road").flat_map(path => path.lines())
+  nearest = roads.min_by(road => distance_to(middle_of(box), road)) else panic("there's a road")
+  expect roads.all(road => road == nearest or gap_to(box, road) > half_a_road)
+  nearest.first_where(at => not plan.view.has(at)) else panic("a road leaves the map")
+}
 
 // A stretch that two roads share counts as the other's too.
 fn expect_each_name_by_its_own_road(request: Brief) {

@@ -1,5 +1,34 @@
 import colors
-import ./reading
+import ./reading { Element }
+
+// Returns the colours of the two slopes of the roof that's drawn in the group at this position.
+fn slopes(all: [Element], group: Int) -> List<Text> {
+  all[group + 1..group + 3].map(each => "{each.get("fill")}")
+}
+
+// For each roof in the panel, counts the roofs on the map that share a colour with it, as a player
+// would. Each count has to be the total beside that roof, and no roof on the map can be left over.
+pub fn count_by_colour(svg: Str) -> List<Int> {
+  all = reading.elements(svg)
+  var shapes = Map<Text, List<Text>>(), counts = List<Int>()
+  for at, each in all {
+    if each.get("id").starts_with("roof-") { shapes["#{each.get("id")}"] = slopes(all, at) }
+  }
+
+  roofs = all.filter_map(each => copy try shapes.get(each.get("href")))
+  for at, total in all {
+    if not total.get("id").starts_with("totals-") or total.text.starts_with("0 ") { continue }
+    swatch = all[..at].find_last_where(each => each.name == "g") else panic("it has a roof")
+    colours = slopes(all, swatch)
+    alike = roofs.filter(roof => roof.any(colour => colours.has(colour)))
+    expect total.text.starts_with("{alike.size.with_commas()} house")
+    expect alike.all(roof => roof == colours)
+    counts.push(alike.size)
+  }
+
+  expect counts.sum() == roofs.size
+  counts
+}
 
 // Measures in Oklab, where equal distances look about equal.
 fn contrast(first: Str, second: Str) -> F64 {

@@ -78,13 +78,19 @@ fn expect_houses_to_front_streets(plan: Plan) {
   }
 }
 
+// A track's round end and its dark edge reach 1.7 metres beyond its course.
+pub fn expect_tracks_to_end_inside(plan: Plan) {
+  inside = plan.view.grown(-(20.0 + 1.7))
+  for track in plan.tracks() { expect track.all(at => inside.has(at)) }
+}
+
 fn expect_rules_to_hold(request: Brief) {
   plan = plan_of(town.grow(request))
   expect_streets_to_reach_the_market(plan)
   expect_bridges_and_gates(plan)
   expect_houses_to_front_streets(plan)
   expect plan.count_exits() == request.roads.size
-  plan.expect_tracks_to_end_inside()
+  expect_tracks_to_end_inside(plan)
 }
 
 test "any picture keeps the rules" (asked: samples.AnyRequest) {
