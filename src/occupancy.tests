@@ -12,7 +12,7 @@ test "only the last era's people count" {
   expect town.grow(samples.request([300, 50, people])).empty.size == empty
 }
 
-// This works from the ticket's words, and empties one house at a time.
+// This works from "Empty houses" in README.md, and empties one house at a time.
 fn plain_empty_houses(grown: Town) -> Set<Address> {
   well = Bounds.around(grown.network.points(grown.boroughs[market_bank].square)).middle()
   people = grown.request.eras[grown.request.eras.size - 1].people

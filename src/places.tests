@@ -66,7 +66,8 @@ test "a place by the church is refused if the market's bank has none" {
   expect house(grown, read(["church:Inn"], grown.request)) fails Refusal { mistake: :no_church, .. }
 }
 
-// This works from the ticket's words, and finds an old gate by growing the town only that far.
+// This works from README.md's table of WHEREs, and finds an old gate by growing the town only that
+// far.
 fn plain_landmark(grown: Town, place: Place) -> Point? {
   match place.near {
     :anywhere => none
@@ -141,12 +142,12 @@ const dated: List<Text> = [
   "215@1:I", "market@0:J", "market@1:K", "church@1:L", "bridge@1:M", "anywhere@1:N",
 ]
 
-test "that holds where every road has had several gates" {
+test "each place takes the nearest free house, where every road has had several gates" {
   set_time_limit(120s)
   expect_fair_turns(samples.request([1200, 3600, 8500]), dated)
 }
 
-test "that holds after a plague, and where too few houses are lived in" {
+test "after a plague, each place takes the nearest free house, or is refused if too few are left" {
   set_time_limit(120s)
   expect_fair_turns(samples.request([1200, 3600, each(1500, 100, 10)]), dated)
 }
@@ -211,7 +212,7 @@ test "a dated place's house depends on no later era or its places, in any order"
   expect_each_era_to_know_its_places(request, options)
 }
 
-test "that holds for places of every kind, given newest first" {
+test "dated places of every kind, given newest first, depend on no later era" {
   expect_each_era_to_know_its_places(samples.request([1200, 3600]), dated.reversed())
 }
 

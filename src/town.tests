@@ -269,7 +269,7 @@ test "any town knows each era's bridges, churches and gates" (asked: samples.Any
   expect_true_dates(asked.brief())
 }
 
-test "so does one that has outgrown its walls on both banks" {
+test "a town with old walls on both banks knows each era's bridges, churches and gates" {
   set_time_limit(120s)
   expect_true_dates(samples.request([1500, 5000, 4000, 12_000]))
 }

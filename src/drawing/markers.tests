@@ -77,7 +77,7 @@ pub fn expect_lines_that_can_be_followed(svg: Str) {
   }
 }
 
-// Returns where each entry's thing is, by the ticket's words and without asking the directory.
+// Returns where each entry's thing is, as README.md lists them and without asking the directory.
 fn things(grown: Town, housed: [Housed]) -> List<Point> {
   var all = housed.map(each => Bounds.around(each.address.roof(grown).corners()).middle())
   all.push(Bounds.around(grown.network.points(grown.boroughs[market_bank].square)).middle())
@@ -120,7 +120,7 @@ test "each number is on the map once, at its thing, and covers nothing that it m
   _ = expect_true_markers(asked.brief(), samples.written(wishes, asked.brief()))
 }
 
-test "that holds for a crowd at an old gate, among long names" {
+test "a crowd of markers at an old gate is clear of long names, and each can be followed" {
   set_time_limit(120s)
   base = Brief { ..samples.request([300, 3000]), roads: samples.roads([10, 140, 215]) }
   eras = [Era { label: "the Good Queen's Day", people: 300 }, base.eras[1]]
@@ -130,7 +130,7 @@ test "that holds for a crowd at an old gate, among long names" {
   expect_lines_that_can_be_followed(svg)
 }
 
-test "that holds where a long chronicle has enlarged the map" {
+test "the markers are at their things where a long chronicle has enlarged the map" {
   svg = expect_true_markers(samples.request(List.filled(60, 50)), ["market:A", "market:B"])
   expect Plan(svg).pixels_per_metre > 10.0
 }

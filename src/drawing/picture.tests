@@ -182,7 +182,7 @@ test "everything is drawn where the town has it, and nowhere else" (asked: sampl
   expect_true_picture(asked.brief())
 }
 
-test "that holds for a town with old walls on both banks" {
+test "a town with old walls on both banks has everything drawn in its place" {
   expect_true_picture(samples.request([300, 1200]))
   request = samples.request([1500, 5000, 9000])
   expect town.grow(request).boroughs.map(home => home.walls.size) == [3, 2]

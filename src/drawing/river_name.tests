@@ -76,7 +76,7 @@ test "any river's name is clear, and is under 11 pixels only for want of room" (
   expect_a_legible_river_name(Brief { ..asked.brief(), river_name: name_of(words) })
 }
 
-test "that holds in a city, where a name of a few words is crowded" {
+test "a city's river has its name clear and legible where there's room, though it's crowded" {
   set_time_limit(120s)
   (width, river_name) =
     (each(5, 36), each("The Old Black Water of Leith", "Llanfairpwllgwyngyllgogerych"))
@@ -89,7 +89,7 @@ test "that holds in a city, where a name of a few words is crowded" {
   expect_a_legible_river_name(samples.on_river(city, AnyRiver { source: 275, bend: 0, width }, 1))
 }
 
-test "that holds where a wide river narrows at the bridge" {
+test "a wide river that narrows at the bridge has its name clear, and small only for want of room" {
   hamlet = Brief { ..samples.request([35]), roads: samples.roads([0]), river_name: name_of(25) }
   expect_a_legible_river_name(
     samples.on_river(hamlet, AnyRiver { source: 10, bend: 3, width: 200 }, 29)

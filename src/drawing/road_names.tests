@@ -68,7 +68,7 @@ test "any road's name is by its own road and off the others, and is small only f
   })
 }
 
-test "that holds for a road every ten degrees, in a hamlet, a village and a town" {
+test "with a road every ten degrees, each name is by its own road in a hamlet, village or town" {
   set_time_limit(120s)
   (people, bend) = (each(5, 500, 15_000), each(0, 90))
   roads = named_roads(List.filled_by(36, at => 10 * at), 1)
