@@ -108,12 +108,6 @@ test "a town that grows a little fills its vacant plots, and builds no wall" {
   expect town.boroughs.map(each => each.walls.size) == [1, 0]
 }
 
-test "adding an era never moves an older house" {
-  early = grow(samples.request([700, 2500]))
-  late = grow(samples.request([700, 2500, 6000]))
-  expect late.houses[..2] == early.houses[..]
-}
-
 // Returns how many of the earlier town's standing walls have been outgrown, and expects each to
 // have left a ring road on the same ground, inside the later town's wall.
 fn count_new_ring_roads(early: Town, late: Town) -> Int {
@@ -159,8 +153,10 @@ test "any era keeps the older houses, and the walls it outgrows" (asked: samples
   expect_to_keep_its_past(asked.brief())
 }
 
-test "a town keeps its past through a decline, and through several walls on each bank" {
+test "a town keeps its houses and walls as it grows, declines and builds more on each bank" {
   set_time_limit(120s)
+  expect_to_keep_its_past(samples.request([700, 2500, 6000]))
+
   request = samples.request([1200, 4000, 2000, 4100, 9000, 16_000])
   expect_to_keep_its_past(request)
   expect grow(request).boroughs.all(home => home.old_walls().size >= 2)
