@@ -13,6 +13,56 @@ import ./geometry { Point, distance }
 
 fn with_tool(scene: fn()) { scenarios.run(main, autostart: false, scene) }
 
+// `report` is all of standard error, and `entries` are its lines that follow the totals.
+data Saved { svg: Text, plan: Plan, report: Text, entries: List<Text> }
+
+// Runs a sound request. In every picture, the tracks have to end inside.
+fn save(arguments: Str) -> Saved {
+  run = run_command("{arguments} -o town.svg")
+  expect run.exit_code == 0 and run.stdout == ""
+  svg = scenarios.read_file("town.svg") else panic("the picture was saved")
+  plan = Plan(svg)
+  rules.expect_tracks_to_end_inside(plan)
+  entries = run.stderr.lines()[arguments.count("--era ")..].map(line => "{line}")
+  Saved { svg, plan, report: run.stderr, entries }
+}
+
+// The mistake has to be explained, with nothing printed or saved.
+fn expect_refusal(arguments: Str, explanation: Str) {
+  for out in ["", " -o refused.svg"] {
+    run = run_command("{arguments}{out}")
+    expect run.exit_code == 2 and run.stdout == "" and run.stderr.contains(explanation)
+    expect scenarios.read_file("refused.svg") is none
+  }
+}
+
+// Returns the entries. The picture has to have the same ones, and a marker for each that can be
+// followed.
+fn Saved.directory(self) -> List<Text> {
+  expect listing.lines_in(@svg) == @entries
+  markers.expect_to_be_clear(@svg)
+  markers.expect_lines_that_can_be_followed(@svg)
+  @entries
+}
+
+fn Saved.marked_points(self) -> List<Point> { markers.found_in(@svg).map(marker => marker.end) }
+
+// Returns the path round each place's roof.
+fn Saved.outlines(self) -> List<Text> {
+  @plan.having("class", "outline").map(outline => "{outline.get("d")}")
+}
+
+fn Saved.key_has(self, caption: Str) -> Bool {
+  reading.key_lines(@svg).any(line => line.text == caption)
+}
+
+// The key has to have them if there are any.
+fn Saved.derelict_roofs(self) -> List<Element> {
+  derelict = reading.derelict_roofs(@svg)
+  expect @key_has("Empty house") != derelict.is_empty()
+  derelict
+}
+
 test "it reports each era's houses" with scenarios {
   with_tool(() => {
     run = run_command("--river W-E --road N --era 1100:300 --era 1350:200 --era 1400:301")
@@ -38,11 +88,7 @@ test "a mistake in the request is explained, and nothing is drawn" with scenario
     ("--river W-E --road N --era a:9 --household 0", "--household"),
     ("--river W-E --road N --era a:9 --river-width 201", "--river-width"),
   )
-  with_tool(() => {
-    run = run_command(arguments)
-    expect run.exit_code == 2 and run.stdout == ""
-    expect run.stderr.contains(explanation)
-  })
+  with_tool(() => expect_refusal(arguments, explanation))
 }
 
 test "it prints the picture, or saves the same one" with scenarios {
@@ -68,15 +114,6 @@ test "the plan names its river, its roads and its old walls" with scenarios {
   })
 }
 
-// Returns the picture that a sound request saves. In every one, the tracks have to end inside.
-fn saved_picture(arguments: Str) -> Text {
-  run = run_command("{arguments} -o town.svg")
-  expect run.exit_code == 0 and run.stdout == ""
-  svg = last_picture()
-  rules.expect_tracks_to_end_inside(Plan(svg))
-  svg
-}
-
 const aldermouth: Text = "--name Aldermouth --river NW-E --river-name 'River Alder'"
   + " --road N:Highcombe --road 'SE:the Coast' --road SSW:Kingsferry --road WSW:Ashby"
   + " --era 1120:1200 --era 1230:3600 --era 1350:2400 --era 1480:8500"
@@ -86,14 +123,14 @@ const one_bank: Text = "--river W-E --road S:Oxley --era 1100:300"
 test "four roads leave Aldermouth, and its two tracks end among the fields" with scenarios {
   set_time_limit(120s)
   with_tool(() => {
-    plan = Plan(saved_picture(aldermouth))
+    plan = save(aldermouth).plan
     expect plan.count_exits() == 4 and plan.tracks().size == 2
   })
 }
 
 test "a bridge to a bank with no road leads to a track, which ends inside the map" with scenarios {
   with_tool(() => {
-    plan = Plan(saved_picture(one_bank))
+    plan = save(one_bank).plan
     expect plan.count_exits() == 1 and plan.tracks().size == 1
   })
 }
@@ -110,7 +147,7 @@ fn steady_growth(eras: Size, step: Int) -> Text {
 }
 
 fn roofs_at_crossroads(arguments: Str) -> List<Int> {
-  roofs.count_by_colour(saved_picture("{crossroads} {arguments}"))
+  roofs.count_by_colour(save("{crossroads} {arguments}").svg)
 }
 
 test "ten eras that build have ten roof colours" with scenarios {
@@ -130,12 +167,7 @@ test "sixteen eras that build have sixteen roof colours" with scenarios {
 }
 
 test "seventeen eras that build are refused, and nothing is printed or saved" with scenarios {
-  out = each("", " -o town.svg")
-  with_tool(() => {
-    run = run_command("{crossroads} {steady_growth(17, 100)}{out}")
-    expect run.exit_code == 2 and run.stdout == "" and run.stderr.contains("16")
-    expect scenarios.read_file("town.svg") is none
-  })
+  with_tool(() => expect_refusal("{crossroads} {steady_growth(17, 100)}", "16"))
 }
 
 test "an era that builds nothing takes no colour, even after the sixteenth" with scenarios {
@@ -175,8 +207,7 @@ test "any history's roofs add up by colour, or else too many of its eras build" 
     if totals.size <= 16 {
       expect roofs_at_crossroads(arguments) == totals
     } else {
-      run = run_command("{crossroads} {arguments}")
-      expect run.exit_code == 2 and run.stdout == "" and run.stderr.contains("16")
+      expect_refusal("{crossroads} {arguments}", "16")
     }
   })
 }
@@ -189,53 +220,33 @@ test "the key has an old wall only for a town that outgrew one" with scenarios {
     ("{crossroads} --era 1100:1000 --era 1200:1200", 2, false),
   )
   with_tool(() => {
-    svg = saved_picture(arguments)
+    saved = save(arguments)
 
     // A wall is drawn as a side to the land and a side to the river.
-    expect Plan(svg).having("class", "wall").size == 2 * standing_walls
-    expect reading.key_lines(svg).any(line => line.text == "Old wall, now a ring road") == is_listed
+    expect saved.plan.having("class", "wall").size == 2 * standing_walls
+    expect saved.key_has("Old wall, now a ring road") == is_listed
   })
 }
-
-fn last_picture() -> Text {
-  scenarios.read_file("town.svg") else panic("the picture was saved")
-}
-
-// Returns the lines that follow the totals. The picture has to have the same ones, and a marker for
-// each that can be followed.
-fn directory_of(arguments: Str) -> List<Text> {
-  run = run_command("{arguments} -o town.svg")
-  expect run.exit_code == 0 and run.stdout == ""
-  lines = run.stderr.lines()[arguments.count("--era ")..].map(line => "{line}")
-  svg = last_picture()
-  expect listing.lines_in(svg) == lines
-  markers.expect_to_be_clear(svg)
-  markers.expect_lines_that_can_be_followed(svg)
-  lines
-}
-
-fn marked_points() -> List<Point> { markers.found_in(last_picture()).map(marker => marker.end) }
 
 test "roads that share a gate list it once, and one on an open bank has the bridge's"
     with scenarios {
   with_tool(() => {
-    lines =
-      directory_of("--river W-E --road S:Oxley --road 190:Mere --road N --era 1100:300 --directory")
+    saved = save("--river W-E --road S:Oxley --road 190:Mere --road N --era 1100:300 --directory")
+    lines = saved.directory()
     expect lines.size == 5
     expect lines[..3] == ["1. Market Square (1100)", "2. Oxley Gate (1100)", "3. North Gate (1100)"]
     expect lines[3].ends_with(" Bridge (1100)") and lines[4].ends_with(" Church (1100)")
 
     // The river is 36 metres wide, and the wall is just behind its shore.
-    ends = marked_points()
+    ends = saved.marked_points()
     expect distance(ends[2], ends[3]) < 25.0
   })
 }
 
 test "each gate has the era of its own bank's standing wall" with scenarios {
   with_tool(() => {
-    lines = directory_of(
-      "--river 280-80 --road 10 --road 140 --road 215 {lettered_eras([1000, 1400, 900])} --directory"
-    )
+    eras = lettered_eras([1000, 1400, 900])
+    lines = save("--river 280-80 --road 10 --road 140 --road 215 {eras} --directory").directory()
     expect lines[1..4] == ["2. North Gate (b)", "3. South-East Gate (a)", "4. South-West Gate (a)"]
   })
 }
@@ -249,8 +260,8 @@ const iron_age: Text = "--river W-E --road S --era Age:400 --era 'Age: Iron:900'
 
 test "other colons in a place's name are fine, beside an era that has one" with scenarios {
   with_tool(() => {
-    lines =
-      directory_of("{iron_age} --place 'market@Age:Hob: Nob' --place 'bridge:Toll@Age: Iron:House'")
+    wanted = "--place 'market@Age:Hob: Nob' --place 'bridge:Toll@Age: Iron:House'"
+    lines = save("{iron_age} {wanted}").directory()
     expect lines[..2] == ["1. Hob: Nob (Age)", "2. Toll@Age: Iron:House (Age)"]
   })
 }
@@ -261,9 +272,10 @@ fn shops(count: Size) -> Text {
 
 test "a dated place chooses first, though it's listed in its turn" with scenarios {
   with_tool(() => {
-    expect directory_of(two_houses)[..3]
+    saved = save(two_houses)
+    expect saved.directory()[..3]
       == ["1. Hob & Nob: <Ales> (a)", "2. Smithy (b)", "3. Market Square (a)"]
-    ends = marked_points()
+    ends = saved.marked_points()
     expect distance(ends[1], ends[2]) < distance(ends[0], ends[2])
   })
 }
@@ -289,12 +301,7 @@ test "a place that can't be had is refused by name, and nothing is printed or sa
     ),
     ("{one_bank} {shops(31)}", "--place: give at most 30"),
   )
-  out = each("", " -o town.svg")
-  with_tool(() => {
-    run = run_command("{arguments}{out}")
-    expect run.exit_code == 2 and run.stdout == "" and run.stderr.contains(explanation)
-    expect scenarios.read_file("town.svg") is none
-  })
+  with_tool(() => expect_refusal(arguments, explanation))
 }
 
 const six_places: Text = "--place 'market:The Gilded Eel' --place 'SSW@1120:The Old Ferry Inn'"
@@ -309,7 +316,8 @@ fn named(lines: [Text], kind: Str) -> List<Text> {
 test "Aldermouth has 18 entries, and its places are where they were asked for" with scenarios {
   set_time_limit(120s)
   with_tool(() => {
-    lines = directory_of("{aldermouth} {six_places}")
+    saved = save("{aldermouth} {six_places}")
+    lines = saved.directory()
     expect lines[..11] == [
       "1. The Gilded Eel (1120)",
       "2. The Old Ferry Inn (1120)",
@@ -326,7 +334,7 @@ test "Aldermouth has 18 entries, and its places are where they were asked for" w
     expect lines.size == 18
     expect named(lines[11..14], "Bridge").size == 3 and named(lines[14..], "Church").size == 4
 
-    (plan, ends) = (Plan(last_picture()), marked_points())
+    (plan, ends) = (saved.plan, saved.marked_points())
     innermost = plan.having("class", "old-wall")[0].lines()[0]
     expect innermost.any(stone => distance(stone, ends[1]) < 20.0)
     expect distance(ends[2], ends[9]) < 25.0
@@ -339,22 +347,19 @@ test "Aldermouth has 18 entries, and its places are where they were asked for" w
         .count(shore => shore.crossing(way) is not none)
       == 2
 
-    expect last_picture().count(">Outgrew its wall, and crossed the river<") == 1
+    expect saved.svg.count(">Outgrew its wall, and crossed the river<") == 1
   })
-}
-
-fn outlines() -> List<Text> {
-  Plan(last_picture()).having("class", "outline").map(outline => "{outline.get("d")}")
 }
 
 test "in 1230 it has the same dated places, bridges and churches, and that era's gates"
     with scenarios {
   set_time_limit(120s)
   with_tool(() => {
-    late = directory_of("{aldermouth} {six_places}")
-    late_houses = outlines()
-    early = directory_of("{aldermouth.cut_text(" --era 1350").0} {six_places}")
-    for at in [1, 3, 5] { expect outlines()[at] == late_houses[at] }
+    in_1480 = save("{aldermouth} {six_places}")
+    in_1230 = save("{aldermouth.cut_text(" --era 1350").0} {six_places}")
+    for at in [1, 3, 5] { expect in_1230.outlines()[at] == in_1480.outlines()[at] }
+
+    (early, late) = (in_1230.directory(), in_1480.directory())
     expect early[7..11] == [
       "8. Highcombe Gate (1230)",
       "9. Coast Gate (1230)",
@@ -374,29 +379,19 @@ test "thirty places round a city's market can all be followed, and its walls' na
     with scenarios {
   set_time_limit(120s)
   with_tool(() => {
-    lines = directory_of("{highgard} {shops(30)}")
+    saved = save("{highgard} {shops(30)}")
+    lines = saved.directory()
     expect lines.size == 54 and lines[34] == "35. Tor Gate (1300)"
     expect ["Gate", "Bridge", "Church"].map(kind => named(lines, kind).size) == [4, 7, 12]
-    expect Set.of(outlines()).size == 30
+    expect Set.of(saved.outlines()).size == 30
 
-    plan = Plan(last_picture())
-    expect plan.wall_names().size == 5
-    ring_roads.expect_legible_names(plan)
+    expect saved.plan.wall_names().size == 5
+    ring_roads.expect_legible_names(saved.plan)
   })
 }
 
 const fenwick: Text = "--name Fenwick --river N-SW --road E:Ely --road NW:Wolds --road S:Cambray"
   + " --era 1150:900 --era 1280:4200"
-
-// Returns the derelict roofs in the saved picture. The key has to have them if there are any.
-fn derelict_after(arguments: Str, report: Str) -> List<Element> {
-  run = run_command("{arguments} -o town.svg")
-  expect run.exit_code == 0 and run.stdout == "" and run.stderr.contains(report)
-  svg = last_picture()
-  derelict = reading.derelict_roofs(svg)
-  expect reading.key_lines(svg).any(line => line.text == "Empty house") != derelict.is_empty()
-  derelict
-}
 
 fn count_of_era(roofs: [Element], era: Int) -> Int {
   roofs.count(roof => roof.get("href").starts_with("#roof-{era}-"))
@@ -406,87 +401,92 @@ fn market_well(plan: Plan) -> Point {
   geometry.Bounds.around(plan.having("class", "market")[0].lines()[0]).middle()
 }
 
-fn count_across_the_river(roofs: [Element]) -> Int {
-  plan = Plan(last_picture())
+fn count_across_the_river(plan: Plan, roofs: [Element]) -> Int {
   [_, _, river_side, land_side] = plan.having("class", "wall") else panic("both banks are walled")
   far_bank = river_side.lines()[0] + land_side.lines()[0]
   roofs.count(roof => geometry.contains(far_bank, roof.door()))
 }
 
-fn count_derelict_places(derelict: [Element]) -> Int {
-  Plan(last_picture()).having("class", "outline").count(outline => {
-    derelict.any(
-      roof => geometry.contains(
-        outline.lines()[0],
-        geometry.Bounds.around(roof.roof_corners()).middle(),
-      )
-    )
+fn count_derelict_places(plan: Plan, derelict: [Element]) -> Int {
+  middles = derelict.map(roof => geometry.Bounds.around(roof.roof_corners()).middle())
+  plan.having("class", "outline").count(outline => {
+    corners = outline.lines()[0]
+    middles.any(middle => geometry.contains(corners, middle))
   })
 }
 
 test "after the plague, 320 of Fenwick's houses are derelict" with scenarios {
   with_tool(() => {
-    derelict = derelict_after("{fenwick} --era 1349:2600", "1349: 0 houses built, 840 standing")
+    saved = save("{fenwick} --era 1349:2600")
+    expect saved.report.contains("1349: 0 houses built, 840 standing")
+    derelict = saved.derelict_roofs()
     expect derelict.size == 320 and count_of_era(derelict, 2) == 320
-    expect count_across_the_river(derelict) == 112
-    expect last_picture().contains(">320 houses stood empty<")
-    expect roofs.count_by_colour(last_picture()) == [180, 660]
+    expect count_across_the_river(saved.plan, derelict) == 112
+    expect saved.svg.contains(">320 houses stood empty<")
+    expect roofs.count_by_colour(saved.svg) == [180, 660]
   })
 }
 
-test "after a worse plague, its places are lived in, well inside the gate" with scenarios {
+test "after a worse plague, Fenwick's places are lived in, well inside the gate" with scenarios {
   with_tool(() => {
     wanted = "--place 'market:The Woolpack' --place 'E:The Last Lantern' --place anywhere:Alchemist"
-    derelict = derelict_after("{fenwick} --era 1349:800 {wanted}", "2. The Last Lantern (1150)")
+    saved = save("{fenwick} --era 1349:800 {wanted}")
+    expect saved.entries[1] == "2. The Last Lantern (1150)"
+    (plan, derelict) = (saved.plan, saved.derelict_roofs())
     expect count_of_era(derelict, 1) == 29 and count_of_era(derelict, 2) == 651
-    plan = Plan(last_picture())
-    expect count_across_the_river(derelict) == 165 and count_across_the_river(plan.roofs()) == 165
-    expect outlines().size == 3 and count_derelict_places(derelict) == 0
+    expect count_across_the_river(plan, derelict) == 165
+    expect count_across_the_river(plan, plan.roofs()) == 165
+    expect saved.outlines().size == 3 and count_derelict_places(plan, derelict) == 0
 
     [front, back, ..] = plan.having("class", "outline")[1].lines()[0] else panic("it has a front")
-    expect listing.lines_in(last_picture())[4] == "5. Ely Gate (1280)"
-    expect (distance(front.mix(back, 0.5), marked_points()[4]) - 119.0).abs() < 1.0
+    expect listing.lines_in(saved.svg)[4] == "5. Ely Gate (1280)"
+    expect (distance(front.mix(back, 0.5), saved.marked_points()[4]) - 119.0).abs() < 1.0
   })
 }
 
 test "a dated place stays by its gate after the plague, though its house is derelict"
     with scenarios {
   with_tool(() => {
-    _ = derelict_after("{fenwick} --place E@1280:Inn", "1. Inn (1280)")
-    before = outlines()
-    derelict = derelict_after("{fenwick} --era 1349:800 --place E@1280:Inn", "1. Inn (1280)")
-    expect outlines() == before and derelict.size == 680 and count_derelict_places(derelict) == 1
+    before = save("{fenwick} --place E@1280:Inn")
+    expect before.entries[0] == "1. Inn (1280)" and before.derelict_roofs().is_empty()
+
+    after = save("{fenwick} --era 1349:800 --place E@1280:Inn")
+    expect after.entries[0] == "1. Inn (1280)" and after.outlines() == before.outlines()
+    derelict = after.derelict_roofs()
+    expect derelict.size == 680 and count_derelict_places(after.plan, derelict) == 1
   })
 }
 
 test "when Fenwick has partly recovered, 240 houses are derelict" with scenarios {
   with_tool(() => {
-    derelict = derelict_after(
-      "{fenwick} --era 1349:800 --era 1450:3000",
-      "1450: 0 houses built, 840 standing",
-    )
+    saved = save("{fenwick} --era 1349:800 --era 1450:3000")
+    expect saved.report.contains("1450: 0 houses built, 840 standing")
+    derelict = saved.derelict_roofs()
     expect derelict.size == 240 and count_of_era(derelict, 2) == 240
   })
 }
 
-test "when it has fully recovered, its map is as it was before the plague" with scenarios {
+test "when Fenwick has fully recovered, its map is as it was before the plague" with scenarios {
   with_tool(() => {
-    (inn, listed) = ("--place 'E:The Last Lantern'", "1. The Last Lantern (1280)")
-    before = Plan(saved_picture("{fenwick} {inn}"))
-    expect derelict_after("{fenwick} --era 1349:800 --era 1450:4200 {inn}", listed).is_empty()
-    expect Plan(last_picture()) == before
-    ends = marked_points()
+    inn = "--place 'E:The Last Lantern'"
+    before = save("{fenwick} {inn}")
+    after = save("{fenwick} --era 1349:800 --era 1450:4200 {inn}")
+    expect after.entries[0] == "1. The Last Lantern (1280)"
+    expect after.derelict_roofs().is_empty() and after.plan == before.plan
+    ends = after.marked_points()
     expect distance(ends[0], ends[2]) < 25.0
   })
 }
 
 test "296 people need all 60 houses, and 295 leave the farthest from the well" with scenarios {
   with_tool(() => {
-    (before, report) = (Plan(saved_picture(one_bank)), "1200: 0 houses built, 60 standing")
-    expect derelict_after("{one_bank} --era 1200:296", report).is_empty()
-    expect Plan(last_picture()) == before
+    before = save(one_bank).plan
+    (full, fewer) = (save("{one_bank} --era 1200:296"), save("{one_bank} --era 1200:295"))
+    totals = "1200: 0 houses built, 60 standing"
+    expect full.report.contains(totals) and fewer.report.contains(totals)
+    expect full.derelict_roofs().is_empty() and full.plan == before
 
-    [derelict] = derelict_after("{one_bank} --era 1200:295", report) else panic("one is empty")
+    [derelict] = fewer.derelict_roofs() else panic("one is empty")
     well = market_well(before)
     expect before.roofs().max_by(roof => distance(roof.door(), well))?.door() == derelict.door()
   })
@@ -495,11 +495,12 @@ test "296 people need all 60 houses, and 295 leave the farthest from the well" w
 test "3,800 of Highgard's houses are derelict, and its inn isn't" with scenarios {
   set_time_limit(120s)
   with_tool(() => {
-    derelict =
-      derelict_after("{highgard} --place 'N:The Last Lantern'", "1. The Last Lantern (1200)")
-    expect derelict.size == 3800 and count_derelict_places(derelict) == 0
-    expect roofs.count_by_colour(last_picture()) == [600, 1200, 2600, 3600]
-    expect Plan(last_picture()).having("fill", gardens.weeds).size == 3800
+    saved = save("{highgard} --place 'N:The Last Lantern'")
+    expect saved.entries[0] == "1. The Last Lantern (1200)"
+    derelict = saved.derelict_roofs()
+    expect derelict.size == 3800 and count_derelict_places(saved.plan, derelict) == 0
+    expect roofs.count_by_colour(saved.svg) == [600, 1200, 2600, 3600]
+    expect saved.plan.having("fill", gardens.weeds).size == 3800
   })
 }
 
@@ -513,12 +514,10 @@ fn exits_to(plan: Plan, destinations: [Str]) -> List<Point> {
 
 test "the road that leaves the top of the map is named for Alby" with scenarios {
   with_tool(() => {
-    plan = Plan(
-      saved_picture(
-        "--seed 11 --river W-E --road W:Northampton --road NW:Alby --road S:Canterbury"
-          + " --road ESE:Winchester --era 1100:500"
-      )
-    )
+    plan = save(
+      "--seed 11 --river W-E --road W:Northampton --road NW:Alby --road S:Canterbury"
+        + " --road ESE:Winchester --era 1100:500"
+    ).plan
     exits = exits_to(plan, ["Alby", "Northampton", "Canterbury", "Winchester"])
     expect exits[0].y < plan.view.low.y and exits[1].x < plan.view.low.x
   })
@@ -526,12 +525,10 @@ test "the road that leaves the top of the map is named for Alby" with scenarios 
 
 test "the outer of two roads across the river is named for Wolds" with scenarios {
   with_tool(() => {
-    plan = Plan(
-      saved_picture(
-        "--river SSW-ESE --road WSW:Wolds --road SSE:Highcombe --road SE:Ely --road SW:York"
-          + " --road ESE:Northampton --era 1100:500"
-      )
-    )
+    plan = save(
+      "--river SSW-ESE --road WSW:Wolds --road SSE:Highcombe --road SE:Ely --road SW:York"
+        + " --road ESE:Northampton --era 1100:500"
+    ).plan
     exits = exits_to(plan, ["Wolds", "York", "Highcombe", "Ely", "Northampton"])
     expect exits[..2].all(exit => exit.x < plan.view.low.x) and exits[0].y < exits[1].y
   })
@@ -548,20 +545,20 @@ test "a long name for a city's narrow river can be read" with scenarios {
       + " --era 1300:17694",
   )
   with_tool(() => {
-    plan = Plan(saved_picture("{city} --river-name '{limpopo}'"))
+    plan = save("{city} --river-name '{limpopo}'").plan
     expect river_name.expect_whole_and_clear(plan, limpopo) >= 11.0
   })
 }
 
 test "a later era's place doesn't move an older one, though it's given first" with scenarios {
   with_tool(() => {
-    _ = directory_of("{one_bank} --place anywhere@1100:Den")
-    [den] = outlines() else panic("it has one place")
-    expect den == "M-4.1 104.4 2.1 103.5 3.5 112.8 -2.8 113.7Z"
+    early = save("{one_bank} --place anywhere@1100:Den")
+    den = "M-4.1 104.4 2.1 103.5 3.5 112.8 -2.8 113.7Z"
+    expect early.directory()[0] == "1. Den (1100)" and early.outlines() == [den]
 
-    lines =
-      directory_of("{one_bank} --era 1200:900 --place anywhere@1200:Mill --place anywhere@1100:Den")
-    expect lines[..2] == ["1. Mill (1200)", "2. Den (1100)"] and outlines()[1] == den
+    late = save("{one_bank} --era 1200:900 --place anywhere@1200:Mill --place anywhere@1100:Den")
+    expect late.directory()[..2] == ["1. Mill (1200)", "2. Den (1100)"]
+      and late.outlines()[1] == den
   })
 }
 
