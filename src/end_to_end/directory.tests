@@ -37,6 +37,16 @@ test "each gate has the era of its own bank's standing wall" with scenarios {
   })
 }
 
+test "a gate drops the first word of The Salt Marsh, and its road's name keeps it" with scenarios {
+  with_tool(() => {
+    saved = save(
+      "--river W-E --road 'S:The Salt Marsh' --household 7 --era 'Act I: Ashes:7001' --directory"
+    )
+    expect saved.entries[1] == "2. Salt Marsh Gate (Act I: Ashes)"
+    expect saved.svg.count(">to The Salt Marsh<") == 1 and saved.plan.roofs().size == 1001
+  })
+}
+
 test "Aldermouth has 18 entries, and its places are where they were asked for" with scenarios {
   set_time_limit(120s)
   with_tool(() => {

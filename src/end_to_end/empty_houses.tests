@@ -118,3 +118,15 @@ test "3,800 of Highgard's houses are derelict, and its inn isn't" with scenarios
     expect saved.plan.having("fill", gardens.weeds).size == 3800
   })
 }
+
+test "a long decline enlarges the map, and the key has an old wall and an empty house"
+    with scenarios {
+  decline = List.filled_by(13, step => "--era {1010 + 10 * step}:{3000 - 100 * step}").join(" ")
+  with_tool(() => {
+    saved = save("--river W-E --road S:Oxley --era 1000:300 {decline}")
+    expect saved.report.contains("1130: 0 houses built, 600 standing")
+    expect saved.svg.contains(`<svg x="36" y="36" width="2268" height="2268"`)
+    expect saved.derelict_roofs().size == 240
+    expect saved.key_has("Old wall, now a ring road") and saved.key_has("Empty house")
+  })
+}

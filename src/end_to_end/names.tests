@@ -63,6 +63,32 @@ test "a long name for a city's narrow river can be read" with scenarios {
   })
 }
 
+test "a river's name with no space and no room is whole, in one line, at about 3 pixels"
+    with scenarios {
+  limpopo = "Limpopo".repeat(40)
+  with_tool(() => {
+    saved =
+      save("--river W-E --river-width 5 --river-name {limpopo} --road S:Oxley --era 1100:3000")
+    expect saved.report == "1100: 600 houses built, 600 standing\n"
+    expect saved.plan.river_name().size == 1
+    expect river_name.expect_whole_and_clear(saved.plan, limpopo).round() == 3.0
+  })
+}
+
+test "with 10,001 houses, an old wall's name is written once, small and on its ring road"
+    with scenarios {
+  set_time_limit(120s)
+  with_tool(() => {
+    saved =
+      save("--river W-E --road N:Alby --road SW:Tor --era 1100:3000 --era 1300:50001 --directory")
+    expect saved.report.contains("1300: 9,401 houses built, 10,001 standing")
+    name = saved.plan.name("Wall of 1100")
+    expect saved.plan.pixels(name) < 11.0
+    footings = saved.plan.having("class", "old-wall")[0].lines()[0]
+    expect reading.distance_to(name.place(), footings) < 5.0
+  })
+}
+
 test "the key has an old wall only for a town that outgrew one" with scenarios {
   set_time_limit(120s)
   (arguments, standing_walls, is_listed) = each(

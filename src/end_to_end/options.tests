@@ -9,6 +9,7 @@ test "a mistake in the request is explained, and nothing is drawn" with scenario
     ("--river W-E --road N", "--era: give at least one"),
     ("--river W-NW --road N --era a:9", "at least 90 degrees apart"),
     ("--river W-E --road N --road 5 --era a:9", "within 10 degrees"),
+    ("--river W-E --road 355 --road 4 --era 1100:300", "within 10 degrees"),
     ("--river W-E --road up --era a:9", "has to be a direction"),
     ("--river W-E --road N --era a:0", "1 to 1000000 people"),
     ("--river W-E --road N --era a:9 --household 0", "--household"),
@@ -27,5 +28,7 @@ test "it prints the picture, or saves the same one" with scenarios {
 
     failed = run_command("{arguments} -o missing/town.svg")
     expect failed.exit_code == 1 and failed.stderr.contains("no such file or folder")
+    expect failed.stdout == "" and failed.stderr.contains("missing/town.svg")
+    expect scenarios.read_file("missing/town.svg") is none
   })
 }

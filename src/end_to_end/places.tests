@@ -55,7 +55,10 @@ test "a place that can't be had is refused by name, and nothing is printed or sa
     ("{one_bank} --place 'market: '", `"market: ": it needs a name`),
     ("{one_bank} --place castle:Keep", `"castle:Keep": WHERE has to be`),
     ("{one_bank} --place market@1200:Inn", `"market@1200:Inn": ERA has to be`),
-    ("{one_bank} --era 1100:400 --place market@1100:Inn", `"market@1100:Inn": ERA has to be`),
+    (
+      "{one_bank} --era 1100:400 --place market@1100:Inn",
+      `"market@1100:Inn": ERA has to be the name of exactly one era`,
+    ),
     (
       "{iron_age} --place 'market@Age: Iron:Inn'",
       `"market@Age: Iron:Inn": an era with a colon in its name can't date a place`,
