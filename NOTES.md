@@ -57,8 +57,8 @@
 - Roads that are close together share a gate, and fork outside it. A road that would run into the river
   follows its bank instead. Roads that would meet both give way, so each leaves the map on its own. No
   gate is added for that, and the map isn't widened.
-- A long stretch of wall with no road gets a gate to the fields, if a street can reach it. Its track
-  stops short of any road.
+- A long stretch of wall with no road gets a gate to the fields, if a street can reach it. A track
+  runs at least 25 metres into the fields, unless it stops short of a road or another track.
 
 ### The eras
 - Eras are taken in the order given. Their names are only labels, and two may be alike unless a place
@@ -77,6 +77,7 @@
 - A `church` place is refused if the market's bank has no church.
 - Of two doors that are equally near, a place takes the older house.
 - Within an era, the churches on the market's bank are listed first.
+- The seed gives each listed bridge and church a name that no other bridge or church has.
 - A gate's name drops "the" in either case. Two gates, or two places, may have the same name, and a
   bridge or a church keeps its name even if a place has it too.
 - The markers of my own places are pale on red, and the rest are red on pale. A marker may cover roofs
